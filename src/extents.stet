@@ -89,6 +89,31 @@ pub fn Table.is_past(self, count: Size, at: Int) -> Bool {
   count == 0 or (count <= @extents.size and @extents[count - 1].end <= at)
 }
 
+// Returns the part of the table from `start` to `end`. A binary search skips what comes before.
+pub fn Table.window(self, start: Cluster, end: Cluster) -> Table {
+  claim every cluster: Int {
+    source_at(result.extents, cluster)
+      == if start <= cluster < end { source_at(@extents, cluster) } else { none }
+  }
+
+  var part = Table.new(), at = start
+  var next: Size = @extents.partition_point(extent => extent.end <= start)
+  while at < end {
+    invariant part.end() <= at and @is_past(next, at) and start <= at
+    invariant every cluster: Int {
+      source_at(part.extents, cluster)
+        == if start <= cluster < min(at, end) { source_at(@extents, cluster) } else { none }
+    }
+
+    stretch = @stretch(edit next, at)
+    until = min(stretch.end, end)
+    if stretch.source is some(source) { part.push(Extent { start: at, end: until, source }) }
+    at = until
+  }
+
+  part
+}
+
 // Lays one table over another, in one pass over both.
 pub fn overlay(upper: Table, lower: Table) -> Table {
   claim every cluster in 0..cluster_limit {
@@ -119,6 +144,39 @@ pub fn overlay(upper: Table, lower: Table) -> Table {
   }
 
   both
+}
+
+// The source of a cluster in the first of the tables that has it.
+pub spec fn nearest(stack: [Table], cluster: Int) -> Source? {
+  top = stack.first() else return none
+  source_at(top.extents, cluster) else nearest(stack[1..], cluster)
+}
+
+// Reduces a stack of tables, top first, to one. Laying each over the next would take quadratic
+// time in a deep stack. By halves, an extent is handled only about log2(depth) times.
+pub fn flatten(stack: [Table]) -> Table {
+  claim every cluster in 0..cluster_limit {
+    source_at(result.extents, cluster) == nearest(stack, cluster)
+  }
+
+  if stack.size <= 1 { return stack.first() else Table.new() }
+  half = stack.size / 2
+  prove every cluster in 0..cluster_limit {
+    nearest(stack, cluster)
+      == (nearest(stack[..half], cluster) else nearest(stack[half..], cluster))
+  } by {
+    nearest_by_halves(stack, half, cluster)
+  }
+
+  overlay(flatten(stack[..half]), flatten(stack[half..]))
+}
+
+proof fn nearest_by_halves(stack: [Table], half: Int, cluster: Int) {
+  require 0 <= half <= stack.size
+  claim nearest(stack, cluster)
+    == (nearest(stack[..half], cluster) else nearest(stack[half..], cluster))
+
+  if half > 0 { nearest_by_halves(stack[1..], half - 1, cluster) }
 }
 
 spec fn source_in(extents: [Extent], index: Int, cluster: Int) -> Source? {

@@ -37,3 +37,26 @@ test "the upper table wins wherever it has the cluster" (upper: List<Cell>, lowe
     expect look_up(both, cluster) == (above else beneath)
   }
 }
+
+test "a window keeps just its clusters" (cells: List<Cell>, start: u8, length: u8) {
+  end = Int(start) + length
+  part = table_of(cells, 1).window(start, end)
+  for cluster in 0..=cells.size {
+    cell = if start <= cluster < end { cells.get(cluster) else :absent } else { :absent }
+    expect look_up(part, cluster) == source_of(cell, 1)
+  }
+}
+
+test "each cluster comes from the nearest table that has it" (layers: List<List<Cell>>) {
+  flat = flatten(List.filled_by(layers.size, depth => table_of(layers[depth], depth)))
+  for cluster in 0..=(layers.map(cells => cells.size).max() else 0) {
+    depth = layers.find_where(cells => (cells.get(cluster) else :absent) is not :absent)
+    expected = if depth is some(found) { source_of(layers[found][cluster], found) } else { none }
+    expect look_up(flat, cluster) == expected
+  }
+}
+
+test "a zeroed cluster hides all that's beneath it" {
+  flat = flatten([table_of([:absent], 1), table_of([:zeroed], 2), table_of([:here], 3)])
+  expect look_up(flat, 0) == Source { file: 2, content: :zeroed }
+}
