@@ -1,4 +1,5 @@
 // Tables that say where each cluster of a disk comes from, and how to stack them.
+import bytes { Bytes }
 
 // A position on a disk, in clusters. A disk has at most 2^60 bytes, and a cluster at least 2^9.
 pub const cluster_limit = 1 << 51
@@ -20,6 +21,8 @@ pub data Extent { start: Cluster, end: Cluster, source: Source } where start < e
 
 pub type Table { pub readonly extents: List<Extent> = [] }
   claim every i in 1..@extents.size { @extents[i - 1].end <= @extents[i].start }
+
+pub Table is Bytes
 
 // What a table means: the source of one cluster, or none if the table doesn't have it.
 pub spec fn source_at(extents: [Extent], cluster: Int) -> Source? {
