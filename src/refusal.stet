@@ -1,12 +1,12 @@
 // The reasons for which a command is refused. A refused command has changed nothing.
 
-pub type Refusal =
-  | no_such_disk(Text)
-  | name_taken(Text)
+pub type Refusal = no_family | folder_in_use | no_such_disk(Text) | name_taken(Text)
 
 pub Refusal is Shown {
   fn text(self) -> LogLine {
     match self {
+      :no_family => "there are no disks in that folder. Start with init"
+      :folder_in_use => "that folder isn't empty"
       :no_such_disk(name) => "there's no disk named {name}"
       :name_taken(name) => "there's already a disk named {name}"
     }

@@ -1,0 +1,49 @@
+// The folder that holds a family. It has the file `catalog`, and a data file for each layer that
+// stores clusters.
+import io
+import ./catalog { Catalog }
+import ./geometry { Geometry }
+import ./refusal { Refusal }
+
+pub type Damage = bad_catalog
+
+pub Damage is Shown {
+  fn text(self) -> LogLine {
+    match self {
+      :bad_catalog => "the catalog is damaged"
+    }
+  }
+}
+
+pub fn init(folder: Path, geometry: Geometry) {
+  io.make_folders(folder)
+  _lock = io.lock("{folder}/")
+
+  // An init that was killed can leave a hidden file.
+  if io.list_names(folder).any(name => not name.starts_with(".")) { fail Refusal.folder_in_use }
+  save(folder, Catalog { geometry })
+}
+
+// The catalog is replaced whole, so this needs no lock.
+pub fn load(folder: Path) -> Catalog {
+  saved = io.read("{folder}/catalog") catch io.Error { reason: :missing, .. } {
+    fail Refusal.no_family
+  }
+
+  catalog.decode(saved) else fail Damage.bad_catalog
+}
+
+fn save(folder: Path, family: Catalog) {
+  if not family.is_sound() { panic("a change would have left the catalog unsound") }
+  io.save("{folder}/catalog", family.encode())
+}
+
+// Every command that changes a family goes through here. Saving the catalog is the one step that
+// makes its change take effect.
+pub fn change<T: Owned, E>(folder: Path, work: fn(edit Catalog) -> T fails E) -> T {
+  _lock = io.lock("{folder}/") catch io.Error { reason: :missing, .. } { fail Refusal.no_family }
+  var family = load(folder)
+  outcome = work(edit family)
+  save(folder, family)
+  outcome
+}
