@@ -1,0 +1,67 @@
+// Finds room for new clusters in a layer's data file.
+//
+// New data never goes over data that the saved catalog points to. So until the next catalog is
+// saved, every disk reads as it did, and a command that's cut short has changed nothing.
+import ./extents { Table }
+
+// The slots from `start` up to, but not including, `end`.
+pub data Slots { start: Int, end: Int }
+
+// Hands out the gaps between the slots in use, lowest first. `passed` counts those below `next`.
+pub type FreeSlots { pub readonly used: List<Slots>, pub readonly next: Int, passed: Size }
+  claim every j in 0..@used.size {
+    every i in 0..j { @used[i].start <= @used[j].start }
+  }
+  claim @passed <= @used.size and every i in 0..@passed { @used[i].end <= @next }
+
+pub fn used_by(own: Table) -> List<Slots> {
+  claim every extent in own.extents {
+    if extent.source.content is :stored(shift) {
+      result.has(Slots { start: extent.start + shift, end: extent.end + shift })
+    }
+  }
+
+  var used = List<Slots>()
+  for extent in own.extents {
+    if extent.source.content is :stored(shift) {
+      used.push(Slots { start: extent.start + shift, end: extent.end + shift })
+    }
+  }
+
+  used
+}
+
+pub fn FreeSlots.new(take used: List<Slots>) -> FreeSlots {
+  claim is_permutation(result.used, old used) and result.next == 0
+
+  used.sort_by(slots => slots.start)
+  FreeSlots { used, next: 0, passed: 0 }
+}
+
+// Returns from 1 to `wanted` slots in a row.
+pub fn FreeSlots.allocate(edit self, wanted: Size) -> Slots {
+  require wanted > 0
+  claim 1 <= result.end - result.start <= wanted
+
+  // None of them is in use, or is ever handed out again.
+  claim every slots in @used { result.end <= slots.start or slots.end <= result.start }
+  claim @used == old @used and old @next <= result.start and result.end == @next
+
+  while @passed < @used.size and @used[@passed].start <= @next {
+    @next = max(@next, @used[@passed].end)
+    @passed += 1
+  }
+
+  start = @next
+  @next += wanted
+  if @passed < @used.size { @next = min(@next, @used[@passed].start) }
+  Slots { start, end: @next }
+}
+
+test "the gaps are filled in order, and then the file grows" {
+  var free = FreeSlots([Slots { start: 6, end: 7 }, Slots { start: 2, end: 3 }])
+  expect free.allocate(5) == Slots { start: 0, end: 2 }
+  expect free.allocate(1) == Slots { start: 3, end: 4 }
+  expect free.allocate(5) == Slots { start: 4, end: 6 }
+  expect free.allocate(5) == Slots { start: 7, end: 12 }
+}
