@@ -54,6 +54,17 @@ pub spec fn Catalog.is_descent(self, names: [Name]) -> Bool {
     and every i in 1..names.size { @layers[names[i - 1]].parent == names[i] }
 }
 
+// Returns where the clusters from `start` to `end` come from, in these layers, top first. It takes
+// one binary search in each layer, and after that a read's cost doesn't depend on the depth.
+pub fn Catalog.view(self, names: [Name], start: Cluster, end: Cluster) -> Table {
+  extents.flatten(names.map(name => @layers[name].own.window(start, end)))
+}
+
+// Returns the disks that stand directly on this one.
+pub fn Catalog.children(self, name: Name) -> List<Name> {
+  @layers.filter_map((child, layer) => if layer.parent == name { child } else { none })
+}
+
 // Returns the names so that each disk is followed by all that stand on it. It leaves out any that
 // don't lead down to a base, of which a sound catalog has none.
 pub fn Catalog.tree_order(self) -> List<Name> {

@@ -1,5 +1,6 @@
 // The shape that all the disks of a family share.
 import ./extents { Cluster }
+import ./refusal { Refusal }
 
 pub const sector_size = 512
 
@@ -25,3 +26,15 @@ pub fn Geometry.cluster_count(self) -> Cluster { @disk_size.ceil_div(@cluster_si
 
 // The size of a batch of whole clusters, in bytes.
 pub fn Geometry.batch_size(self) -> Int { max(batch_size / @cluster_size, 1) * @cluster_size }
+
+// The bytes from `start` up to, but not including, `end`.
+pub data Span { start: Offset, end: Offset } where start <= end
+
+// With no length, the span runs to the end of the disk.
+pub fn Geometry.span(self, start: Offset, length: Offset?) -> Span {
+  claim fails == (start + (length else 0) > @disk_size)
+  claim if succeeds { result.start == start and result.end <= @disk_size }
+
+  if start + (length else 0) > @disk_size { fail Refusal.past_end(@disk_size) }
+  Span { start, end: if length is some(count) { start + count } else { @disk_size } }
+}

@@ -3,6 +3,7 @@ import cli
 import io
 import ./amount { Amount }
 import ./catalog { Name }
+import ./disk
 import ./geometry { ClusterSize, DiskSize, Geometry }
 import ./refusal { Refusal }
 import ./reports
@@ -13,9 +14,11 @@ import ./store
 data Options { folder: cli.File, command: Command }
 
 type Command =
-  | init(Shape)                 // start a family in a new or empty folder
-  | create(disk: Name, Create)  // add a blank base, or a layer over a disk
-  | list                        // list the disks
+  | init(Shape)                                   // start a family in a new or empty folder
+  | create(disk: Name, Create)                    // add a blank base, or a layer over a disk
+  | list                                          // list the disks
+  | write(disk: Name, file: cli.File?, Position)  // write a file, or standard input, to a disk
+  | read(disk: Name, Part)                        // print a disk's bytes
 
 data Shape {
   size: Amount,      // the size of every disk
@@ -26,9 +29,20 @@ data Create {
   on: Name?,  // the disk to stand on
 }
 
+data Position {
+  at: Amount = Amount { bytes: 0 },  // where to start
+}
+
+data Part {
+  at: Amount = Amount { bytes: 0 },  // where to start
+  length: Amount?,                   // how much (default: the rest of the disk)
+}
+
 Options is cli.Cli { folder as "FOLDER", command as "COMMAND" }
 Shape is cli.Cli { size as "--size BYTES", cluster as "--cluster BYTES" }
 Create is cli.Cli { on as "--on PARENT" }
+Position is cli.Cli { at as "--at BYTES" }
+Part is cli.Cli { at as "--at BYTES", length as "--length BYTES" }
 
 const default_cluster_size = 64 << 10
 
@@ -44,8 +58,18 @@ fn run(options: Options) {
   folder = options.folder.path()
   match options.command {
     :init(shape) => store.init(folder, shape.geometry())
-    :create(disk, create) => store.change(folder, (edit family) => family.create(disk, create.on))
+    :create(name, create) => store.change(folder, (edit family) => family.create(name, create.on))
     :list => print(reports.listing(store.load(folder)))
+    :write(name, file, position) => {
+      var input = io.reader_or_stdin(file?.path())
+      store.change(folder, (edit family) => {
+        disk.write(folder, edit family, name, position.at.bytes, edit input)
+      })
+    }
+    :read(name, part) => store.inspect(folder, family => {
+      span = family.geometry.span(part.at.bytes, part.length?.bytes)
+      io.with_stdout(add => disk.read(folder, family, name, span, add))
+    })
   }
 }
 

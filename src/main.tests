@@ -53,3 +53,45 @@ test "a damaged catalog exits with 3" with scenarios {
       == CommandResult { exit_code: 3, stderr: "vdisk: the catalog is damaged\n" }
   })
 }
+
+fn zeros(count: Size) -> Text { "\0".repeat(count) }
+
+test "a layer reads its own writes, and the rest from beneath" with scenarios {
+  in_lab(() => {
+    _ = vdisk("create base")
+    expect vdisk("read base") == zeros(8192)
+    write_file("image", "b".repeat(4096))
+    _ = vdisk("write base image")
+    _ = vdisk("create top --on base")
+    _ = vdisk("write top --at 1000", "t".repeat(1100))
+    expect vdisk("read top") == "b".repeat(1000) + "t".repeat(1100) + "b".repeat(1996) + zeros(4096)
+    expect vdisk("read top --at 2098 --length 4") == "ttbb"
+    expect vdisk("read base --length 4K") == "b".repeat(4096)
+    expect listed() == ["base - 4 0", "top base 3 0"]
+    expect_refusal("write base", "the disk base has to stay as it is, since top depends on it", "x")
+  })
+}
+
+test "nothing goes past the end of a disk" with scenarios {
+  in_lab(() => {
+    past_end = "that goes past the end of the disk, which has 8192 bytes"
+    _ = vdisk("create base")
+    _ = vdisk("write base --at 8190", "ab")
+    expect_refusal("write base --at 8190", past_end, "xyz")
+    expect_refusal("write base --at 8193", past_end)
+    expect_refusal("read base --at 8190 --length 3", past_end)
+    expect_refusal("read base --at 1E --length 1E", past_end)
+    expect_refusal("read other --length 0", "there's no disk named other")
+    expect vdisk("read base --at 8190") == "ab" and vdisk("read base --at 8K") == ""
+  })
+}
+
+test "a data file that was cut short exits with 3" with scenarios {
+  in_lab(() => {
+    _ = vdisk("create base")
+    _ = vdisk("write base", "data")
+    write_file("lab/0.clusters", "da")
+    expect run_command("lab read base")
+      == CommandResult { exit_code: 3, stderr: "vdisk: the data file 0.clusters is too short\n" }
+  })
+}

@@ -1,6 +1,12 @@
 // The reasons for which a command is refused. A refused command has changed nothing.
 
-pub type Refusal = no_family | folder_in_use | no_such_disk(Text) | name_taken(Text)
+pub type Refusal =
+  | no_family
+  | folder_in_use
+  | no_such_disk(Text)
+  | name_taken(Text)
+  | has_dependent(disk: Text, dependent: Text)
+  | past_end(disk_size: Int)
 
 pub Refusal is Shown {
   fn text(self) -> LogLine {
@@ -9,6 +15,9 @@ pub Refusal is Shown {
       :folder_in_use => "that folder isn't empty"
       :no_such_disk(name) => "there's no disk named {name}"
       :name_taken(name) => "there's already a disk named {name}"
+      :has_dependent(disk, dependent) =>
+        "the disk {disk} has to stay as it is, since {dependent} depends on it"
+      :past_end(disk_size) => "that goes past the end of the disk, which has {disk_size} bytes"
     }
   }
 }

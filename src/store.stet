@@ -2,18 +2,24 @@
 // stores clusters.
 import io
 import ./catalog { Catalog }
+import ./extents { FileId }
 import ./geometry { Geometry }
 import ./refusal { Refusal }
 
-pub type Damage = bad_catalog
+pub type Damage = bad_catalog | short_file(FileId)
 
 pub Damage is Shown {
   fn text(self) -> LogLine {
     match self {
       :bad_catalog => "the catalog is damaged"
+      :short_file(file) => "the data file {data_name(file)} is too short"
     }
   }
 }
+
+fn data_name(file: FileId) -> Text { "{file}.clusters" }
+
+pub fn data_path(folder: Path, file: FileId) -> Path { "{folder}/{data_name(file)}" }
 
 pub fn init(folder: Path, geometry: Geometry) {
   io.make_folders(folder)
@@ -38,10 +44,22 @@ fn save(folder: Path, family: Catalog) {
   io.save("{folder}/catalog", family.encode())
 }
 
+fn lock(folder: Path, shared: Bool) -> io.Lock {
+  io.lock("{folder}/", shared: shared) catch io.Error { reason: :missing, .. } {
+    fail Refusal.no_family
+  }
+}
+
+// Keeps changes out while `work` reads the data files, since a change may reuse their slots.
+pub fn inspect<E>(folder: Path, work: fn(Catalog) fails E) {
+  _lock = lock(folder, shared: true)
+  work(load(folder))
+}
+
 // Every command that changes a family goes through here. Saving the catalog is the one step that
 // makes its change take effect.
 pub fn change<T: Owned, E>(folder: Path, work: fn(edit Catalog) -> T fails E) -> T {
-  _lock = io.lock("{folder}/") catch io.Error { reason: :missing, .. } { fail Refusal.no_family }
+  _lock = lock(folder, shared: false)
   var family = load(folder)
   outcome = work(edit family)
   save(folder, family)

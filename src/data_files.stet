@@ -1,0 +1,60 @@
+// Reads a disk's bytes from the data files of its layers.
+import io
+import ./extents { FileId, Table }
+import ./geometry { Geometry }
+import ./store
+
+// A chain can have more layers than a process may have open files.
+const max_open_files = 128
+
+pub type DataFiles {
+  pub readonly folder: Path,
+  pub readonly geometry: Geometry,
+  open: Map<FileId, io.File>,
+}
+
+pub fn DataFiles.new(folder: Path, geometry: Geometry) -> DataFiles {
+  DataFiles { folder, geometry, open: Map() }
+}
+
+// Fills `into` with the bytes that `view` has from `offset` on, with one read for each extent.
+pub fn DataFiles.read(edit self, view: Table, offset: Int, edit into: [u8]) {
+  size = @geometry.cluster_size
+  var filled = 0
+  for extent in view.window(offset / size, (offset + into.size).ceil_div(size)).extents {
+    :stored(shift) = extent.source.content else continue
+    start = max(extent.start * size - offset, 0)
+    end = min(extent.end * size - offset, into.size)
+    into[filled..start].fill(0)
+    @read_stored(extent.source.file, offset + start + shift * size, edit into[start..end])
+    filled = end
+  }
+
+  into[filled..].fill(0)
+}
+
+// Passes the bytes from `start` to `end` to `handle`, a batch at a time.
+pub fn DataFiles.each_batch<E>(
+  edit self,
+  view: Table,
+  start: Int,
+  end: Int,
+  handle: fn(Int, [u8]) fails E,
+) {
+  var buffer = List.filled(min(@geometry.batch_size(), end - start), u8(0)), at = start
+  while at < end {
+    count = min(buffer.size, end - at)
+    @read(view, at, edit buffer[..count])
+    handle(at, buffer[..count])
+    at += count
+  }
+}
+
+fn DataFiles.read_stored(edit self, file: FileId, at: Int, edit into: [u8]) {
+  if not @open.has(file) {
+    if @open.size == max_open_files { @open.clear() }
+    @open[file] = io.open(store.data_path(@folder, file))
+  }
+
+  if @open[file].read_at(at, edit into) < into.size { fail store.Damage.short_file(file) }
+}

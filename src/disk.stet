@@ -1,0 +1,78 @@
+// Reads and writes one disk by bytes, which needn't line up with its clusters.
+import io
+import ./catalog { Catalog, Name }
+import ./data_files { DataFiles }
+import ./draft { Draft }
+import ./extents { Table }
+import ./geometry { Offset, Span }
+import ./refusal { Refusal }
+
+// Returns where the disk's clusters come from, for those that the span touches.
+pub fn view(family: Catalog, name: Name, span: Span) -> Table {
+  size = family.geometry.cluster_size
+  family.view(family.chain(name), span.start / size, span.end.ceil_div(size))
+}
+
+pub fn read<E>(folder: Path, family: Catalog, name: Name, span: Span, add: fn([u8]) fails E) {
+  var files = DataFiles(folder, family.geometry)
+  files.each_batch(view(family, name, span), span.start, span.end, (_, batch) => add(batch))
+}
+
+// Writes all of the input from `start` on.
+pub fn write(folder: Path, edit family: Catalog, name: Name, start: Offset, edit input: io.Reader) {
+  geometry = family.geometry
+  size = geometry.cluster_size
+  var changes = begin(folder, family, name), at = start
+  loop {
+    // This is less than a cluster only at the end of the input.
+    available = input.fill(geometry.batch_size())
+    _ = geometry.span(at, available)
+    if available == 0 { break }
+
+    count = next_step(at, available, size)
+    data = input.buffered()[..count]
+    if count < size {
+      changes.put(at / size, patched_cluster(folder, family, name, at, data))
+    } else {
+      changes.put(at / size, data)
+    }
+
+    input.skip(count)
+    at += count
+  }
+
+  apply(edit family, name, changes)
+}
+
+// How many of the bytes that are left to take next: whole clusters, or else a part of just one.
+fn next_step(at: Offset, left: Int, cluster_size: Int) -> Int {
+  require left > 0, cluster_size > 0
+
+  into = at % cluster_size
+  if into == 0 and left >= cluster_size {
+    left - left % cluster_size
+  } else {
+    min(left, cluster_size - into)
+  }
+}
+
+// Returns the cluster that has the byte `at`, as the disk reads it now, with `data` written there.
+fn patched_cluster(folder: Path, family: Catalog, name: Name, at: Offset, data: [u8]) -> List<u8> {
+  into = at % family.geometry.cluster_size
+  var files = DataFiles(folder, family.geometry)
+  var cluster = List.filled(family.geometry.cluster_size, u8(0))
+  files.read(view(family, name, Span { start: at, end: at + data.size }), at - into, edit cluster)
+  cluster[into..][..data.size].copy_from(data)
+  cluster
+}
+
+// A write to a parent would show through in the layers that stand on it.
+fn begin(folder: Path, family: Catalog, name: Name) -> Draft {
+  if family.children(name).first() is some(child) { fail Refusal.has_dependent(name, child) }
+  Draft(folder, family.geometry.cluster_size, family.layer(name))
+}
+
+fn apply(edit family: Catalog, name: Name, take changes: Draft) {
+  edit layer = family.layer(name)
+  layer.own = extents.overlay((take changes).finish(), layer.own)
+}

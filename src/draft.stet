@@ -1,0 +1,91 @@
+// New clusters for one layer. They go in free slots of its file, where no disk sees them yet.
+import io
+import ./catalog { Layer }
+import ./extents { Cluster, Extent, FileId, Source, Table }
+import ./geometry { ClusterSize, sector_size }
+import ./slots { FreeSlots }
+import ./store
+
+// Clusters have to be added in order. The file is opened, or made, when one is first stored.
+pub type Draft {
+  path: Path,
+  file: FileId,
+  cluster_size: ClusterSize,
+  free: FreeSlots,
+  added: Table,
+  output: io.File?,
+}
+
+pub fn Draft.new(folder: Path, cluster_size: ClusterSize, layer: Layer) -> Draft {
+  Draft {
+    path: store.data_path(folder, layer.file),
+    file: layer.file,
+    cluster_size,
+    free: FreeSlots(slots.used_by(layer.own)),
+    added: Table.new(),
+    output: none,
+  }
+}
+
+// Adds whole clusters, from `first` on. One that's all zeros is marked as zeroed, and takes no
+// room.
+pub fn Draft.put(edit self, first: Cluster, data: [u8]) {
+  require data.size % @cluster_size == 0
+
+  size = @cluster_size
+  count = data.size / size
+  var start = 0
+  while start < count {
+    is_blank = is_zeros(data[start * size..][..size])
+    var end = start + 1
+    while end < count and is_zeros(data[end * size..][..size]) == is_blank { end += 1 }
+    if is_blank {
+      @zero(first + start, first + end)
+    } else {
+      @write(first + start, data[start * size..end * size])
+    }
+
+    start = end
+  }
+}
+
+pub fn Draft.zero(edit self, start: Cluster, end: Cluster) {
+  @added.push(Extent { start, end, source: Source { file: @file, content: :zeroed } })
+}
+
+// Makes the new data durable, and returns the table that points to it.
+pub fn Draft.finish(take self) -> Table {
+  if @output is some(output) { output.sync() }
+  take @added
+}
+
+fn Draft.write(edit self, first: Cluster, data: [u8]) {
+  if @output is none { @output = io.open_to_write(@path) }
+  output = @output else panic("the file was just opened")
+
+  var cluster = first, rest = data
+  while not rest.is_empty() {
+    room = @free.allocate(rest.size / @cluster_size)
+    count = room.end - room.start
+    output.write_at(room.start * @cluster_size, rest[..count * @cluster_size])
+    @added.push(Extent {
+      start: cluster,
+      end: cluster + count,
+      source: Source { file: @file, content: :stored(room.start - cluster) },
+    })
+
+    cluster += count
+    rest = rest[count * @cluster_size..]
+  }
+}
+
+// Real data nearly always shows itself in the first sector, and the inner loop is vectorized.
+fn is_zeros(cluster: [u8]) -> Bool {
+  for sector in cluster.chunks(sector_size) {
+    var bits = u8(0)
+    for byte in sector { bits |= byte }
+    if bits != 0 { return false }
+  }
+
+  true
+}
