@@ -44,6 +44,25 @@ pub fn write(folder: Path, edit family: Catalog, name: Name, start: Offset, edit
   apply(edit family, name, changes)
 }
 
+// Marks the span's whole clusters as zeroed, and writes zeros into those that it only partly
+// covers.
+pub fn zero(folder: Path, edit family: Catalog, name: Name, span: Span) {
+  size = family.geometry.cluster_size
+  var changes = begin(folder, family, name), at = span.start
+  while at < span.end {
+    count = next_step(at, span.end - at, size)
+    if count < size {
+      changes.put(at / size, patched_cluster(folder, family, name, at, List.filled(count, u8(0))))
+    } else {
+      changes.zero(at / size, (at + count) / size)
+    }
+
+    at += count
+  }
+
+  apply(edit family, name, changes)
+}
+
 // How many of the bytes that are left to take next: whole clusters, or else a part of just one.
 fn next_step(at: Offset, left: Int, cluster_size: Int) -> Int {
   require left > 0, cluster_size > 0

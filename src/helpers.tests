@@ -16,7 +16,11 @@ pub fn expect_refusal(arguments: Str, message: Str, input: [u8] = []) {
   expect scenarios.read_file_bytes("lab/catalog") == before
 }
 
-// The rows of `list`, without its headings and with single spaces.
-pub fn listed() -> List<Text> {
-  vdisk("list").lines()[2..].map(row => row.words().list().join(" "))
+// The rows of `list` and of `map`, without their headings and with single spaces.
+pub fn listed() -> List<Text> { vdisk("list").lines()[2..].map(row => squeezed(row)) }
+
+pub fn mapped(arguments: Str) -> List<Text> {
+  vdisk("map {arguments}").lines()[1..].map(row => squeezed(row))
 }
+
+fn squeezed(row: Str) -> Text { row.words().list().join(" ") }

@@ -19,6 +19,8 @@ type Command =
   | list                                          // list the disks
   | write(disk: Name, file: cli.File?, Position)  // write a file, or standard input, to a disk
   | read(disk: Name, Part)                        // print a disk's bytes
+  | zero(disk: Name, Range)                       // zero a range, which hides what's beneath it
+  | map(disk: Name, Part)                         // show which layer supplies each range
 
 data Shape {
   size: Amount,      // the size of every disk
@@ -38,10 +40,16 @@ data Part {
   length: Amount?,                   // how much (default: the rest of the disk)
 }
 
+data Range {
+  at: Amount = Amount { bytes: 0 },  // where to start
+  length: Amount,                    // how much
+}
+
 Options is cli.Cli { folder as "FOLDER", command as "COMMAND" }
 Shape is cli.Cli { size as "--size BYTES", cluster as "--cluster BYTES" }
 Create is cli.Cli { on as "--on PARENT" }
 Position is cli.Cli { at as "--at BYTES" }
+Range is cli.Cli { at as "--at BYTES", length as "--length BYTES" }
 Part is cli.Cli { at as "--at BYTES", length as "--length BYTES" }
 
 const default_cluster_size = 64 << 10
@@ -70,6 +78,13 @@ fn run(options: Options) {
       span = family.geometry.span(part.at.bytes, part.length?.bytes)
       io.with_stdout(add => disk.read(folder, family, name, span, add))
     })
+    :zero(name, range) => store.change(folder, (edit family) => {
+      disk.zero(folder, edit family, name, family.geometry.span(range.at.bytes, range.length.bytes))
+    })
+    :map(name, part) => {
+      family = store.load(folder)
+      print(reports.map(family, name, family.geometry.span(part.at.bytes, part.length?.bytes)))
+    }
   }
 }
 

@@ -1,6 +1,6 @@
 // These tests run the real main on a simulated machine.
 import server/scenarios { CommandResult, run_command, write_file }
-import ./helpers { expect_refusal, listed, vdisk }
+import ./helpers { expect_refusal, listed, mapped, vdisk }
 
 // Runs a test's commands in a family whose disks have eight clusters of 1,024 bytes.
 fn in_lab(scene: fn()) {
@@ -93,5 +93,44 @@ test "a data file that was cut short exits with 3" with scenarios {
     write_file("lab/0.clusters", "da")
     expect run_command("lab read base")
       == CommandResult { exit_code: 3, stderr: "vdisk: the data file 0.clusters is too short\n" }
+  })
+}
+
+test "zeroing hides the base, in whole clusters and in parts of them" with scenarios {
+  in_lab(() => {
+    _ = vdisk("create base")
+    _ = vdisk("write base", "b".repeat(8192))
+    _ = vdisk("create middle --on base")
+    _ = vdisk("zero middle --at 1000 --length 2100")
+    _ = vdisk("create top --on middle")
+    expect vdisk("read top") == "b".repeat(1000) + zeros(2100) + "b".repeat(5092)
+    expect listed() == ["base - 8 0", "middle base 2 2", "top middle 0 0"]
+
+    // A write into a zeroed cluster doesn't bring back the rest of it.
+    _ = vdisk("write top --at 1025", "t")
+    expect vdisk("read top --at 1K --length 1K") == "\0t" + zeros(1022)
+    expect_refusal(
+      "zero middle --length 1K",
+      "the disk middle has to stay as it is, since top depends on it",
+    )
+  })
+}
+
+test "the map shows which layer supplies each range" with scenarios {
+  in_lab(() => {
+    _ = vdisk("create base")
+    _ = vdisk("write base --at 1K", "b".repeat(4096))
+    _ = vdisk("write base", "first in the disk, and last in the file")
+    _ = vdisk("create top --on base")
+    _ = vdisk("write top --at 2K", "t".repeat(1024) + zeros(1024))
+    expect mapped("top") == [
+      "0 2048 data base",
+      "2048 1024 data top",
+      "3072 1024 zeroed top",
+      "4096 1024 data base",
+      "5120 3072 empty -",
+    ]
+    expect mapped("top --at 2000 --length 100") == ["2000 48 data base", "2048 52 data top"]
+    expect mapped("top --at 5 --length 0").is_empty()
   })
 }

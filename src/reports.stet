@@ -1,6 +1,9 @@
 // The tables that commands print.
 import unicode
-import ./catalog { Catalog }
+import ./catalog { Catalog, Name }
+import ./disk
+import ./extents { FileId }
+import ./geometry { Span }
 
 // A row for each disk, with how many clusters the layer itself stores and has zeroed.
 pub fn listing(family: Catalog) -> Text {
@@ -21,4 +24,48 @@ pub fn listing(family: Catalog) -> Text {
   geometry = family.geometry
   "disks of {geometry.disk_size} bytes, in clusters of {geometry.cluster_size}\n"
     + unicode.format_table(rows, [:left, :left, :right, :right])
+}
+
+// `empty` is for clusters that no layer has.
+type Kind = data | zeroed | empty
+
+type Range { start: Int, end: Int, file: FileId?, kind: Kind }
+
+// A row for each range of bytes, with the layer that supplies it.
+pub fn map(family: Catalog, name: Name, span: Span) -> Text {
+  names = Map.of_pairs(family.layers.map((each_name, layer) => (layer.file, each_name)))
+  var rows: List<List<Text>> = [["START", "LENGTH", "KIND", "LAYER"]]
+  for range in ranges(family, name, span) {
+    layer: Str = if range.file is some(file) { names[file] } else { "-" }
+    rows.push(["{range.start}", "{range.end - range.start}", range.kind.name, layer])
+  }
+
+  unicode.format_table(rows, [:right, :right, :left, :left])
+}
+
+// Neighbors of one kind in one layer make one range, wherever they are in its file.
+fn ranges(family: Catalog, name: Name, span: Span) -> List<Range> {
+  size = family.geometry.cluster_size
+  view = disk.view(family, name, span)
+  var found = List<Range>(), at = span.start, next: Size = 0
+  while at < span.end {
+    stretch = view.stretch(edit next, at / size)
+    end = min(min(stretch.end, family.geometry.cluster_count()) * size, span.end)
+    file = stretch.source?.file
+    kind: Kind = match stretch.source?.content {
+      some(:stored(_)) => :data
+      some(:zeroed) => :zeroed
+      none => :empty
+    }
+
+    if edit found.last() is some(last) and last.file == file and last.kind == kind {
+      last.end = end
+    } else {
+      found.push(Range { start: at, end, file, kind })
+    }
+
+    at = end
+  }
+
+  found
 }
