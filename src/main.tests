@@ -134,3 +134,20 @@ test "the map shows which layer supplies each range" with scenarios {
     expect mapped("top --at 5 --length 0").is_empty()
   })
 }
+
+fn file_size(name: Str) -> Size? { scenarios.read_file_bytes("lab/{name}")?.size }
+
+test "space is reused and given back, and other files are left alone" with scenarios {
+  in_lab(() => {
+    _ = vdisk("create base")
+    for name in ["notes", "07.clusters", "9.clusters"] { write_file("lab/{name}", "x") }
+    for round in 0..4 {
+      _ = vdisk("write base", "{round}".repeat(2048))
+      expect file_size("0.clusters") == if round % 2 == 0 { 2048 } else { 4096 }
+    }
+
+    _ = vdisk("zero base --length 8K")
+    expect file_size("0.clusters") is none and file_size("9.clusters") is none
+    expect file_size("notes") == 1 and file_size("07.clusters") == 1
+  })
+}

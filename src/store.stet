@@ -5,6 +5,7 @@ import ./catalog { Catalog }
 import ./extents { FileId }
 import ./geometry { Geometry }
 import ./refusal { Refusal }
+import ./slots
 
 pub type Damage = bad_catalog | short_file(FileId)
 
@@ -18,6 +19,10 @@ pub Damage is Shown {
 }
 
 fn data_name(file: FileId) -> Text { "{file}.clusters" }
+
+fn is_data_name(name: Str) -> Bool {
+  name.cut('.').0.to_int() is some(file) and file >= 0 and name == data_name(file)
+}
 
 pub fn data_path(folder: Path, file: FileId) -> Path { "{folder}/{data_name(file)}" }
 
@@ -60,8 +65,52 @@ pub fn inspect<E>(folder: Path, work: fn(Catalog) fails E) {
 // makes its change take effect.
 pub fn change<T: Owned, E>(folder: Path, work: fn(edit Catalog) -> T fails E) -> T {
   _lock = lock(folder, shared: false)
-  var family = load(folder)
-  outcome = work(edit family)
-  save(folder, family)
+  var family = load_durable(folder)
+  outcome = work(edit family) catch e {
+    reclaim_after_failure(folder)
+    fail e
+  }
+
+  save(folder, family) catch e {
+    reclaim_after_failure(folder)
+    fail e
+  }
+
+  reclaim(folder, family) catch e { warn_of_unused_space("{e}") }
   outcome
+}
+
+// A run that was killed may have put its catalog in place without syncing that. If the slots that
+// it freed were reused, a power cut could bring back an older catalog that still points to them.
+fn load_durable(folder: Path) -> Catalog {
+  family = load(folder)
+  io.sync(folder)
+  family
+}
+
+// A save that failed may still have happened, so this goes by the catalog that's there now.
+fn reclaim_after_failure(folder: Path) {
+  reclaim(folder, load_durable(folder)) catch e { warn_of_unused_space("{e}") }
+}
+
+// No disk is harmed by this, and the next change tries again.
+fn warn_of_unused_space(cause: LogLine) { Log.line("vdisk: unused space wasn't freed: {cause}") }
+
+// Cuts each data file after the last slot in use, and removes those that have none. That also
+// clears up after runs that failed or were killed. `saved` has to be the durable catalog.
+fn reclaim(folder: Path, saved: Catalog) {
+  var needed = Map<Text, Int>()
+  for _, layer in saved.layers {
+    end = slots.used_by(layer.own).map(used => used.end).max() else continue
+    needed[data_name(layer.file)] = end * saved.geometry.cluster_size
+  }
+
+  for entry in io.list(folder) {
+    if not is_data_name(entry.name) { continue }
+    path: Path = "{folder}/{entry.name}"
+    match needed.get(entry.name) {
+      none => io.remove(path, durable: false)
+      some(size) => if entry.stat.size > size { io.open_to_write(path, create: false).resize(size) }
+    }
+  }
 }

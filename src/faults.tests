@@ -1,0 +1,52 @@
+// These tests kill commands, cut the power, fail the disk and run two commands at once.
+import server/scenarios { check_all_or_nothing, check_concurrent }
+import ./helpers { vdisk }
+import ./main
+
+// `top` and `side` stand on `base`, and `top` has a free slot in its file.
+fn in_family(scene: fn()) {
+  scenarios.run(main.main, autostart: false, files: [("patch", "p".repeat(1200))], () => {
+    _ = vdisk("init --size 3K --cluster 1s")
+    _ = vdisk("create base")
+    _ = vdisk("write base", "b".repeat(2560))
+    _ = vdisk("create side --on base")
+    _ = vdisk("create top --on base")
+    _ = vdisk("write top", "t".repeat(1024))
+    _ = vdisk("write top", "again")
+    scene()
+  })
+}
+
+const reads: List<Text> = ["lab list", "lab read top", "lab read side"]
+
+table Change | arguments: Str {
+  create     | "lab create new --on top"
+  overwrite  | "lab write top patch --at 100"
+  first_data | "lab write side patch"
+  zero       | "lab zero top --at 300 --length 1K"
+}
+
+test "whatever fails, a change happens completely or not at all" with scenarios {
+  in_family(() => check_all_or_nothing(each(Change.all).arguments, reads: reads))
+}
+
+test "whatever fails, init can be run again" with scenarios {
+  scenarios.run(main.main, autostart: false, () => {
+    check_all_or_nothing("lab init --size 1M", reads: ["lab list"])
+  })
+}
+
+test "two changes at once act as if one ran after the other" with scenarios {
+  in_family(() => check_concurrent(each(Change.all).arguments, each(Change.all).arguments, reads))
+}
+
+test "a read sees all of a change or none of it" with scenarios {
+  in_family(() => {
+    change = each(Change.all).arguments
+    if each(true, false) {
+      check_concurrent("lab read top", change, reads)
+    } else {
+      check_concurrent(change, "lab read top", reads)
+    }
+  })
+}
