@@ -6,6 +6,7 @@ import ./draft { Draft }
 import ./extents { Table }
 import ./geometry { Offset, Span }
 import ./refusal { Refusal }
+import ./store
 
 // Returns where the disk's clusters come from, for those that the span touches.
 pub fn view(family: Catalog, name: Name, span: Span) -> Table {
@@ -16,6 +17,27 @@ pub fn view(family: Catalog, name: Name, span: Span) -> Table {
 pub fn read<E>(folder: Path, family: Catalog, name: Name, span: Span, add: fn([u8]) fails E) {
   var files = DataFiles(folder, family.geometry)
   files.each_batch(view(family, name, span), span.start, span.end, (_, batch) => add(batch))
+}
+
+// Saves what comes through a pipe, so that `write` never waits for it while it has the lock. In
+// `vdisk lab read a | vdisk lab write b`, each command would otherwise wait for the other.
+pub fn spooled(folder: Path, name: Name, start: Offset, take input: io.Reader) -> io.Reader {
+  if input.size() is not none { return input }
+
+  // `write` checks again under the lock. This is so that a mistake is reported at once.
+  family = store.load(folder)
+  check_writable(family, name)
+
+  spool = store.scratch_file(folder)
+  var size = 0
+  while input.next() is some(chunk) {
+    _ = family.geometry.span(start, size + chunk.size)
+    if not draft.is_zeros(chunk) { spool.write_at(size, chunk) }
+    size += chunk.size
+  }
+
+  spool.resize(size)
+  (take spool).into_reader()
 }
 
 // Writes all of the input from `start` on.
@@ -86,8 +108,13 @@ fn patched_cluster(folder: Path, family: Catalog, name: Name, at: Offset, data: 
 }
 
 // A write to a parent would show through in the layers that stand on it.
-fn begin(folder: Path, family: Catalog, name: Name) -> Draft {
+fn check_writable(family: Catalog, name: Name) {
+  if not family.layers.has(name) { fail Refusal.no_such_disk(name) }
   if family.children(name).first() is some(child) { fail Refusal.has_dependent(name, child) }
+}
+
+fn begin(folder: Path, family: Catalog, name: Name) -> Draft {
+  check_writable(family, name)
   Draft(folder, family.geometry.cluster_size, family.layer(name))
 }
 

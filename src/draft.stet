@@ -80,8 +80,8 @@ fn Draft.write(edit self, first: Cluster, data: [u8]) {
 }
 
 // Real data nearly always shows itself in the first sector, and the inner loop is vectorized.
-fn is_zeros(cluster: [u8]) -> Bool {
-  for sector in cluster.chunks(sector_size) {
+pub fn is_zeros(data: [u8]) -> Bool {
+  for sector in data.chunks(sector_size) {
     var bits = u8(0)
     for byte in sector { bits |= byte }
     if bits != 0 { return false }

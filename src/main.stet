@@ -69,9 +69,10 @@ fn run(options: Options) {
     :create(name, create) => store.change(folder, (edit family) => family.create(name, create.on))
     :list => print(reports.listing(store.load(folder)))
     :write(name, file, position) => {
-      var input = io.reader_or_stdin(file?.path())
+      start = position.at.bytes
+      var input = disk.spooled(folder, name, start, io.reader_or_stdin(file?.path()))
       store.change(folder, (edit family) => {
-        disk.write(folder, edit family, name, position.at.bytes, edit input)
+        disk.write(folder, edit family, name, start, edit input)
       })
     }
     :read(name, part) => store.inspect(folder, family => {

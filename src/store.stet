@@ -1,5 +1,6 @@
 // The folder that holds a family. It has the file `catalog`, and a data file for each layer that
 // stores clusters.
+import codec
 import io
 import ./catalog { Catalog }
 import ./extents { FileId }
@@ -25,6 +26,17 @@ fn is_data_name(name: Str) -> Bool {
 }
 
 pub fn data_path(folder: Path, file: FileId) -> Path { "{folder}/{data_name(file)}" }
+
+const scratch_prefix = ".incoming-"
+
+// Returns a file that has no name, so it's gone once it's closed. It's in the family's folder since
+// it may be as large as a disk.
+pub fn scratch_file(folder: Path) -> io.File {
+  path: Path = "{folder}/{scratch_prefix}{codec.hex(Random.bytes(16))}"
+  file = io.create_new(path, replacing: none)
+  io.remove(path, durable: false)
+  file
+}
 
 pub fn init(folder: Path, geometry: Geometry) {
   io.make_folders(folder)
@@ -106,7 +118,7 @@ fn reclaim(folder: Path, saved: Catalog) {
   }
 
   for entry in io.list(folder) {
-    if not is_data_name(entry.name) { continue }
+    if not is_data_name(entry.name) and not entry.name.starts_with(scratch_prefix) { continue }
     path: Path = "{folder}/{entry.name}"
     match needed.get(entry.name) {
       none => io.remove(path, durable: false)

@@ -23,5 +23,19 @@ expect_exit 0 "$PROGRAM" lab create base
 expect_exit 1 "$PROGRAM" lab create base
 expect_text err 'already a disk named base'
 
+# One disk can be piped into another, though there's more data than a pipe holds.
+head -c 600000 /dev/urandom > image
+truncate -s 1M image
+expect_exit 0 "$PROGRAM" lab write base < image
+expect_exit 0 "$PROGRAM" lab create copy
+timeout 20 "$PROGRAM" lab read base | timeout 20 "$PROGRAM" lab write copy
+"$PROGRAM" lab read copy | cmp - image
+
+# Endless input is refused at the end of the disk, and leaves nothing behind.
+yes | expect_exit 1 "$PROGRAM" lab write copy
+expect_text err 'past the end'
+"$PROGRAM" lab read copy | cmp - image
+[ "$(ls -A lab | wc -l)" -eq 3 ]
+
 expect_exit 0 "$PROGRAM" --help
 expect_text out usage
