@@ -1,0 +1,129 @@
+// Decides which way a merge goes, without touching any data.
+//
+// A merge folds a disk and some layers beneath it into one layer. That takes over the file of one
+// of them, the keeper, and the clusters that show from the others are copied into it. The merge
+// goes upward if the keeper is the disk itself, and otherwise downward.
+import ./catalog { Catalog, Name }
+import ./extents { Extent, FileId, Table }
+
+pub data Plan {
+  folded: List<Name>,  // from the top down
+  unshared: Size,      // how many of those, from the top, no other layer depends on
+  keeper: Size,        // a position in `folded`
+  contents: Table,     // what the folded layers supply together
+}
+
+pub fn plan(family: Catalog, take folded: List<Name>) -> Plan {
+  proved require family.is_descent(folded)
+  claim result.folded == old folded and result.keeper < result.unshared <= result.folded.size
+
+  // The layers that may be written to or removed are just those that are safe.
+  claim every depth in 0..result.folded.size {
+    (depth < result.unshared) == is_safe(family, result.folded, depth)
+  }
+
+  // No safe keeper would take less copying.
+  claim every depth in 0..result.unshared {
+    copies(result.contents.extents, family.layers[result.folded[result.keeper]].file)
+      <= copies(result.contents.extents, family.layers[result.folded[depth]].file)
+  }
+
+  // No disk that's left stands on a layer that's written to or removed, apart from the merged disk.
+  claim every name, layer in family.layers {
+    every depth in 1..result.unshared {
+      if layer.parent == result.folded[depth] { result.folded[..result.unshared].has(name) }
+    }
+  }
+
+  contents = family.view(folded, 0, family.geometry.cluster_count())
+  unshared = count_unshared(family, folded)
+  keeper = cheapest(contents, folded[..unshared].map(name => family.layers[name].file))
+  Plan { folded, unshared, keeper, contents }
+}
+
+// Whether nothing branches off the chain between its top and this depth.
+pub spec fn is_safe(family: Catalog, folded: [Name], depth: Int) -> Bool {
+  every i in 1..min(depth + 1, folded.size) {
+    every name, layer in family.layers {
+      if layer.parent == folded[i] { name == folded[i - 1] }
+    }
+  }
+}
+
+// How many clusters have to be copied to bring all the stored ones into one file.
+pub spec fn copies(contents: [Extent], file: FileId) -> Int {
+  contents.sum(extent => {
+    if extent.source.file != file and extent.source.content is :stored(_) {
+      extent.end - extent.start
+    } else {
+      0
+    }
+  })
+}
+
+fn count_unshared(family: Catalog, folded: [Name]) -> Size {
+  proved require family.is_descent(folded)
+  claim 1 <= result <= folded.size
+  claim every depth in 0..folded.size { (depth < result) == is_safe(family, folded, depth) }
+
+  children = children_by_parent(family)
+  for depth in 1..folded.size {
+    invariant is_safe(family, folded, depth - 1)
+
+    if children[folded[depth]].any(child => child != folded[depth - 1]) { return depth }
+  }
+
+  folded.size
+}
+
+fn children_by_parent(family: Catalog) -> Map<Name, List<Name>> {
+  claim every name, layer in family.layers {
+    if layer.parent is some(parent) { result.has(parent) and result[parent].has(name) }
+  }
+
+  claim every parent, names in result {
+    every name in names {
+      family.layers.has(name) and family.layers[name].parent == parent
+    }
+  }
+
+  var children = Map<Name, List<Name>>()
+  for name, layer in family.layers {
+    if layer.parent is some(parent) { children.get_or_insert(parent, []).push(name) }
+  }
+
+  children
+}
+
+// Returns the position of the file that already holds the most, or the first of those that tie.
+fn cheapest(contents: Table, files: [FileId]) -> Size {
+  require files.size > 0
+  claim result < files.size
+  claim every file in files {
+    copies(contents.extents, files[result]) <= copies(contents.extents, file)
+  }
+
+  var held = Map<FileId, Int>()
+  spec var stored = 0
+  for at, extent in contents.extents {
+    invariant every file: FileId {
+      (held.get(file) else 0) + copies(contents.extents[..at], file) == stored
+    }
+
+    if extent.source.content is :stored(_) {
+      spec stored += extent.end - extent.start
+      held.get_or_insert(extent.source.file, 0) += extent.end - extent.start
+    }
+  }
+
+  var best = 0
+  for position, file in files {
+    invariant every i in 0..position {
+      (held.get(files[i]) else 0) <= (held.get(files[best]) else 0)
+    }
+
+    if (held.get(file) else 0) > (held.get(files[best]) else 0) { best = position }
+  }
+
+  best
+}

@@ -1,0 +1,45 @@
+import ./extents { Content, Source }
+import ./geometry { Geometry }
+
+// A chain of top, middle and base, each with these clusters.
+fn chain(top: (Int, Int), middle: (Int, Int), base: (Int, Int), top_has: Content) -> Catalog {
+  var family = Catalog { geometry: Geometry { disk_size: 51200, cluster_size: 512 } }
+  add(edit family, "base", none, base, :stored(0))
+  add(edit family, "middle", "base", middle, :stored(0))
+  add(edit family, "top", "middle", top, top_has)
+  family
+}
+
+fn add(edit family: Catalog, name: Name, parent: Name?, range: (Int, Int), content: Content) {
+  family.create(name, parent)
+  edit layer = family.layer(name)
+  source = Source { file: layer.file, content }
+  layer.own.push(Extent { start: range.0, end: range.1, source })
+}
+
+fn keeper_of(family: Catalog) -> Text {
+  chosen = plan(family, family.chain("top"))
+  chosen.folded[chosen.keeper]
+}
+
+test "the layer that holds the most is kept" {
+  expect keeper_of(chain((0, 1), (1, 2), (2, 9), :stored(0))) == "base"
+  expect keeper_of(chain((0, 1), (1, 8), (8, 9), :stored(0))) == "middle"
+  expect keeper_of(chain((0, 7), (7, 8), (8, 9), :stored(0))) == "top"
+}
+
+test "hidden and zeroed clusters don't count, and a tie goes upward" {
+  expect keeper_of(chain((0, 2), (2, 9), (0, 10), :stored(0))) == "middle"
+  expect keeper_of(chain((0, 50), (50, 52), (0, 53), :zeroed)) == "middle"
+  expect keeper_of(chain((0, 3), (3, 6), (6, 9), :stored(0))) == "top"
+}
+
+test "a merge doesn't go down into a shared layer, or past one" {
+  var family = chain((0, 1), (1, 3), (3, 90), :stored(0))
+  family.create("on_top", "top")
+  expect keeper_of(family) == "base"
+  family.create("on_base", "base")
+  expect keeper_of(family) == "middle"
+  family.layer("on_base").parent = "middle"
+  expect keeper_of(family) == "top"
+}
