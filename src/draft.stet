@@ -53,6 +53,13 @@ pub fn Draft.zero(edit self, start: Cluster, end: Cluster) {
   @added.push(Extent { start, end, source: Source { file: @file, content: :zeroed } })
 }
 
+// Adds clusters that are in the layer's file already.
+pub fn Draft.keep(edit self, extent: Extent) {
+  require extent.source.file == @file
+
+  @added.push(extent)
+}
+
 // Makes the new data durable, and returns the table that points to it.
 pub fn Draft.finish(take self) -> Table {
   if @output is some(output) { output.sync() }

@@ -24,10 +24,22 @@ table Change | arguments: Str {
   overwrite  | "lab write top patch --at 100"
   first_data | "lab write side patch"
   zero       | "lab zero top --at 300 --length 1K"
+  merge      | "lab merge top --through base"
 }
 
 test "whatever fails, a change happens completely or not at all" with scenarios {
   in_family(() => check_all_or_nothing(each(Change.all).arguments, reads: reads))
+}
+
+test "whatever fails, a merge downward happens completely or not at all" with scenarios {
+  in_family(() => {
+    _ = vdisk("create tip --on top")
+    _ = vdisk("write tip --at 1s", "the tip")
+    _ = vdisk("write tip --at 5s", "the end")
+    _ = vdisk("merge side")
+    check_all_or_nothing("lab merge tip --through base", reads: ["lab list", "lab read tip"])
+    expect scenarios.read_file_bytes("lab/0.clusters") is not none  // That was the base's file.
+  })
 }
 
 test "whatever fails, a write from a pipe happens completely or not at all" with scenarios {

@@ -5,6 +5,7 @@ import ./amount { Amount }
 import ./catalog { Name }
 import ./disk
 import ./geometry { ClusterSize, DiskSize, Geometry }
+import ./merge
 import ./refusal { Refusal }
 import ./reports
 import ./store
@@ -21,6 +22,7 @@ type Command =
   | read(disk: Name, Part)                        // print a disk's bytes
   | zero(disk: Name, Range)                       // zero a range, which hides what's beneath it
   | map(disk: Name, Part)                         // show which layer supplies each range
+  | merge(disk: Name, Merge)                      // fold the layers beneath a disk into it
 
 data Shape {
   size: Amount,      // the size of every disk
@@ -45,9 +47,14 @@ data Range {
   length: Amount,                    // how much
 }
 
+data Merge {
+  through: Name?,  // the lowest layer to fold in (default: the parent)
+}
+
 Options is cli.Cli { folder as "FOLDER", command as "COMMAND" }
 Shape is cli.Cli { size as "--size BYTES", cluster as "--cluster BYTES" }
 Create is cli.Cli { on as "--on PARENT" }
+Merge is cli.Cli { through as "--through LAYER" }
 Position is cli.Cli { at as "--at BYTES" }
 Range is cli.Cli { at as "--at BYTES", length as "--length BYTES" }
 Part is cli.Cli { at as "--at BYTES", length as "--length BYTES" }
@@ -85,6 +92,13 @@ fn run(options: Options) {
     :map(name, part) => {
       family = store.load(folder)
       print(reports.map(family, name, family.geometry.span(part.at.bytes, part.length?.bytes)))
+    }
+    :merge(name, reach) => {
+      merged = store.change(folder, (edit family) => {
+        merge.merge(folder, edit family, name, reach.through)
+      })
+
+      print(reports.merge_summary(name, merged))
     }
   }
 }

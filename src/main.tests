@@ -151,3 +151,71 @@ test "space is reused and given back, and other files are left alone" with scena
     expect file_size("notes") == 1 and file_size("07.clusters") == 1
   })
 }
+
+// Makes a disk, and fills some of its clusters with the first letter of its name.
+fn add_disk(name: Str, parent: Str?, first: Int, count: Size) {
+  _ = vdisk(if parent is some(beneath) { "create {name} --on {beneath}" } else { "create {name}" })
+  _ = vdisk("write {name} --at {first}K", name[..1].repeat(count * 1024))
+}
+
+// Runs a command, checks that these disks read as they did, and returns what it printed.
+fn leaving_alone(disks: [Text], arguments: Str) -> Text {
+  before = disks.map(name => vdisk("read {name}"))
+  printed = vdisk(arguments)
+  expect disks.map(name => vdisk("read {name}")) == before
+  printed
+}
+
+test "a small layer is merged down into a large parent" with scenarios {
+  in_lab(() => {
+    add_disk("base", none, 0, 8)
+    add_disk("top", "base", 2, 1)
+    add_disk("child", "top", 5, 1)
+    expect leaving_alone(["top", "child"], "merge top")
+      == "merged top down into base, and copied 1 cluster instead of 7\n"
+        + "the result is named top\nremoved: base\n"
+    expect listed() == ["top - 8 0", "child top 1 0"]
+    expect file_size("0.clusters") == 9 * 1024 and file_size("1.clusters") is none
+  })
+}
+
+test "a small parent is merged up into a large layer" with scenarios {
+  in_lab(() => {
+    add_disk("base", none, 0, 3)
+    add_disk("top", "base", 2, 6)
+    expect leaving_alone(["top"], "merge top")
+      == "merged up into top, and copied 2 clusters\nremoved: base\n"
+    expect listed() == ["top - 8 0"] and file_size("0.clusters") is none
+  })
+}
+
+test "a shared parent is left as it is, though that copies more" with scenarios {
+  in_lab(() => {
+    add_disk("base", none, 0, 8)
+    add_disk("top", "base", 2, 1)
+    add_disk("side", "base", 3, 1)
+    before = scenarios.read_file_bytes("lab/0.clusters")
+    expect leaving_alone(["base", "top", "side"], "merge top")
+      == "merged up into top, and copied 7 clusters\nkept for other layers: base\n"
+    expect listed() == ["base - 8 0", "side base 1 0", "top - 8 0"]
+    expect scenarios.read_file_bytes("lab/0.clusters") == before
+  })
+}
+
+test "a chain is folded into its fullest layer, and zeroed clusters stay hidden" with scenarios {
+  in_lab(() => {
+    add_disk("base", none, 0, 8)
+    add_disk("low", "base", 0, 1)
+    _ = vdisk("zero low --at 7K --length 1K")
+    add_disk("middle", "low", 1, 4)
+    add_disk("top", "middle", 5, 1)
+    _ = vdisk("zero top --at 2K --length 1K")
+    expect leaving_alone(["top", "base"], "merge top --through low")
+      == "merged top down into middle, and copied 2 clusters instead of 4\n"
+        + "the result is named top\nremoved: middle low\n"
+    expect listed() == ["base - 8 0", "top base 5 2"]
+    expect_refusal("merge base", "the disk base is a base, so there's nothing to merge it with")
+    expect_refusal("merge top --through top", "the disk top isn't beneath top")
+    expect_refusal("merge top --through low", "there's no disk named low")
+  })
+}

@@ -7,6 +7,8 @@ pub type Refusal =
   | name_taken(Text)
   | has_dependent(disk: Text, dependent: Text)
   | past_end(disk_size: Int)
+  | is_base(Text)
+  | not_beneath(layer: Text, disk: Text)
 
 pub Refusal is Shown {
   fn text(self) -> LogLine {
@@ -18,6 +20,8 @@ pub Refusal is Shown {
       :has_dependent(disk, dependent) =>
         "the disk {disk} has to stay as it is, since {dependent} depends on it"
       :past_end(disk_size) => "that goes past the end of the disk, which has {disk_size} bytes"
+      :is_base(disk) => "the disk {disk} is a base, so there's nothing to merge it with"
+      :not_beneath(layer, disk) => "the disk {layer} isn't beneath {disk}"
     }
   }
 }

@@ -4,6 +4,7 @@ import ./catalog { Catalog, Name }
 import ./disk
 import ./extents { FileId }
 import ./geometry { Span }
+import ./merge { Merged }
 
 // A row for each disk, with how many clusters the layer itself stores and has zeroed.
 pub fn listing(family: Catalog) -> Text {
@@ -69,3 +70,21 @@ fn ranges(family: Catalog, name: Name, span: Span) -> List<Range> {
 
   found
 }
+
+pub fn merge_summary(name: Name, merged: Merged) -> Text {
+  var summary = if merged.down_into is some(keeper) {
+    "merged {name} down into {keeper}, and copied {clusters(merged.copied)}"
+      + " instead of {merged.upward_cost}\nthe result is named {name}\n"
+  } else {
+    "merged up into {name}, and copied {clusters(merged.copied)}\n"
+  }
+
+  if not merged.removed.is_empty() { summary.add("removed: {merged.removed.join(" ")}\n") }
+  if not merged.kept.is_empty() {
+    summary.add("kept for other layers: {merged.kept.join(" ")}\n")
+  }
+
+  summary
+}
+
+fn clusters(count: Int) -> Text { "{count} {if count == 1 { "cluster" } else { "clusters" }}" }
