@@ -25,6 +25,7 @@ table Change | arguments: Str {
   first_data | "lab write side patch"
   zero       | "lab zero top --at 300 --length 1K"
   merge      | "lab merge top --through base"
+  detach     | "lab detach top"
 }
 
 test "whatever fails, a change happens completely or not at all" with scenarios {

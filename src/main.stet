@@ -6,6 +6,7 @@ import ./catalog { Name }
 import ./disk
 import ./geometry { ClusterSize, DiskSize, Geometry }
 import ./merge
+import ./rebase
 import ./refusal { Refusal }
 import ./reports
 import ./store
@@ -23,6 +24,8 @@ type Command =
   | zero(disk: Name, Range)                       // zero a range, which hides what's beneath it
   | map(disk: Name, Part)                         // show which layer supplies each range
   | merge(disk: Name, Merge)                      // fold the layers beneath a disk into it
+  | rebase(disk: Name, Rebase)                    // move a disk onto another parent
+  | detach(disk: Name)                            // make a disk a base of its own
 
 data Shape {
   size: Amount,      // the size of every disk
@@ -51,10 +54,15 @@ data Merge {
   through: Name?,  // the lowest layer to fold in (default: the parent)
 }
 
+data Rebase {
+  onto: Name,  // the new parent
+}
+
 Options is cli.Cli { folder as "FOLDER", command as "COMMAND" }
 Shape is cli.Cli { size as "--size BYTES", cluster as "--cluster BYTES" }
 Create is cli.Cli { on as "--on PARENT" }
 Merge is cli.Cli { through as "--through LAYER" }
+Rebase is cli.Cli { onto as "--onto PARENT" }
 Position is cli.Cli { at as "--at BYTES" }
 Range is cli.Cli { at as "--at BYTES", length as "--length BYTES" }
 Part is cli.Cli { at as "--at BYTES", length as "--length BYTES" }
@@ -100,7 +108,14 @@ fn run(options: Options) {
 
       print(reports.merge_summary(name, merged))
     }
+    :rebase(name, target) => move_onto(folder, name, target.onto)
+    :detach(name) => move_onto(folder, name, none)
   }
+}
+
+fn move_onto(folder: Path, name: Name, parent: Name?) {
+  rebased = store.change(folder, (edit family) => rebase.rebase(folder, edit family, name, parent))
+  print(reports.rebase_summary(name, parent, rebased))
 }
 
 fn print(text: Str) { io.with_stdout(add => add(text)) }

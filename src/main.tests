@@ -219,3 +219,40 @@ test "a chain is folded into its fullest layer, and zeroed clusters stay hidden"
     expect_refusal("merge top --through low", "there's no disk named low")
   })
 }
+
+test "a new base changes nothing that the disk or its layers read" with scenarios {
+  in_lab(() => {
+    add_disk("old", none, 0, 4)
+    add_disk("new", none, 2, 4)
+    add_disk("top", "old", 0, 1)
+    add_disk("child", "top", 7, 1)
+    all_disks: List<Text> = ["old", "new", "top", "child"]
+    expect leaving_alone(all_disks, "rebase top --onto new")
+      == "moved top onto new, copied 3 clusters and zeroed 2\n"
+    expect mapped("top") == ["0 4096 data top", "4096 2048 zeroed top", "6144 2048 empty -"]
+    expect leaving_alone(all_disks, "detach child")
+      == "detached child, copied 4 clusters and zeroed 0\n"
+    expect listed() == ["old - 4 0", "new - 4 0", "top new 4 2", "child - 5 0"]
+  })
+}
+
+test "a rebase copies only the clusters whose bytes differ" with scenarios {
+  in_lab(() => {
+    add_disk("base", none, 0, 8)
+    add_disk("base2", none, 0, 8)
+    _ = vdisk("write base2 --at 3000", "patched")
+    add_disk("top", "base", 0, 1)
+    expect leaving_alone(["top"], "rebase top --onto base2")
+      == "moved top onto base2, copied 1 cluster and zeroed 0\n"
+  })
+}
+
+test "no disk can stand on itself" with scenarios {
+  in_lab(() => {
+    add_disk("base", none, 0, 1)
+    add_disk("top", "base", 1, 1)
+    expect_refusal("rebase base --onto top", "on top, the disk base would stand on itself")
+    expect_refusal("rebase top --onto top", "on top, the disk top would stand on itself")
+    expect_refusal("rebase top --onto other", "there's no disk named other")
+  })
+}

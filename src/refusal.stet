@@ -9,6 +9,7 @@ pub type Refusal =
   | past_end(disk_size: Int)
   | is_base(Text)
   | not_beneath(layer: Text, disk: Text)
+  | would_loop(disk: Text, parent: Text)
 
 pub Refusal is Shown {
   fn text(self) -> LogLine {
@@ -22,6 +23,7 @@ pub Refusal is Shown {
       :past_end(disk_size) => "that goes past the end of the disk, which has {disk_size} bytes"
       :is_base(disk) => "the disk {disk} is a base, so there's nothing to merge it with"
       :not_beneath(layer, disk) => "the disk {layer} isn't beneath {disk}"
+      :would_loop(disk, parent) => "on {parent}, the disk {disk} would stand on itself"
     }
   }
 }

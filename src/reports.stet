@@ -5,6 +5,7 @@ import ./disk
 import ./extents { FileId }
 import ./geometry { Span }
 import ./merge { Merged }
+import ./rebase { Rebased }
 
 // A row for each disk, with how many clusters the layer itself stores and has zeroed.
 pub fn listing(family: Catalog) -> Text {
@@ -85,6 +86,11 @@ pub fn merge_summary(name: Name, merged: Merged) -> Text {
   }
 
   summary
+}
+
+pub fn rebase_summary(name: Name, parent: Name?, rebased: Rebased) -> Text {
+  outcome = if parent is some(beneath) { "moved {name} onto {beneath}" } else { "detached {name}" }
+  "{outcome}, copied {clusters(rebased.copied)} and zeroed {rebased.zeroed}\n"
 }
 
 fn clusters(count: Int) -> Text { "{count} {if count == 1 { "cluster" } else { "clusters" }}" }

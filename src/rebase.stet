@@ -1,0 +1,122 @@
+// Moves a layer onto another parent, or off any, and keeps what it reads.
+import ./catalog { Catalog, Name }
+import ./data_files { DataFiles }
+import ./draft { Draft }
+import ./extents { Cluster, Extent, FileId, Source, Table, cluster_limit, source_at }
+import ./refusal { Refusal }
+
+// The clusters that the layer had to take on.
+pub data Rebased { copied: Int, zeroed: Int }
+
+pub fn rebase(folder: Path, edit family: Catalog, name: Name, parent: Name?) -> Rebased {
+  var new_chain: List<Name> = [name]
+  if parent is some(beneath) {
+    new_chain.append(family.chain(beneath))
+    if new_chain[1..].has(name) { fail Refusal.would_loop(name, beneath) }
+  }
+
+  count = family.geometry.cluster_count()
+  before = family.view(family.chain(name), 0, count)
+  after = family.view(new_chain, 0, count)
+
+  edit layer = family.layer(name)
+  var files = DataFiles(folder, family.geometry)
+  var changes = Draft(folder, files.geometry.cluster_size, layer)
+  var rebased = Rebased { copied: 0, zeroed: 0 }
+  for extent in repairs(before, after, layer.file).extents {
+    if extent.source.content is :zeroed {
+      changes.zero(extent.start, extent.end)
+      rebased.zeroed += extent.end - extent.start
+    } else {
+      rebased.copied += copy_differing(edit files, before, after, extent, edit changes)
+    }
+  }
+
+  layer.own = extents.overlay((take changes).finish(), layer.own)
+  layer.parent = parent
+  rebased
+}
+
+// Returns what has to be laid over `after` for it to read as `before` does. `file` is the layer's.
+fn repairs(before: Table, after: Table, file: FileId) -> Table {
+  claim every cluster in 0..cluster_limit {
+    reads_alike(
+      source_at(result.extents, cluster) else source_at(after.extents, cluster),
+      source_at(before.extents, cluster),
+    )
+  }
+
+  // What the two chains share is never copied.
+  claim every cluster in 0..cluster_limit {
+    if reads_alike(source_at(before.extents, cluster), source_at(after.extents, cluster)) {
+      source_at(result.extents, cluster) is none
+    }
+  }
+
+  var needed = Table.new(), at: Cluster = 0, next_before: Size = 0, next_after: Size = 0
+  while at < cluster_limit {
+    invariant needed.end() <= at
+      and before.is_past(next_before, at)
+      and after.is_past(next_after, at)
+    invariant every cluster in 0..cluster_limit {
+      source_at(needed.extents, cluster)
+        == if cluster < at {
+          repair(source_at(before.extents, cluster), source_at(after.extents, cluster), file)
+        } else {
+          none
+        }
+    }
+
+    was = before.stretch(edit next_before, at)
+    now = after.stretch(edit next_after, at)
+    end = min(was.end, now.end)
+    if repair(was.source, now.source, file) is some(source) {
+      needed.push(Extent { start: at, end, source })
+    }
+
+    at = end
+  }
+
+  needed
+}
+
+fn repair(was: Source?, now: Source?, file: FileId) -> Source? {
+  if was == now { return none }
+  if was?.content is some(:stored(_)) { return was }
+  if now?.content is some(:stored(_)) { Source { file, content: :zeroed } } else { none }
+}
+
+// Whether a cluster is sure to have the same bytes from either source: the same slot, or zeros.
+spec fn reads_alike(a: Source?, b: Source?) -> Bool { a == b or (is_blank(a) and is_blank(b)) }
+
+spec fn is_blank(source: Source?) -> Bool { source is none or source?.content is some(:zeroed) }
+
+// Copies the extent's clusters from `before`, and returns how many. Those that have the same bytes
+// in `after` are left out, so moving onto a near copy of the old base takes little room.
+fn copy_differing(
+  edit files: DataFiles,
+  before: Table,
+  after: Table,
+  extent: Extent,
+  edit changes: Draft,
+) -> Int {
+  size = files.geometry.cluster_size
+  batch = min(files.geometry.batch_size() / size, extent.end - extent.start)
+  var was = List.filled(batch * size, u8(0)), now = List.filled(batch * size, u8(0)), copied = 0
+  for first in extent.start..extent.end by batch {
+    count = min(batch, extent.end - first)
+    files.read(before, first * size, edit was[..count * size])
+    files.read(after, first * size, edit now[..count * size])
+
+    var start = 0
+    while start < count {
+      var end = start
+      while end < count and was[end * size..][..size] != now[end * size..][..size] { end += 1 }
+      changes.put(first + start, was[start * size..end * size])
+      copied += end - start
+      start = end + 1
+    }
+  }
+
+  copied
+}
