@@ -37,6 +37,21 @@ pub fn Catalog.create(edit self, name: Name, parent: Name?) {
   @layers[name] = Layer { file, parent, own: Table.new() }
 }
 
+// Only a disk that nothing stands on may be written or removed, as that would spoil its layers.
+pub fn Catalog.check_changeable(self, name: Name) {
+  claim succeeds == (@layers.has(name) and every _, layer in @layers { layer.parent != name })
+
+  if not @layers.has(name) { fail Refusal.no_such_disk(name) }
+  for child, layer in @layers {
+    if layer.parent == name { fail Refusal.has_dependent(name, child) }
+  }
+}
+
+pub fn Catalog.remove(edit self, name: Name) {
+  @check_changeable(name)
+  @layers.retain((each_name, _) => each_name != name)
+}
+
 // Returns the disk and all that it stands on, from the top down.
 pub fn Catalog.chain(self, name: Name) -> List<Name> {
   claim if succeeds { @is_descent(result) and result[0] == name }
@@ -58,11 +73,6 @@ pub spec fn Catalog.is_descent(self, names: [Name]) -> Bool {
 // one binary search in each layer, and after that a read's cost doesn't depend on the depth.
 pub fn Catalog.view(self, names: [Name], start: Cluster, end: Cluster) -> Table {
   extents.flatten(names.map(name => @layers[name].own.window(start, end)))
-}
-
-// Returns the disks that stand directly on this one.
-pub fn Catalog.children(self, name: Name) -> List<Name> {
-  @layers.filter_map((child, layer) => if layer.parent == name { child } else { none })
 }
 
 // Returns the names so that each disk is followed by all that stand on it. It leaves out any that

@@ -5,7 +5,6 @@ import ./data_files { DataFiles }
 import ./draft { Draft }
 import ./extents { Table }
 import ./geometry { Offset, Span }
-import ./refusal { Refusal }
 import ./store
 
 // Returns where the disk's clusters come from, for those that the span touches.
@@ -26,7 +25,7 @@ pub fn spooled(folder: Path, name: Name, start: Offset, take input: io.Reader) -
 
   // `write` checks again under the lock. This is so that a mistake is reported at once.
   family = store.load(folder)
-  check_writable(family, name)
+  family.check_changeable(name)
 
   spool = store.scratch_file(folder)
   var size = 0
@@ -107,14 +106,8 @@ fn patched_cluster(folder: Path, family: Catalog, name: Name, at: Offset, data: 
   cluster
 }
 
-// A write to a parent would show through in the layers that stand on it.
-fn check_writable(family: Catalog, name: Name) {
-  if not family.layers.has(name) { fail Refusal.no_such_disk(name) }
-  if family.children(name).first() is some(child) { fail Refusal.has_dependent(name, child) }
-}
-
 fn begin(folder: Path, family: Catalog, name: Name) -> Draft {
-  check_writable(family, name)
+  family.check_changeable(name)
   Draft(folder, family.geometry.cluster_size, family.layer(name))
 }
 

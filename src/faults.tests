@@ -47,6 +47,10 @@ test "whatever fails, a write from a pipe happens completely or not at all" with
   in_family(() => check_all_or_nothing("lab write top --at 1s", "p".repeat(600), reads))
 }
 
+test "whatever fails, a disk is removed completely or not at all" with scenarios {
+  in_family(() => check_all_or_nothing("lab remove top", reads: reads))
+}
+
 test "whatever fails, init can be run again" with scenarios {
   scenarios.run(main.main, autostart: false, () => {
     check_all_or_nothing("lab init --size 1M", reads: ["lab list"])

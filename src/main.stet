@@ -26,6 +26,7 @@ type Command =
   | merge(disk: Name, Merge)                      // fold the layers beneath a disk into it
   | rebase(disk: Name, Rebase)                    // move a disk onto another parent
   | detach(disk: Name)                            // make a disk a base of its own
+  | remove(disk: Name)                            // delete a disk that nothing stands on
 
 data Shape {
   size: Amount,      // the size of every disk
@@ -110,6 +111,7 @@ fn run(options: Options) {
     }
     :rebase(name, target) => move_onto(folder, name, target.onto)
     :detach(name) => move_onto(folder, name, none)
+    :remove(name) => store.change(folder, (edit family) => family.remove(name))
   }
 }
 

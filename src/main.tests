@@ -256,3 +256,14 @@ test "no disk can stand on itself" with scenarios {
     expect_refusal("rebase top --onto other", "there's no disk named other")
   })
 }
+
+test "only a disk that nothing stands on can be removed" with scenarios {
+  in_lab(() => {
+    add_disk("base", none, 0, 1)
+    add_disk("top", "base", 1, 1)
+    expect_refusal("remove base", "the disk base has to stay as it is, since top depends on it")
+    _ = leaving_alone(["base"], "remove top")
+    expect listed() == ["base - 1 0"] and file_size("1.clusters") is none
+    expect_refusal("remove top", "there's no disk named top")
+  })
+}
