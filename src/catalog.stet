@@ -1,7 +1,7 @@
 // A family's disks: what each stands on, and which clusters it has. It's everything but the data.
 import bytes { Bytes }
 import crc
-import ./extents { Cluster, Extent, FileId, Table }
+import ./extents { Cluster, Extent, FileId, Source, Table, source_at }
 import ./geometry { Geometry }
 import ./refusal { Refusal }
 
@@ -72,7 +72,37 @@ pub spec fn Catalog.is_descent(self, names: [Name]) -> Bool {
 // Returns where the clusters from `start` to `end` come from, in these layers, top first. It takes
 // one binary search in each layer, and after that a read's cost doesn't depend on the depth.
 pub fn Catalog.view(self, names: [Name], start: Cluster, end: Cluster) -> Table {
-  extents.flatten(names.map(name => @layers[name].own.window(start, end)))
+  claim every cluster in start..end {
+    source_at(result.extents, cluster) == @supplier(names, cluster)
+  }
+
+  windows = names.map(name => @layers[name].own.window(start, end))
+  prove every cluster in start..end {
+    extents.nearest(windows, cluster) == @supplier(names, cluster)
+  } by {
+    windows_agree(self, names, windows, cluster)
+  }
+
+  extents.flatten(windows)
+}
+
+// The source of a cluster in the first of these layers that has it, whether stored or zeroed.
+pub spec fn Catalog.supplier(self, names: [Name], cluster: Int) -> Source? {
+  top = names.first() else return none
+  layer = @layers.get(top) else return none
+  source_at(layer.own.extents, cluster) else @supplier(names[1..], cluster)
+}
+
+proof fn windows_agree(family: Catalog, names: [Name], windows: [Table], cluster: Int) {
+  require windows.size == names.size
+  require every i in 0..names.size {
+    family.layers.get(names[i]) is some(layer)
+      and source_at(windows[i].extents, cluster) == source_at(layer.own.extents, cluster)
+  }
+
+  claim extents.nearest(windows, cluster) == family.supplier(names, cluster)
+
+  if names.size > 0 { windows_agree(family, names[1..], windows[1..], cluster) }
 }
 
 // Returns the names so that each disk is followed by all that stand on it. It leaves out any that
