@@ -71,3 +71,7 @@ test "a read sees all of a change or none of it" with scenarios {
     }
   })
 }
+
+test "a data file isn't removed under a read" with scenarios {
+  in_family(() => check_concurrent("lab read top", "lab zero top --length 3K", reads))
+}

@@ -76,6 +76,9 @@ pub fn inspect<E>(folder: Path, work: fn(Catalog) fails E) {
 // Every command that changes a family goes through here. Saving the catalog is the one step that
 // makes its change take effect.
 pub fn change<T: Owned, E>(folder: Path, work: fn(edit Catalog) -> T fails E) -> T {
+  // A change is only ever built on a catalog that's durable.
+  claim before save(_, _) { io.sync returned _ }
+
   _lock = lock(folder, shared: false)
   var family = load_durable(folder)
   outcome = work(edit family) catch e {
