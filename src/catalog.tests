@@ -1,3 +1,4 @@
+import tasks
 import ./extents { Source }
 
 fn sample() -> Catalog {
@@ -63,4 +64,24 @@ test "a catalog that makes no sense is refused, even with the right checksum" {
   }
 
   expect decode(catalog.encode()) is none
+}
+
+// Looking through the chain for each cluster would take over a billion steps.
+test "a view through 50,000 layers is quick" {
+  depth = 50_000
+  var catalog = Catalog { geometry: Geometry { disk_size: depth * 512, cluster_size: 512 } }
+  for file in 0..depth {
+    var own = Table.new()
+    own.push(stored(file, file + 1, file, shift: -file))
+    parent: Name? = if file > 0 { "layer{file - 1}" } else { none }
+    catalog.layers["layer{file}"] = Layer { file, parent, own }
+  }
+
+  saved = catalog.encode()
+  files = tasks.isolated(limits: tasks.Limits { cpu: :total(5s) }, () => {
+    loaded = decode(saved) else panic("the catalog doesn't read back")
+    loaded.view(loaded.chain("layer{depth - 1}"), 0, depth).extents.map(e => e.source.file)
+  })
+
+  expect files == List.filled_by(depth, cluster => cluster)
 }

@@ -1,0 +1,71 @@
+#!/bin/sh
+# Tries the built program, $PROGRAM, on data of many batches, a deep chain and the largest disk.
+set -eu
+
+vdisk() { "$PROGRAM" "$lab" "$@"; }
+
+# Writes a file at an offset, both to a disk and to the plain file `expected`.
+write_both() {
+  vdisk write "$1" "$2" --at "$3"
+  dd if="$2" of=expected bs=1M seek="$3" oflag=seek_bytes conv=notrunc status=none
+}
+
+check() { vdisk read "$1" | cmp - expected; }
+
+head -c 30000000 /dev/urandom > first
+head -c 9000001 /dev/urandom > second
+head -c 5000003 /dev/zero > zeros
+
+# The clusters are smaller than a batch, no divisor of one, and larger than one.
+for cluster in 64K 3s 1M; do
+  lab=wide-$cluster
+  rm -f expected
+  truncate -s 32M expected
+  vdisk init --size 32M --cluster $cluster
+  vdisk create base
+  write_both base first 7
+  vdisk create other
+  vdisk write other first --at 7
+  vdisk write other second --at 24000000
+  vdisk create middle --on base
+  write_both middle second 1234567
+  write_both middle second 3000001
+  vdisk create top --on middle
+  write_both top zeros 9999999
+  check top
+  vdisk rebase middle --onto other > /dev/null
+  check top
+  vdisk merge top --through other | grep -q 'down into'
+  check top
+  rm -r "$lab"
+done
+
+# The chain has more layers than the program may have open files.
+lab=deep
+head -c 4194304 first > expected
+vdisk init --size 4M --cluster 4K
+vdisk create d0
+vdisk write d0 expected
+for depth in $(seq 400); do
+  vdisk create "d$depth" --on "d$((depth - 1))"
+  echo "layer $depth" > note
+  write_both "d$depth" note $((depth * 7919 % 1024 * 4096 + depth))
+done
+ulimit -n 200
+check d400
+[ "$(vdisk map d400 | grep -cv -e ' d0$' -e LAYER)" -eq 400 ]
+vdisk merge d400 --through d0 | grep -q 'down into d0, and copied 400 clusters'
+check d400
+[ "$(ls deep | wc -l)" -eq 2 ]
+
+# The work depends on the data, and not on the size of the disk.
+lab=huge
+end=$(((1 << 60) - 5))
+vdisk init --size 1E --cluster 3s
+vdisk create base
+printf hello | vdisk write base --at $end
+vdisk create top --on base
+vdisk zero top --at 1 --length 1023P
+vdisk detach top > /dev/null
+[ "$(vdisk read top --at $end)" = hello ]
+[ "$(vdisk map top | wc -l)" -eq 4 ]
