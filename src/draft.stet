@@ -66,8 +66,16 @@ pub fn Draft.finish(take self) -> Table {
   take @added
 }
 
+// Writing past the end of a file that was cut short would turn its lost clusters into zeros.
+fn Draft.open(self) -> io.File {
+  output = io.open_to_write(@path)
+  slot_count = output.size() / @cluster_size
+  if @free.used.any(used => used.end > slot_count) { fail store.Damage.short_file(@file) }
+  output
+}
+
 fn Draft.write(edit self, first: Cluster, data: [u8]) {
-  if @output is none { @output = io.open_to_write(@path) }
+  if @output is none { @output = @open() }
   output = @output else panic("the file was just opened")
 
   var cluster = first, rest = data

@@ -91,8 +91,16 @@ test "a data file that was cut short exits with 3" with scenarios {
     _ = vdisk("create base")
     _ = vdisk("write base", "data")
     write_file("lab/0.clusters", "da")
-    expect run_command("lab read base")
-      == CommandResult { exit_code: 3, stderr: "vdisk: the data file 0.clusters is too short\n" }
+    damaged = CommandResult {
+      exit_code: 3,
+      stderr: "vdisk: the data file 0.clusters is too short\n",
+    }
+
+    expect run_command("lab read base") == damaged
+
+    // A write further on mustn't cover up the loss.
+    expect run_command("lab write base --at 1K", "more") == damaged
+    expect run_command("lab read base") == damaged
   })
 }
 
