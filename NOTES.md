@@ -22,3 +22,21 @@ SPEC.md is a brief, so these were decided here. Each could go another way.
 6. A command happens completely or not at all, even if it's killed, the power fails or another
    command runs at the same time.
 7. Reads stay quick through deep chains.
+
+## Other rules
+- A disk is whole sectors, up to 1E. A cluster is whole sectors, up to 64M, and needn't divide the
+  disk's size.
+- A name is one printable word that doesn't start with a dash.
+- Reads and writes may start and end at any byte. One that goes past the end is refused whole.
+- A cluster that's written as all zeros counts as zeroed, and takes no room.
+- A merge's cost is the stored clusters that it copies. Hidden and zeroed ones are free. A tie goes
+  to the higher layer, so upward if that's one of them.
+- A rebase compares bytes, and leaves out clusters that are the same on the new parent. It zeroes
+  those that only the new parent has. A disk can't be moved onto itself or onto a layer above it.
+- Overwritten data keeps its room until the change is saved, so a layer's file can reach twice the
+  disk's size. Freed room is reused, but it's only given back when it's at the end of the file.
+- Piped input is first saved in the family's folder, so it needs that much room again.
+- Changes wait for each other and for running reads. `list` and `map` never wait.
+- A merge or a rebase prints its summary after it's saved, so it stands even if that output is lost.
+- In a family's folder, files named like `7.clusters` or `.incoming-…` are removed if no layer uses
+  them. Other files are left alone.
