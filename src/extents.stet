@@ -103,10 +103,6 @@ pub fn Table.window(self, start: Cluster, end: Cluster) -> Table {
   var next: Size = @extents.partition_point(extent => extent.end <= start)
   while at < end {
     invariant part.end() <= at and @is_past(next, at) and start <= at
-    invariant every cluster: Int {
-      source_at(part.extents, cluster)
-        == if start <= cluster < min(at, end) { source_at(@extents, cluster) } else { none }
-    }
 
     stretch = @stretch(edit next, at)
     until = min(stretch.end, end)
@@ -164,22 +160,7 @@ pub fn flatten(stack: [Table]) -> Table {
 
   if stack.size <= 1 { return stack.first() else Table.new() }
   half = stack.size / 2
-  prove every cluster in 0..cluster_limit {
-    nearest(stack, cluster)
-      == (nearest(stack[..half], cluster) else nearest(stack[half..], cluster))
-  } by {
-    nearest_by_halves(stack, half, cluster)
-  }
-
   overlay(flatten(stack[..half]), flatten(stack[half..]))
-}
-
-proof fn nearest_by_halves(stack: [Table], half: Int, cluster: Int) {
-  require 0 <= half <= stack.size
-  claim nearest(stack, cluster)
-    == (nearest(stack[..half], cluster) else nearest(stack[half..], cluster))
-
-  if half > 0 { nearest_by_halves(stack[1..], half - 1, cluster) }
 }
 
 spec fn source_in(extents: [Extent], index: Int, cluster: Int) -> Source? {

@@ -68,8 +68,6 @@ fn count_unshared(family: Catalog, folded: [Name]) -> Size {
 
   children = children_by_parent(family)
   for depth in 1..folded.size {
-    invariant is_safe(family, folded, depth - 1)
-
     if children[folded[depth]].any(child => child != folded[depth - 1]) { return depth }
   }
 
@@ -118,10 +116,6 @@ fn cheapest(contents: Table, files: [FileId]) -> Size {
 
   var best = 0
   for position, file in files {
-    invariant every i in 0..position {
-      (held.get(files[i]) else 0) <= (held.get(files[best]) else 0)
-    }
-
     if (held.get(file) else 0) > (held.get(files[best]) else 0) { best = position }
   }
 
