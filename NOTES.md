@@ -29,8 +29,8 @@ SPEC.md is a brief, so these were decided here. Each could go another way.
 - A name is one printable word that doesn't start with a dash.
 - Reads and writes may start and end at any byte. One that goes past the end is refused whole.
 - A cluster that's written as all zeros counts as zeroed, and takes no room.
-- A merge's cost is the stored clusters that it copies. Hidden and zeroed ones are free. A tie goes
-  to the higher layer, so upward if that's one of them.
+- A merge's cost is the stored clusters that it copies. Hidden and zeroed ones are free. In a tie, the
+  higher layer's file is kept.
 - A rebase compares bytes, and leaves out clusters that are the same on the new parent. It zeroes
   those that only the new parent has. A disk can't be moved onto itself or onto a layer above it.
 - Overwritten data keeps its room until the change is saved, so a layer's file can reach twice the

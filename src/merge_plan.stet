@@ -17,6 +17,12 @@ pub fn plan(family: Catalog, take folded: List<Name>) -> Plan {
   proved require family.is_descent(folded)
   claim result.folded == old folded and result.keeper < result.unshared <= result.folded.size
 
+  // The merged layer has each cluster that the folded ones supplied, even a zeroed one, and no
+  // more.
+  claim every cluster in 0..family.geometry.cluster_count() {
+    extents.source_at(result.contents.extents, cluster) == family.supplier(result.folded, cluster)
+  }
+
   // The layers that may be written to or removed are just those that are safe.
   claim every depth in 0..result.folded.size {
     (depth < result.unshared) == is_safe(family, result.folded, depth)
