@@ -56,5 +56,5 @@ fn DataFiles.read_stored(edit self, file: FileId, at: Int, edit into: [u8]) {
     @open[file] = io.open(store.data_path(@folder, file))
   }
 
-  if @open[file].read_at(at, edit into) < into.size { fail store.Damage.short_file(file) }
+  if @open[file].read_at(at, edit into) < into.size { fail store.short_file(file) }
 }

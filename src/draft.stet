@@ -70,7 +70,7 @@ pub fn Draft.finish(take self) -> Table {
 fn Draft.open(self) -> io.File {
   output = io.open_to_write(@path)
   slot_count = output.size() / @cluster_size
-  if @free.used.any(used => used.end > slot_count) { fail store.Damage.short_file(@file) }
+  if @free.used.any(used => used.end > slot_count) { fail store.short_file(@file) }
   output
 }
 

@@ -3,6 +3,7 @@ import cli
 import io
 import ./amount { Amount }
 import ./catalog { Name }
+import ./damage { Damage }
 import ./disk
 import ./geometry { ClusterSize, DiskSize, Geometry }
 import ./merge
@@ -127,7 +128,7 @@ fn main() -> u8 {
     return match failure {
       Refusal(reason) => io.report(1, "vdisk: {reason}")
       cli.Error(mistake) => cli.report(mistake)
-      store.Damage(damage) => io.report(3, "vdisk: {damage}")
+      Damage(damage) => io.report(3, "vdisk: {damage}")
       io.Error(cause) => io.report(3, "vdisk: {cause}")
     }
   }

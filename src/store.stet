@@ -3,21 +3,13 @@
 import codec
 import io
 import ./catalog { Catalog }
+import ./damage { Damage }
 import ./extents { FileId }
 import ./geometry { Geometry }
 import ./refusal { Refusal }
 import ./slots
 
-pub type Damage = bad_catalog | short_file(FileId)
-
-pub Damage is Shown {
-  fn text(self) -> LogLine {
-    match self {
-      :bad_catalog => "the catalog is damaged"
-      :short_file(file) => "the data file {data_name(file)} is too short"
-    }
-  }
-}
+pub fn short_file(file: FileId) -> Damage { :short_file(data_name(file)) }
 
 fn data_name(file: FileId) -> Text { "{file}.clusters" }
 
