@@ -1,8 +1,13 @@
 // A family's disks: what each stands on, and which clusters it has. It's everything but the data.
-import bytes { Bytes }
+//
+// Every command loads the catalog, so that has to be quick. The names and the packed tables stay in
+// the bytes that were read, and a layer is known by its position.
 import crc
-import ./extents { Cluster, Extent, FileId, Source, Table, source_at }
-import ./geometry { Geometry }
+import leb128
+import ./damage { Damage }
+import ./extents { Cluster, FileId, Table }
+import ./geometry { ClusterSize, DiskSize, Geometry }
+import ./packed { Packed, number }
 import ./refusal { Refusal }
 
 // A name is one word of the output, where "-" stands for no disk.
@@ -15,139 +20,287 @@ fn is_name(text: Str) -> Bool {
     and text.chars.all(c => not c.is_space() and not c.is_unsafe_to_print())
 }
 
+// A part of the catalog's bytes.
+pub data Piece { start: Size, end: Size }
+
 // A base is a layer with no parent. `own` has the clusters that the layer itself supplies.
-pub data Layer { file: FileId, parent: Name?, own: Table }
+pub data Layer { file: FileId, parent: Size?, name: Piece, own: Piece }
 
-pub data Catalog { geometry: Geometry, layers: Map<Name, Layer> = Map() }
+// The layers are in the order that they were created.
+pub type Catalog {
+  pub readonly geometry: Geometry,
+  pub readonly clusters: Cluster,
+  pub readonly layers: List<Layer> = [],
+  bytes: List<u8> = [],
+}
 
-Catalog is Bytes { is_saved = true }
+pub fn Catalog.new(geometry: Geometry) -> Catalog {
+  Catalog { geometry, clusters: geometry.cluster_count() }
+}
 
-pub fn Catalog.layer(self, name: Name) -> edit Layer fails Refusal {
-  @layers.get(name) else fail Refusal.no_such_disk(name)
+inline fn Catalog.piece(self, piece: Piece) -> [u8] { @bytes[piece.start..piece.end] }
+
+fn Catalog.keep(edit self, bytes: [u8]) -> Piece {
+  start = @bytes.size
+  @bytes.extend(bytes)
+  Piece { start, end: @bytes.size }
+}
+
+pub fn Catalog.name(self, layer: Size) -> Str {
+  @piece(@layers[layer].name).utf8() else panic("the names were checked as they were loaded")
+}
+
+pub inline fn Catalog.own(self, layer: Size) -> Packed {
+  Packed { bytes: @piece(@layers[layer].own), file: @layers[layer].file, clusters: @clusters }
+}
+
+fn Catalog.position(self, name: Str) -> Size? {
+  @layers.find_last_where(layer => @piece(layer.name) == name.bytes)
+}
+
+pub fn Catalog.find(self, name: Str) -> Size {
+  claim if succeeds { result < @layers.size }
+
+  @position(name) else fail Refusal.no_such_disk(name)
 }
 
 // Adds a layer that has no clusters yet, so it reads the same as its parent.
 pub fn Catalog.create(edit self, name: Name, parent: Name?) {
-  if @layers.has(name) { fail Refusal.name_taken(name) }
-  if parent is some(beneath) and not @layers.has(beneath) { fail Refusal.no_such_disk(beneath) }
+  if @position(name) is not none { fail Refusal.name_taken(name) }
+  beneath: Size? = if parent is some(parent_name) { @find(parent_name) } else { none }
 
-  taken = Set.of(@layers.map((_, layer) => layer.file))
-  var file = 0
-  while taken.has(file) { file += 1 }
-  @layers[name] = Layer { file, parent, own: Table.new() }
+  var is_taken = List.filled(@layers.size, false)
+  for layer in @layers {
+    if layer.file < is_taken.size { is_taken[layer.file] = true }
+  }
+
+  @add(name, is_taken.find(false) else is_taken.size, beneath, packed.pack(Table.new()))
+}
+
+pub fn Catalog.add(edit self, name: Name, file: FileId, parent: Size?, own: [u8]) {
+  layer = Layer { file, parent, name: @keep(name), own: @keep(own) }
+  @layers.push(layer)
+}
+
+// Replaces all of a layer but its name.
+pub fn Catalog.update(edit self, layer: Size, file: FileId, parent: Size?, own: [u8]) {
+  kept = @keep(own)
+  @layers[layer] = Layer { file, parent, name: @layers[layer].name, own: kept }
 }
 
 // Only a disk that nothing stands on may be written or removed, as that would spoil its layers.
-pub fn Catalog.check_changeable(self, name: Name) {
-  claim succeeds == (@layers.has(name) and every _, layer in @layers { layer.parent != name })
+pub fn Catalog.check_changeable(self, disk: Size) {
+  claim succeeds == (every layer in @layers { layer.parent != disk })
 
-  if not @layers.has(name) { fail Refusal.no_such_disk(name) }
   for child, layer in @layers {
-    if layer.parent == name { fail Refusal.has_dependent(name, child) }
+    if layer.parent == disk { fail Refusal.has_dependent(@name(disk), @name(child)) }
   }
 }
 
 pub fn Catalog.remove(edit self, name: Name) {
-  @check_changeable(name)
-  @layers.retain((each_name, _) => each_name != name)
+  disk = @find(name)
+  @check_changeable(disk)
+  @drop([disk])
+}
+
+// Takes out layers that no others stand on. Those after them get new positions.
+pub fn Catalog.drop(edit self, gone: [Size]) {
+  var moved_to = List<Size?>.filled(@layers.size, 0), kept = List<Layer>()
+  for layer in gone { moved_to[layer] = none }
+  for position, layer in @layers {
+    if moved_to[position] is none { continue }
+    moved_to[position] = kept.size
+    kept.push(layer)
+  }
+
+  for edit layer in kept {
+    beneath = layer.parent else continue
+    position = moved_to[beneath] else panic("a layer was dropped from under another")
+    layer.parent = position
+  }
+
+  @layers = kept
 }
 
 // Returns the disk and all that it stands on, from the top down.
-pub fn Catalog.chain(self, name: Name) -> List<Name> {
-  claim if succeeds { @is_descent(result) and result[0] == name }
-  claim if succeeds { @layers[result[result.size - 1]].parent is none }
+pub fn Catalog.chain(self, disk: Size) -> List<Size> {
+  require disk < @layers.size
+  claim @is_descent(result) and result[0] == disk
+  claim @layers[result[result.size - 1]].parent is none
 
-  var names: List<Name> = [name]
-  while @layer(names[names.size - 1]).parent is some(parent) { names.push(parent) }
-  names
+  var chain: List<Size> = [disk]
+  while @layers[chain[chain.size - 1]].parent is some(parent) { chain.push(parent) }
+  chain
 }
 
-// Whether each of the disks stands directly on the next.
-pub spec fn Catalog.is_descent(self, names: [Name]) -> Bool {
-  names.size > 0
-    and (every name in names { @layers.has(name) })
-    and every i in 1..names.size { @layers[names[i - 1]].parent == names[i] }
+// Whether each of the layers stands directly on the next.
+pub spec fn Catalog.is_descent(self, chain: [Size]) -> Bool {
+  chain.size > 0
+    and (every layer in chain { layer < @layers.size })
+    and every i in 1..chain.size { @layers[chain[i - 1]].parent == chain[i] }
 }
 
 // Returns where the clusters from `start` to `end` come from, in these layers, top first. It takes
-// one binary search in each layer, and after that a read's cost doesn't depend on the depth.
-pub fn Catalog.view(self, names: [Name], start: Cluster, end: Cluster) -> Table {
-  claim every cluster in start..end {
-    source_at(result.extents, cluster) == @supplier(names, cluster)
-  }
-
-  windows = names.map(name => @layers[name].own.window(start, end))
-  prove every cluster in start..end {
-    extents.nearest(windows, cluster) == @supplier(names, cluster)
-  } by {
-    windows_agree(self, names, windows, cluster)
+// one search in each layer, and after that a read's cost doesn't depend on the depth.
+pub fn Catalog.view(self, chain: [Size], start: Cluster, end: Cluster) -> Table {
+  var windows = List<Table>()
+  for layer in chain {
+    window = @own(layer).window(start, end)
+    if not window.extents.is_empty() { windows.push(window) }
   }
 
   extents.flatten(windows)
 }
 
-// The source of a cluster in the first of these layers that has it, whether stored or zeroed.
-pub spec fn Catalog.supplier(self, names: [Name], cluster: Int) -> Source? {
-  top = names.first() else return none
-  layer = @layers.get(top) else return none
-  source_at(layer.own.extents, cluster) else @supplier(names[1..], cluster)
-}
-
-proof fn windows_agree(family: Catalog, names: [Name], windows: [Table], cluster: Int) {
-  require windows.size == names.size
-  require every i in 0..names.size {
-    family.layers.get(names[i]) is some(layer)
-      and source_at(windows[i].extents, cluster) == source_at(layer.own.extents, cluster)
+// Returns the layers so that each is followed by all that stand on it.
+pub fn Catalog.tree_order(self) -> List<Size> {
+  var children = List.filled(@layers.size, List<Size>()), waiting = List<Size>()
+  for position, layer in reverse @layers {
+    if layer.parent is some(parent) {
+      children[parent].push(position)
+    } else {
+      waiting.push(position)
+    }
   }
 
-  claim extents.nearest(windows, cluster) == family.supplier(names, cluster)
-
-  if names.size > 0 { windows_agree(family, names[1..], windows[1..], cluster) }
-}
-
-// Returns the names so that each disk is followed by all that stand on it. It leaves out any that
-// don't lead down to a base, of which a sound catalog has none.
-pub fn Catalog.tree_order(self) -> List<Name> {
-  var children = Map<Name?, List<Name>>()
-  for name, layer in @layers { children.get_or_insert(layer.parent, []).push(name) }
-
-  var order = List<Name>(), waiting = (children.swap_remove(none) else []).reversed()
-  while waiting.pop() is some(name) {
-    waiting.append((children.swap_remove(name) else []).reversed())
-    order.push(name)
+  var order = List<Size>()
+  while waiting.pop() is some(layer) {
+    waiting.extend(children[layer])
+    order.push(layer)
   }
 
   order
 }
 
-// Whether every chain ends at a base, no two layers share a file, and each keeps to its own.
+// Whether every chain ends at a base, and each layer has a name and a file of its own.
 pub fn Catalog.is_sound(self) -> Bool {
-  clusters = @geometry.cluster_count()
-  @tree_order().size == @layers.size
-    and Set.of(@layers.map((_, layer) => layer.file)).size == @layers.size
-    and @layers.all((_, layer) => layer.own.extents.all(e => is_in_bounds(e, layer.file, clusters)))
+  @has_no_loops()
+    and @layers.all(layer => is_saved_name(@piece(layer.name)))
+    and are_distinct(@layers.size, layer => u64(@layers[layer].file), (_, _) => true)
+    and are_distinct(
+      @layers.size,
+      layer => hash(@piece(@layers[layer].name)),
+      (a, b) => @piece(@layers[a].name) == @piece(@layers[b].name),
+    )
 }
 
-// New data goes beside the data that it replaces, so a file has up to two slots for each cluster.
-fn is_in_bounds(extent: Extent, file: FileId, clusters: Cluster) -> Bool {
-  extent.source.file == file and extent.end <= clusters and match extent.source.content {
-    :zeroed => true
-    :stored(shift) => 0 <= extent.start + shift and extent.end + shift <= 2 * clusters
+fn Catalog.has_no_loops(self) -> Bool {
+  // A walk down from each layer stops at the first that any walk has reached.
+  var reached_from = List.filled(@layers.size, -1)
+  for start in 0..@layers.size {
+    var layer = start
+    while reached_from[layer] < 0 {
+      reached_from[layer] = start
+      layer = @layers[layer].parent else break
+      if layer >= @layers.size or reached_from[layer] == start { return false }
+    }
+  }
+
+  true
+}
+
+inline fn is_saved_name(name: [u8]) -> Bool {
+  is_plain = name.size > 0 and name[0] != '-' and name.all(byte => byte is '!'..='~')
+  is_plain or (name.utf8() is some(text) and is_name(text))
+}
+
+// This is FNV-1a.
+inline fn hash(name: [u8]) -> u64 {
+  var state = u64(0xcbf2_9ce4_8422_2325)
+  for byte in name { state = (state ^ u64(byte)) *% 0x100_0000_01b3 }
+  state
+}
+
+// Whether no two items have the same key and are also the same. It's a hash table of positions.
+inline fn are_distinct(count: Size, key: fn(Size) -> u64, is_same: fn(Size, Size) -> Bool) -> Bool {
+  var bits = 1
+  while (1 << bits) < 2 * count { bits += 1 }
+  var places = List.filled(1 << bits, -1)
+  for item in 0..count {
+    item_key = key(item)
+    var place = Int((item_key *% 0x9e37_79b9_7f4a_7c15) >> (64 - bits))
+    while places[place] >= 0 {
+      if key(places[place]) == item_key and is_same(places[place], item) { return false }
+      place = (place + 1) & (places.size - 1)
+    }
+
+    places[place] = item
+  }
+
+  true
+}
+
+// A snapshot has this mark, a CRC-32C of the rest and the size of its body. The body has the
+// geometry, the number of layers and a record for each.
+pub const mark = "vdisk 2\n"
+const checksum_at = 8
+const size_at = 12
+const body_at = 20
+
+pub fn Catalog.snapshot(self) -> List<u8> {
+  var saved = copy mark.bytes
+  saved.grow_to(body_at, 0)
+  for field in [Int(@geometry.disk_size), @geometry.cluster_size, @layers.size] {
+    leb128.put(edit saved, u64(field))
+  }
+
+  for layer in 0..@layers.size { @put_record(edit saved, layer) }
+  saved.store_le64(size_at, u64(saved.size - body_at))
+  saved.store_le32(checksum_at, crc.crc32c(0, saved[size_at..]))
+  saved
+}
+
+fn Catalog.put_record(self, edit saved: List<u8>, position: Size) {
+  layer = @layers[position]
+  leb128.put(edit saved, u64(layer.file))
+  leb128.put(edit saved, u64(layer.parent.map(parent => parent + 1) else 0))
+  for piece in [layer.name, layer.own] {
+    leb128.put(edit saved, u64(piece.end - piece.start))
+    saved.extend(@piece(piece))
   }
 }
 
-// The catalog's file has a CRC-32C of the rest, and then the catalog in Stet's binary format.
-pub fn Catalog.encode(self) -> List<u8> {
-  body = bytes.encode(self)
-  concat([crc.crc32c(0, body).le_bytes(), body])
+inline fn read_record(saved: [u8], edit at: Int) -> Layer {
+  file = number(saved, edit at)
+  link = Size.of(number(saved, edit at)) else fail Damage.bad_catalog
+  name = read_piece(saved, edit at)
+  own = read_piece(saved, edit at)
+  Layer { file, parent: if link > 0 { link - 1 } else { none }, name, own }
 }
 
-// Returns none if the bytes are damaged.
-pub fn decode(saved: [u8]) -> Catalog? {
-  claim if result is some(catalog) { catalog.is_sound() }
+inline fn read_piece(saved: [u8], edit at: Int) -> Piece {
+  size = number(saved, edit at)
+  if size > saved.size - at { fail Damage.bad_catalog }
+  at += size
+  Piece { start: at - size, end: at }
+}
 
-  checksum = try saved.le32(0)
-  if crc.crc32c(0, saved[4..]) != checksum { return none }
-  catalog = try bytes.try_decode<Catalog>(saved[4..])
-  if catalog.is_sound() { catalog } else { none }
+// Returns where the snapshot that these bytes begin with ends.
+pub fn snapshot_end(saved: [u8]) -> Size {
+  size = saved.le64(size_at) else fail Damage.bad_catalog
+  if size > u64(saved.size - body_at) { fail Damage.bad_catalog }
+  body_at + Int(size)
+}
+
+pub fn decode(take saved: List<u8>) -> Catalog {
+  claim if succeeds { result.is_sound() }
+
+  snapshot = saved[..snapshot_end(saved)]
+  if not saved.starts_with(mark) or saved.le32(checksum_at) != crc.crc32c(0, snapshot[size_at..]) {
+    fail Damage.bad_catalog
+  }
+
+  var at = body_at
+  disk_size = DiskSize.of(number(snapshot, edit at)) else fail Damage.bad_catalog
+  cluster_size = ClusterSize.of(number(snapshot, edit at)) else fail Damage.bad_catalog
+  count = number(snapshot, edit at)
+  if count > snapshot.size { fail Damage.bad_catalog }
+  var family = Catalog(Geometry { disk_size, cluster_size })
+  family.layers.reserve(count + 1)
+  for _ in 0..count { family.layers.push(read_record(snapshot, edit at)) }
+  if at != snapshot.size { fail Damage.bad_catalog }
+
+  family.bytes = saved
+  if not family.is_sound() { fail Damage.bad_catalog }
+  family
 }

@@ -5,12 +5,13 @@ import ./data_files { DataFiles }
 import ./draft { Draft }
 import ./extents { Table }
 import ./geometry { Offset, Span }
+import ./packed
 import ./store
 
 // Returns where the disk's clusters come from, for those that the span touches.
 pub fn view(family: Catalog, name: Name, span: Span) -> Table {
   size = family.geometry.cluster_size
-  family.view(family.chain(name), span.start / size, span.end.ceil_div(size))
+  family.view(family.chain(family.find(name)), span.start / size, span.end.ceil_div(size))
 }
 
 pub fn read<E>(folder: Path, family: Catalog, name: Name, span: Span, add: fn([u8]) fails E) {
@@ -25,7 +26,7 @@ pub fn spooled(folder: Path, name: Name, start: Offset, take input: io.Reader) -
 
   // `write` checks again under the lock. This is so that a mistake is reported at once.
   family = store.load(folder)
-  family.check_changeable(name)
+  family.check_changeable(family.find(name))
 
   spool = store.scratch_file(folder)
   var size = 0
@@ -107,11 +108,14 @@ fn patched_cluster(folder: Path, family: Catalog, name: Name, at: Offset, data: 
 }
 
 fn begin(folder: Path, family: Catalog, name: Name) -> Draft {
-  family.check_changeable(name)
-  Draft(folder, family.geometry.cluster_size, family.layer(name))
+  disk = family.find(name)
+  family.check_changeable(disk)
+  Draft(folder, family.geometry.cluster_size, family.own(disk))
 }
 
 fn apply(edit family: Catalog, name: Name, take changes: Draft) {
-  edit layer = family.layer(name)
-  layer.own = extents.overlay((take changes).finish(), layer.own)
+  disk = family.find(name)
+  layer = family.layers[disk]
+  own = extents.overlay((take changes).finish(), family.view([disk], 0, family.clusters))
+  family.update(disk, layer.file, layer.parent, packed.pack(own))
 }

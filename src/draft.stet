@@ -1,8 +1,8 @@
 // New clusters for one layer. They go in free slots of its file, where no disk sees them yet.
 import io
-import ./catalog { Layer }
 import ./extents { Cluster, Extent, FileId, Source, Table }
 import ./geometry { ClusterSize, sector_size }
+import ./packed { Packed }
 import ./slots { FreeSlots }
 import ./store
 
@@ -16,12 +16,12 @@ pub type Draft {
   output: io.File?,
 }
 
-pub fn Draft.new(folder: Path, cluster_size: ClusterSize, layer: Layer) -> Draft {
+pub fn Draft.new(folder: Path, cluster_size: ClusterSize, own: Packed) -> Draft {
   Draft {
-    path: store.data_path(folder, layer.file),
-    file: layer.file,
+    path: store.data_path(folder, own.file),
+    file: own.file,
     cluster_size,
-    free: FreeSlots(slots.used_by(layer.own)),
+    free: FreeSlots(slots.used_by(own.window(0, own.clusters))),
     added: Table.new(),
     output: none,
   }

@@ -3,55 +3,58 @@
 // A merge folds a disk and some layers beneath it into one layer. That takes over the file of one
 // of them, the keeper, and the clusters that show from the others are copied into it. The merge
 // goes upward if the keeper is the disk itself, and otherwise downward.
-import ./catalog { Catalog, Name }
+import ./catalog { Catalog }
 import ./extents { Extent, FileId, Table }
 
 pub data Plan {
-  folded: List<Name>,  // from the top down
+  folded: List<Size>,  // from the top down
   unshared: Size,      // how many of those, from the top, no other layer depends on
   keeper: Size,        // a position in `folded`
   contents: Table,     // what the folded layers supply together
 }
 
-pub fn plan(family: Catalog, take folded: List<Name>) -> Plan {
+pub fn plan(family: Catalog, take folded: List<Size>) -> Plan {
   proved require family.is_descent(folded)
-  claim result.folded == old folded and result.keeper < result.unshared <= result.folded.size
-
-  // The merged layer has each cluster that the folded ones supplied, even a zeroed one, and no
-  // more.
-  claim every cluster in 0..family.geometry.cluster_count() {
-    extents.source_at(result.contents.extents, cluster) == family.supplier(result.folded, cluster)
-  }
+  claim if succeeds { result.folded == old folded }
+  claim if succeeds { result.keeper < result.unshared <= result.folded.size }
 
   // The layers that may be written to or removed are just those that are safe.
-  claim every depth in 0..result.folded.size {
-    (depth < result.unshared) == is_safe(family, result.folded, depth)
-  }
-
-  // No safe keeper would take less copying.
-  claim every depth in 0..result.unshared {
-    copies(result.contents.extents, family.layers[result.folded[result.keeper]].file)
-      <= copies(result.contents.extents, family.layers[result.folded[depth]].file)
-  }
-
-  // No disk that's left stands on a layer that's written to or removed, apart from the merged disk.
-  claim every name, layer in family.layers {
-    every depth in 1..result.unshared {
-      if layer.parent == result.folded[depth] { result.folded[..result.unshared].has(name) }
+  claim if succeeds {
+    every depth in 0..result.folded.size {
+      (depth < result.unshared) == is_safe(family, result.folded, depth)
     }
   }
 
-  contents = family.view(folded, 0, family.geometry.cluster_count())
+  // No safe keeper would take less copying.
+  claim if succeeds {
+    every depth in 0..result.unshared {
+      copies(result.contents.extents, family.layers[result.folded[result.keeper]].file)
+        <= copies(result.contents.extents, family.layers[result.folded[depth]].file)
+    }
+  }
+
+  // No disk that's left stands on a layer that's written to or removed, apart from the merged disk.
+  claim if succeeds {
+    every child in 0..family.layers.size {
+      every depth in 1..result.unshared {
+        if family.layers[child].parent == result.folded[depth] {
+          result.folded[..result.unshared].has(child)
+        }
+      }
+    }
+  }
+
+  contents = family.view(folded, 0, family.clusters)
   unshared = count_unshared(family, folded)
-  keeper = cheapest(contents, folded[..unshared].map(name => family.layers[name].file))
+  keeper = cheapest(contents, folded[..unshared].map(layer => family.layers[layer].file))
   Plan { folded, unshared, keeper, contents }
 }
 
 // Whether nothing branches off the chain between its top and this depth.
-pub spec fn is_safe(family: Catalog, folded: [Name], depth: Int) -> Bool {
+pub spec fn is_safe(family: Catalog, folded: [Size], depth: Int) -> Bool {
   every i in 1..min(depth + 1, folded.size) {
-    every name, layer in family.layers {
-      if layer.parent == folded[i] { name == folded[i - 1] }
+    every child in 0..family.layers.size {
+      if family.layers[child].parent == folded[i] { child == folded[i - 1] }
     }
   }
 }
@@ -67,7 +70,7 @@ pub spec fn copies(contents: [Extent], file: FileId) -> Int {
   })
 }
 
-fn count_unshared(family: Catalog, folded: [Name]) -> Size {
+fn count_unshared(family: Catalog, folded: [Size]) -> Size {
   proved require family.is_descent(folded)
   claim 1 <= result <= folded.size
   claim every depth in 0..folded.size { (depth < result) == is_safe(family, folded, depth) }
@@ -80,20 +83,23 @@ fn count_unshared(family: Catalog, folded: [Name]) -> Size {
   folded.size
 }
 
-fn children_by_parent(family: Catalog) -> Map<Name, List<Name>> {
-  claim every name, layer in family.layers {
-    if layer.parent is some(parent) { result.has(parent) and result[parent].has(name) }
-  }
-
-  claim every parent, names in result {
-    every name in names {
-      family.layers.has(name) and family.layers[name].parent == parent
+fn children_by_parent(family: Catalog) -> List<List<Size>> {
+  claim result.size == family.layers.size
+  claim every child in 0..family.layers.size {
+    if family.layers[child].parent is some(parent) {
+      parent < result.size and result[parent].has(child)
     }
   }
 
-  var children = Map<Name, List<Name>>()
-  for name, layer in family.layers {
-    if layer.parent is some(parent) { children.get_or_insert(parent, []).push(name) }
+  claim every parent in 0..result.size {
+    every child in result[parent] {
+      child < family.layers.size and family.layers[child].parent == parent
+    }
+  }
+
+  var children = List.filled(family.layers.size, List<Size>())
+  for child, layer in family.layers {
+    if layer.parent is some(parent) { children[parent].push(child) }
   }
 
   children

@@ -1,9 +1,11 @@
+import ./catalog { Name }
 import ./extents { Content, Source }
 import ./geometry { Geometry }
+import ./packed
 
 // A chain of top, middle and base, each with these clusters.
 fn chain(top: (Int, Int), middle: (Int, Int), base: (Int, Int), top_has: Content) -> Catalog {
-  var family = Catalog { geometry: Geometry { disk_size: 51200, cluster_size: 512 } }
+  var family = Catalog(Geometry { disk_size: 51200, cluster_size: 512 })
   add(edit family, "base", none, base, :stored(0))
   add(edit family, "middle", "base", middle, :stored(0))
   add(edit family, "top", "middle", top, top_has)
@@ -12,14 +14,16 @@ fn chain(top: (Int, Int), middle: (Int, Int), base: (Int, Int), top_has: Content
 
 fn add(edit family: Catalog, name: Name, parent: Name?, range: (Int, Int), content: Content) {
   family.create(name, parent)
-  edit layer = family.layer(name)
-  source = Source { file: layer.file, content }
-  layer.own.push(Extent { start: range.0, end: range.1, source })
+  disk = family.find(name)
+  layer = family.layers[disk]
+  var own = Table.new()
+  own.push(Extent { start: range.0, end: range.1, source: Source { file: layer.file, content } })
+  family.update(disk, layer.file, layer.parent, packed.pack(own))
 }
 
 fn keeper_of(family: Catalog) -> Text {
-  chosen = plan(family, family.chain("top"))
-  chosen.folded[chosen.keeper]
+  chosen = plan(family, family.chain(family.find("top")))
+  family.name(chosen.folded[chosen.keeper])
 }
 
 test "the layer that holds the most is kept" {
@@ -40,6 +44,6 @@ test "a merge doesn't go down into a shared layer, or past one" {
   expect keeper_of(family) == "base"
   family.create("on_base", "base")
   expect keeper_of(family) == "middle"
-  family.layer("on_base").parent = "middle"
+  family.create("on_middle", "middle")
   expect keeper_of(family) == "top"
 }

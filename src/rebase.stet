@@ -3,25 +3,26 @@ import ./catalog { Catalog, Name }
 import ./data_files { DataFiles }
 import ./draft { Draft }
 import ./extents { Cluster, Extent, FileId, Source, Table, cluster_limit, source_at }
+import ./packed
 import ./refusal { Refusal }
 
 // The clusters that the layer had to take on.
 pub data Rebased { copied: Int, zeroed: Int }
 
 pub fn rebase(folder: Path, edit family: Catalog, name: Name, parent: Name?) -> Rebased {
-  var new_chain: List<Name> = [name]
-  if parent is some(beneath) {
-    new_chain.append(family.chain(beneath))
-    if new_chain[1..].has(name) { fail Refusal.would_loop(name, beneath) }
-  }
+  var beneath = List<Size>()
+  if parent is some(onto) { beneath = family.chain(family.find(onto)) }
+  disk = family.find(name)
+  if beneath.has(disk) { fail Refusal.would_loop(name, family.name(beneath[0])) }
 
-  count = family.geometry.cluster_count()
-  before = family.view(family.chain(name), 0, count)
-  after = family.view(new_chain, 0, count)
+  var new_chain: List<Size> = [disk]
+  new_chain.extend(beneath)
+  before = family.view(family.chain(disk), 0, family.clusters)
+  after = family.view(new_chain, 0, family.clusters)
 
-  edit layer = family.layer(name)
+  layer = family.layers[disk]
   var files = DataFiles(folder, family.geometry)
-  var changes = Draft(folder, files.geometry.cluster_size, layer)
+  var changes = Draft(folder, files.geometry.cluster_size, family.own(disk))
   var rebased = Rebased { copied: 0, zeroed: 0 }
   for extent in repairs(before, after, layer.file).extents {
     if extent.source.content is :zeroed {
@@ -32,8 +33,8 @@ pub fn rebase(folder: Path, edit family: Catalog, name: Name, parent: Name?) -> 
     }
   }
 
-  layer.own = extents.overlay((take changes).finish(), layer.own)
-  layer.parent = parent
+  own = extents.overlay((take changes).finish(), family.view([disk], 0, family.clusters))
+  family.update(disk, layer.file, beneath.first(), packed.pack(own))
   rebased
 }
 

@@ -10,17 +10,15 @@ import ./rebase { Rebased }
 // A row for each disk, with how many clusters the layer itself stores and has zeroed.
 pub fn listing(family: Catalog) -> Text {
   var rows: List<List<Text>> = [["DISK", "PARENT", "STORED", "ZEROED"]]
-  for name in family.tree_order() {
-    layer = family.layer(name)
-    var stored = 0, zeroed = 0
-    for extent in layer.own.extents {
-      match extent.source.content {
-        :stored(_) => stored += extent.end - extent.start
-        :zeroed => zeroed += extent.end - extent.start
-      }
+  for layer in family.tree_order() {
+    totals = family.own(layer).totals()
+    parent: Str = if family.layers[layer].parent is some(beneath) {
+      family.name(beneath)
+    } else {
+      "-"
     }
 
-    rows.push([name, layer.parent else "-", "{stored}", "{zeroed}"])
+    rows.push([family.name(layer), parent, "{totals.stored}", "{totals.zeroed}"])
   }
 
   geometry = family.geometry
@@ -35,10 +33,11 @@ type Range { start: Int, end: Int, file: FileId?, kind: Kind }
 
 // A row for each range of bytes, with the layer that supplies it.
 pub fn map(family: Catalog, name: Name, span: Span) -> Text {
-  names = Map.of_pairs(family.layers.map((each_name, layer) => (layer.file, each_name)))
+  var owners = Map<FileId, Size>()
+  for position, layer in family.layers { owners[layer.file] = position }
   var rows: List<List<Text>> = [["START", "LENGTH", "KIND", "LAYER"]]
   for range in ranges(family, name, span) {
-    layer: Str = if range.file is some(file) { names[file] } else { "-" }
+    layer: Str = if range.file is some(file) { family.name(owners[file]) } else { "-" }
     rows.push(["{range.start}", "{range.end - range.start}", range.kind.name, layer])
   }
 

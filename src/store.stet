@@ -6,8 +6,8 @@ import ./catalog { Catalog }
 import ./damage { Damage }
 import ./extents { FileId }
 import ./geometry { Geometry }
+import ./old_catalog
 import ./refusal { Refusal }
-import ./slots
 
 pub fn short_file(file: FileId) -> Damage { :short_file(data_name(file)) }
 
@@ -36,7 +36,7 @@ pub fn init(folder: Path, geometry: Geometry) {
 
   // An init that was killed can leave a hidden file.
   if io.list_names(folder).any(name => not name.starts_with(".")) { fail Refusal.folder_in_use }
-  save(folder, Catalog { geometry })
+  save(folder, Catalog(geometry))
 }
 
 // The catalog is replaced whole, so this needs no lock.
@@ -45,12 +45,13 @@ pub fn load(folder: Path) -> Catalog {
     fail Refusal.no_family
   }
 
-  catalog.decode(saved) else fail Damage.bad_catalog
+  if saved.starts_with(catalog.mark) { return catalog.decode(saved) }
+  (old_catalog.decode(saved) else fail Damage.bad_catalog).upgraded()
 }
 
 fn save(folder: Path, family: Catalog) {
   if not family.is_sound() { panic("a change would have left the catalog unsound") }
-  io.save("{folder}/catalog", family.encode())
+  io.save("{folder}/catalog", family.snapshot())
 }
 
 fn lock(folder: Path, shared: Bool) -> io.Lock {
@@ -107,9 +108,11 @@ fn warn_of_unused_space(cause: LogLine) { Log.line("vdisk: unused space wasn't f
 // clears up after runs that failed or were killed. `saved` has to be the durable catalog.
 fn reclaim(folder: Path, saved: Catalog) {
   var needed = Map<Text, Int>()
-  for _, layer in saved.layers {
-    end = slots.used_by(layer.own).map(used => used.end).max() else continue
-    needed[data_name(layer.file)] = end * saved.geometry.cluster_size
+  for position, layer in saved.layers {
+    slots = saved.own(position).totals().slots
+    if slots > 0 {
+      needed[data_name(layer.file)] = slots * saved.geometry.cluster_size
+    }
   }
 
   for entry in io.list(folder) {
