@@ -26,11 +26,15 @@ pub data Piece { start: Size, end: Size }
 // A base is a layer with no parent. `own` has the clusters that the layer itself supplies.
 pub data Layer { file: FileId, parent: Size?, name: Piece, own: Piece }
 
+// What has changed since the catalog was loaded.
+pub type Changed = nothing | one(layer: Size) | more
+
 // The layers are in the order that they were created.
 pub type Catalog {
   pub readonly geometry: Geometry,
   pub readonly clusters: Cluster,
   pub readonly layers: List<Layer> = [],
+  pub readonly changed: Changed = :nothing,
   bytes: List<u8> = [],
 }
 
@@ -80,12 +84,18 @@ pub fn Catalog.create(edit self, name: Name, parent: Name?) {
 pub fn Catalog.add(edit self, name: Name, file: FileId, parent: Size?, own: [u8]) {
   layer = Layer { file, parent, name: @keep(name), own: @keep(own) }
   @layers.push(layer)
+  @note_change(@layers.size - 1)
+}
+
+fn Catalog.note_change(edit self, layer: Size) {
+  @changed = if @changed is :nothing { :one(layer) } else { :more }
 }
 
 // Replaces all of a layer but its name.
 pub fn Catalog.update(edit self, layer: Size, file: FileId, parent: Size?, own: [u8]) {
   kept = @keep(own)
   @layers[layer] = Layer { file, parent, name: @layers[layer].name, own: kept }
+  @note_change(layer)
 }
 
 // Only a disk that nothing stands on may be written or removed, as that would spoil its layers.
@@ -120,6 +130,7 @@ pub fn Catalog.drop(edit self, gone: [Size]) {
   }
 
   @layers = kept
+  @changed = :more
 }
 
 // Returns the disk and all that it stands on, from the top down.
@@ -250,6 +261,12 @@ pub fn Catalog.snapshot(self) -> List<u8> {
   saved
 }
 
+// A change is a layer's position and its new record.
+pub fn Catalog.put_change(self, edit saved: List<u8>, position: Size) {
+  leb128.put(edit saved, u64(position))
+  @put_record(edit saved, position)
+}
+
 fn Catalog.put_record(self, edit saved: List<u8>, position: Size) {
   layer = @layers[position]
   leb128.put(edit saved, u64(layer.file))
@@ -282,7 +299,8 @@ pub fn snapshot_end(saved: [u8]) -> Size {
   body_at + Int(size)
 }
 
-pub fn decode(take saved: List<u8>) -> Catalog {
+// Reads the snapshot, and then the changes that are in these parts of the bytes.
+pub fn decode(take saved: List<u8>, changes: [Piece] = []) -> Catalog {
   claim if succeeds { result.is_sound() }
 
   snapshot = saved[..snapshot_end(saved)]
@@ -296,9 +314,21 @@ pub fn decode(take saved: List<u8>) -> Catalog {
   count = number(snapshot, edit at)
   if count > snapshot.size { fail Damage.bad_catalog }
   var family = Catalog(Geometry { disk_size, cluster_size })
-  family.layers.reserve(count + 1)
+  family.layers.reserve(count + changes.size + 1)
   for _ in 0..count { family.layers.push(read_record(snapshot, edit at)) }
   if at != snapshot.size { fail Damage.bad_catalog }
+
+  for change in changes {
+    at = change.start
+    position = number(saved[..change.end], edit at)
+    layer = read_record(saved[..change.end], edit at)
+    if position > family.layers.size or at != change.end { fail Damage.bad_catalog }
+    if position == family.layers.size {
+      family.layers.push(layer)
+    } else {
+      family.layers[position] = layer
+    }
+  }
 
   family.bytes = saved
   if not family.is_sound() { fail Damage.bad_catalog }

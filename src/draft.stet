@@ -8,7 +8,7 @@ import ./store
 
 // Clusters have to be added in order. The file is opened, or made, when one is first stored.
 pub type Draft {
-  path: Path,
+  folder: Path,
   file: FileId,
   cluster_size: ClusterSize,
   free: FreeSlots,
@@ -18,7 +18,7 @@ pub type Draft {
 
 pub fn Draft.new(folder: Path, cluster_size: ClusterSize, own: Packed) -> Draft {
   Draft {
-    path: store.data_path(folder, own.file),
+    folder,
     file: own.file,
     cluster_size,
     free: FreeSlots(slots.used_by(own.window(0, own.clusters))),
@@ -62,13 +62,19 @@ pub fn Draft.keep(edit self, extent: Extent) {
 
 // Makes the new data durable, and returns the table that points to it.
 pub fn Draft.finish(take self) -> Table {
-  if @output is some(output) { output.sync() }
+  if @output is some(output) {
+    store.sync_data(output)
+
+    // The file's name is durable already if the layer had data.
+    if @free.used.is_empty() { io.sync(@folder) }
+  }
+
   take @added
 }
 
 // Writing past the end of a file that was cut short would turn its lost clusters into zeros.
 fn Draft.open(self) -> io.File {
-  output = io.open_to_write(@path)
+  output = io.open_to_write(store.data_path(@folder, @file), durable: false)
   slot_count = output.size() / @cluster_size
   if @free.used.any(used => used.end > slot_count) { fail store.short_file(@file) }
   output

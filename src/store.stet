@@ -2,10 +2,12 @@
 // stores clusters.
 import codec
 import io
+import system { Disk }
 import ./catalog { Catalog }
 import ./damage { Damage }
 import ./extents { FileId }
 import ./geometry { Geometry }
+import ./journal { Journal, Status }
 import ./old_catalog
 import ./refusal { Refusal }
 
@@ -13,8 +15,9 @@ pub fn short_file(file: FileId) -> Damage { :short_file(data_name(file)) }
 
 fn data_name(file: FileId) -> Text { "{file}.clusters" }
 
-fn is_data_name(name: Str) -> Bool {
-  name.cut('.').0.to_int() is some(file) and file >= 0 and name == data_name(file)
+fn data_file(name: Str) -> FileId? {
+  file = try FileId.of(try name.cut('.').0.to_int())
+  if name == data_name(file) { file } else { none }
 }
 
 pub fn data_path(folder: Path, file: FileId) -> Path { "{folder}/{data_name(file)}" }
@@ -39,19 +42,69 @@ pub fn init(folder: Path, geometry: Geometry) {
   save(folder, Catalog(geometry))
 }
 
-// The catalog is replaced whole, so this needs no lock.
-pub fn load(folder: Path) -> Catalog {
-  saved = io.read("{folder}/catalog") catch io.Error { reason: :missing, .. } {
+// Leaves out the file's times, which would take the disk another write.
+pub fn sync_data(file: io.File) {
+  claim if succeeds { Disk.sync returned :done }
+
+  match Disk.sync(file.handle, false) {
+    :done => {}
+    :failed(reason) => fail file.error(reason)
+  }
+}
+
+fn open_catalog(folder: Path, to_write: Bool) -> io.File {
+  path: Path = "{folder}/catalog"
+  (if to_write {
+    io.open_to_write(path, create: false, durable: false)
+  } else {
+    io.open(path)
+  }) catch io.Error { reason: :missing, .. } {
     fail Refusal.no_family
   }
+}
 
-  if saved.starts_with(catalog.mark) { return catalog.decode(saved) }
-  (old_catalog.decode(saved) else fail Damage.bad_catalog).upgraded()
+// The spare room lets a small change be added without moving the bytes.
+fn read_catalog(file: io.File) -> List<u8> {
+  var saved = List.filled(file.size() + 1024, u8(0))
+  size = file.read_at(0, edit saved[..saved.size - 1024])
+  saved.truncate(size)
+  saved
+}
+
+// A catalog in the old format has no journal.
+fn decode(take saved: List<u8>) -> (Catalog, Journal?) {
+  if saved.starts_with(catalog.mark) {
+    (family, found) = journal.decode(saved)
+    return (family, found)
+  }
+
+  ((old_catalog.decode(saved) else fail Damage.bad_catalog).upgraded(), none)
+}
+
+// This needs no lock. A read that overlaps the writing of an entry can look like damage, so damage
+// counts only if a second read finds the same bytes.
+pub fn load(folder: Path) -> Catalog {
+  file = open_catalog(folder, to_write: false)
+  (family, _) = decode(read_catalog(file)) catch Damage(_) { return load_at_rest(file) }
+  family
+}
+
+fn load_at_rest(file: io.File) -> Catalog {
+  var saved = read_catalog(file)
+  loop {
+    again = read_catalog(file)
+    if again == saved { return decode(saved).0 }
+    saved = again
+  }
 }
 
 fn save(folder: Path, family: Catalog) {
+  check_sound(family)
+  io.save("{folder}/catalog", journal.encode(family))
+}
+
+fn check_sound(family: Catalog) {
   if not family.is_sound() { panic("a change would have left the catalog unsound") }
-  io.save("{folder}/catalog", family.snapshot())
 }
 
 fn lock(folder: Path, shared: Bool) -> io.Lock {
@@ -66,61 +119,118 @@ pub fn inspect<E>(folder: Path, work: fn(Catalog) fails E) {
   work(load(folder))
 }
 
-// Every command that changes a family goes through here. Saving the catalog is the one step that
-// makes its change take effect.
+// The catalog's file, while the folder is locked for a change.
+type Opened { file: io.File, journal: Journal? }
+
+fn Opened.set_status(self, status: Status) {
+  if @journal is some(found) { @file.write_at(found.next, [status.byte]) }
+}
+
+// Every command that changes a family goes through here. Saving an entry or a snapshot is the one
+// step that makes its change take effect.
 pub fn change<T: Owned, E>(folder: Path, work: fn(edit Catalog) -> T fails E) -> T {
   // A change is only ever built on a catalog that's durable.
-  claim before save(_, _) { io.sync returned _ }
+  claim before commit(_, _, _, _) { open_durable returned _ }
 
   _lock = lock(folder, shared: false)
-  var family = load_durable(folder)
+  (opened, loaded) = open_durable(folder)
+  var family = take loaded
+
+  // There's nothing to look for if the last change finished, and no file has come since.
+  is_tidy =
+    opened.journal is some(found) and found.status is :unused and found.stamp == stamp(folder)
+  opened.set_status(:begun)
   outcome = work(edit family) catch e {
     reclaim_after_failure(folder)
     fail e
   }
 
-  save(folder, family) catch e {
+  commit(folder, opened, family, is_tidy) catch e {
     reclaim_after_failure(folder)
     fail e
   }
 
-  reclaim(folder, family) catch e { warn_of_unused_space("{e}") }
   outcome
 }
 
-// A run that was killed may have put its catalog in place without syncing that. If the slots that
-// it freed were reused, a power cut could bring back an older catalog that still points to them.
-fn load_durable(folder: Path) -> Catalog {
-  family = load(folder)
-  io.sync(folder)
-  family
+// A run that was killed may have put an entry or a snapshot in place without syncing it. If the
+// slots that it freed were reused, a power cut could bring back a catalog that points to them.
+fn open_durable(folder: Path) -> (Opened, Catalog) {
+  loop {
+    file = open_catalog(folder, to_write: true)
+    (family, found) = decode(read_catalog(file))
+    if found?.status is not some(:written) {
+      if found?.stamp is none { io.sync(folder) }
+      return (Opened { file, journal: found }, family)
+    }
+
+    // After a sync has failed, another may succeed without writing anything. So this starts afresh.
+    save(folder, family)
+  }
+}
+
+// This changes whenever a file in the folder is made or removed.
+fn stamp(folder: Path) -> u64 {
+  time = (io.stat(folder) else fail Refusal.no_family).modified
+  u64.wrap(time.seconds) *% 1_000_000_000 +% u64(time.subsecond_nanos)
+}
+
+fn commit(folder: Path, opened: Opened, family: Catalog, is_tidy: Bool) {
+  if opened.journal is some(found)
+      and family.changed is :one(layer)
+      and found.entry(family, layer, stamp(folder)) is some(entry) {
+    check_sound(family)
+    opened.file.write_at(found.next, entry)
+    sync_data(opened.file)
+    {
+      if is_tidy { reclaim_layer(folder, family, layer) } else { reclaim(folder, family) }
+      opened.set_status(:confirmed)
+    } catch e {
+      warn_of_unused_space("{e}")
+    }
+  } else {
+    save(folder, family)
+    reclaim(folder, family) catch e { warn_of_unused_space("{e}") }
+  }
 }
 
 // A save that failed may still have happened, so this goes by the catalog that's there now.
 fn reclaim_after_failure(folder: Path) {
-  reclaim(folder, load_durable(folder)) catch e { warn_of_unused_space("{e}") }
+  {
+    (opened, family) = open_durable(folder)
+    reclaim(folder, family)
+    opened.set_status(:unused)
+  } catch e {
+    warn_of_unused_space("{e}")
+  }
 }
 
 // No disk is harmed by this, and the next change tries again.
 fn warn_of_unused_space(cause: LogLine) { Log.line("vdisk: unused space wasn't freed: {cause}") }
 
-// Cuts each data file after the last slot in use, and removes those that have none. That also
-// clears up after runs that failed or were killed. `saved` has to be the durable catalog.
+// Reclaims the room of every layer, and removes the files of none. That also clears up after runs
+// that failed or were killed. `saved` has to be the durable catalog.
 fn reclaim(folder: Path, saved: Catalog) {
-  var needed = Map<Text, Int>()
-  for position, layer in saved.layers {
-    slots = saved.own(position).totals().slots
-    if slots > 0 {
-      needed[data_name(layer.file)] = slots * saved.geometry.cluster_size
+  var owners = Map<FileId, Size>()
+  for position, layer in saved.layers { owners[layer.file] = position }
+  for name in io.list_names(folder) {
+    file = data_file(name)
+    if file is some(number) and owners.get(number) is some(layer) {
+      reclaim_layer(folder, saved, layer)
+    } else if file is not none or name.starts_with(scratch_prefix) {
+      io.remove("{folder}/{name}", durable: false)
     }
   }
+}
 
-  for entry in io.list(folder) {
-    if not is_data_name(entry.name) and not entry.name.starts_with(scratch_prefix) { continue }
-    path: Path = "{folder}/{entry.name}"
-    match needed.get(entry.name) {
-      none => io.remove(path, durable: false)
-      some(size) => if entry.stat.size > size { io.open_to_write(path, create: false).resize(size) }
-    }
+// Cuts a data file after the last slot in use, or removes it if there's none.
+fn reclaim_layer(folder: Path, saved: Catalog, layer: Size) {
+  path = data_path(folder, saved.layers[layer].file)
+  found = io.stat(path) else return
+  size = saved.own(layer).totals().slots * saved.geometry.cluster_size
+  if size == 0 {
+    io.remove(path, durable: false)
+  } else if found.size > size {
+    io.open_to_write(path, create: false, durable: false).resize(size)
   }
 }
