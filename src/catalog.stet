@@ -163,6 +163,31 @@ pub fn Catalog.view(self, chain: [Size], start: Cluster, end: Cluster) -> Table 
   extents.flatten(windows)
 }
 
+// Splits the clusters from `start` to `end` into ranges, in each of which these layers have a view
+// of modest size. Each range costs a search in every layer, so a deep chain gets longer ones.
+pub fn Catalog.windows(
+  self,
+  layers: [Size],
+  start: Cluster,
+  end: Cluster,
+) -> List<(Cluster, Cluster)> {
+  require end <= @clusters
+
+  count = max(packed.window_extents, 4 * layers.size)
+  var windows = List<(Cluster, Cluster)>(), at = start
+  while at < end {
+    var until = end
+    if end - at > count {
+      for layer in layers { until = min(until, @own(layer).reach(at, count)) }
+    }
+
+    windows.push((at, until))
+    at = until
+  }
+
+  windows
+}
+
 // Returns the layers so that each is followed by all that stand on it.
 pub fn Catalog.tree_order(self) -> List<Size> {
   var children = List.filled(@layers.size, List<Size>()), waiting = List<Size>()

@@ -101,7 +101,8 @@ fn run(options: Options) {
     })
     :map(name, part) => {
       family = store.load(folder)
-      print(reports.map(family, name, family.geometry.span(part.at.bytes, part.length?.bytes)))
+      span = family.geometry.span(part.at.bytes, part.length?.bytes)
+      io.with_stdout(add => reports.map(family, name, span, add))
     }
     :merge(name, reach) => {
       merged = store.change(folder, (edit family) => {

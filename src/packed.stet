@@ -96,6 +96,36 @@ pub fn Packed.window(self, start: Cluster, end: Cluster) -> Table {
   part
 }
 
+// Returns a cluster after `start` that's about `count` extents on, or else the end of the disk.
+pub fn Packed.reach(self, start: Cluster, count: Size) -> Cluster {
+  require start < @clusters
+  claim if succeeds { start < result <= @clusters }
+
+  (marks, _) = @parts()
+  mark = marks_up_to(marks, start) + count / extents_per_mark
+  if mark >= marks.size / mark_size { return @clusters }
+  cluster = mark_field(marks, mark, 0)
+  if cluster <= start or cluster > @clusters { fail Damage.bad_catalog }
+  cluster
+}
+
+// Work on a whole disk goes a window at a time, so that only about this many of a table's extents
+// are unpacked at once.
+pub const window_extents = 4096
+
+// Lays one table of a layer over another, and packs the result.
+pub fn overlay(upper: Packed, lower: Packed) -> List<u8> {
+  var both = Packer(), start: Cluster = 0
+  while start < upper.clusters {
+    end = min(upper.reach(start, window_extents), lower.reach(start, window_extents))
+    part = extents.overlay(upper.window(start, end), lower.window(start, end))
+    for extent in part.extents { both.push(extent) }
+    start = end
+  }
+
+  (take both).finish()
+}
+
 // In clusters. `slots` is how many the layer's file needs.
 pub data Totals { stored: Int = 0, zeroed: Int = 0, slots: Int = 0 }
 

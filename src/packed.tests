@@ -64,3 +64,14 @@ test "an altered table is either damage or still in bounds" (seed: u8, place: u1
     }
   }
 }
+
+test "packed tables are laid over each other as plain ones are" {
+  var rng = random.new(1)
+  upper = scattered(edit rng, each(0, 5, 10_000), 0)
+  lower = scattered(edit rng, each(0, 5, 10_000), 0)
+  (above, beneath) = (pack(upper), pack(lower))
+  expect overlay(
+    Packed { bytes: above, file: 0, clusters },
+    Packed { bytes: beneath, file: 0, clusters },
+  ) == pack(extents.overlay(upper, lower))
+}

@@ -1,7 +1,6 @@
 // The tables that commands print.
 import unicode
 import ./catalog { Catalog, Name }
-import ./disk
 import ./extents { FileId }
 import ./geometry { Span }
 import ./merge { Merged }
@@ -29,46 +28,84 @@ pub fn listing(family: Catalog) -> Text {
 // `empty` is for clusters that no layer has.
 type Kind = data | zeroed | empty
 
-type Range { start: Int, end: Int, file: FileId?, kind: Kind }
+data Range { start: Int, end: Int, file: FileId?, kind: Kind }
 
-// A row for each range of bytes, with the layer that supplies it.
-pub fn map(family: Catalog, name: Name, span: Span) -> Text {
-  var owners = Map<FileId, Size>()
-  for position, layer in family.layers { owners[layer.file] = position }
-  var rows: List<List<Text>> = [["START", "LENGTH", "KIND", "LAYER"]]
-  for range in ranges(family, name, span) {
-    layer: Str = if range.file is some(file) { family.name(owners[file]) } else { "-" }
-    rows.push(["{range.start}", "{range.end - range.start}", range.kind.name, layer])
+// Prints a row for each range of bytes, with the layer that supplies it. There can be millions, so
+// one pass finds the widths of the columns and a second prints.
+pub fn map<E>(family: Catalog, name: Name, span: Span, add: fn([u8]) fails E) {
+  chain = family.chain(family.find(name))
+  var last_start = 0, longest = 0, kind_width = "KIND".size
+  each_range(family, chain, span, range => {
+    last_start = range.start
+    longest = max(longest, range.end - range.start)
+    kind_width = max(kind_width, range.kind.name.size)
+  })
+
+  start_width = max("START".size, "{last_start}".size)
+  length_width = max("LENGTH".size, "{longest}".size)
+  add("{"START".pad_start(start_width)}  {"LENGTH".pad_start(length_width)}  ")
+  add("{"KIND".pad_end(kind_width)}  LAYER\n")
+
+  names = Map.of(chain, layer => (family.layers[layer].file, Text(family.name(layer))))
+  blank_rows = Kind.all.map(kind => {
+    "{" ".repeat(start_width + 2 + length_width)}  {kind.name.pad_end(kind_width)}  "
+  })
+
+  var rows = List<u8>()
+  each_range(family, chain, span, range => {
+    row = rows.size
+    rows.extend(blank_rows[Int(range.kind)])
+    put_number(edit rows[row..][..start_width], range.start)
+    put_number(edit rows[row + start_width + 2..][..length_width], range.end - range.start)
+    if range.file is some(file) { rows.extend(names[file]) } else { rows.push('-') }
+    rows.push('\n')
+    if rows.size > 60_000 {
+      add(rows)
+      rows.clear()
+    }
+  })
+
+  add(rows)
+}
+
+// Writes the digits at the right of the column.
+fn put_number(edit column: [u8], number: Int) {
+  var rest = u64(number), at = column.size
+  loop {
+    at -= 1
+    column[at] = '0' + u8(rest % 10)
+    rest /= 10
+    if rest == 0 { break }
   }
-
-  unicode.format_table(rows, [:right, :right, :left, :left])
 }
 
 // Neighbors of one kind in one layer make one range, wherever they are in its file.
-fn ranges(family: Catalog, name: Name, span: Span) -> List<Range> {
+fn each_range<E>(family: Catalog, chain: [Size], span: Span, visit: fn(Range) fails E) {
   size = family.geometry.cluster_size
-  view = disk.view(family, name, span)
-  var found = List<Range>(), at = span.start, next: Size = 0
-  while at < span.end {
-    stretch = view.stretch(edit next, at / size)
-    end = min(min(stretch.end, family.geometry.cluster_count()) * size, span.end)
-    file = stretch.source?.file
-    kind: Kind = match stretch.source?.content {
-      some(:stored(_)) => :data
-      some(:zeroed) => :zeroed
-      none => :empty
-    }
+  var range = Range { start: span.start, end: span.start, file: none, kind: :empty }
+  for (first, last) in family.windows(chain, span.start / size, span.end.ceil_div(size)) {
+    view = family.view(chain, first, last)
+    var cluster = first, next: Size = 0
+    while cluster < last {
+      stretch = view.stretch(edit next, cluster)
+      file = stretch.source?.file
+      kind: Kind = match stretch.source?.content {
+        some(:stored(_)) => :data
+        some(:zeroed) => :zeroed
+        none => :empty
+      }
 
-    if edit found.last() is some(last) and last.file == file and last.kind == kind {
-      last.end = end
-    } else {
-      found.push(Range { start: at, end, file, kind })
-    }
+      if file != range.file or kind != range.kind {
+        if range.start < range.end { visit(range) }
+        range = Range { start: range.end, end: range.end, file, kind }
+      }
 
-    at = end
+      cluster = min(stretch.end, last)
+      range.end = min(cluster * size, span.end)
+    }
   }
 
-  found
+  if range.start < range.end { visit(range) }
 }
 
 pub fn merge_summary(name: Name, merged: Merged) -> Text {
