@@ -140,7 +140,11 @@ pub fn Catalog.chain(self, disk: Size) -> List<Size> {
   claim @layers[result[result.size - 1]].parent is none
 
   var chain: List<Size> = [disk]
-  while @layers[chain[chain.size - 1]].parent is some(parent) { chain.push(parent) }
+  while @layers[chain[chain.size - 1]].parent is some(parent) {
+    if parent >= @layers.size { panic("the parents were checked as they were loaded") }
+    chain.push(parent)
+  }
+
   chain
 }
 

@@ -19,6 +19,7 @@ pub fn DataFiles.new(folder: Path, geometry: Geometry) -> DataFiles {
 
 // Fills `into` with the bytes that `view` has from `offset` on, with one read for each extent.
 pub fn DataFiles.read(edit self, view: Table, offset: Int, edit into: [u8]) {
+  if into.is_empty() { return }
   size = @geometry.cluster_size
   var filled = 0
   for extent in view.window(offset / size, (offset + into.size).ceil_div(size)).extents {
@@ -31,23 +32,6 @@ pub fn DataFiles.read(edit self, view: Table, offset: Int, edit into: [u8]) {
   }
 
   into[filled..].fill(0)
-}
-
-// Passes the bytes from `start` to `end` to `handle`, a batch at a time.
-pub fn DataFiles.each_batch<E>(
-  edit self,
-  view: Table,
-  start: Int,
-  end: Int,
-  handle: fn(Int, [u8]) fails E,
-) {
-  var buffer = List.filled(min(@geometry.batch_size(), end - start), u8(0)), at = start
-  while at < end {
-    count = min(buffer.size, end - at)
-    @read(view, at, edit buffer[..count])
-    handle(at, buffer[..count])
-    at += count
-  }
 }
 
 fn DataFiles.read_stored(edit self, file: FileId, at: Int, edit into: [u8]) {

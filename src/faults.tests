@@ -75,3 +75,11 @@ test "a read sees all of a change or none of it" with scenarios {
 test "a data file isn't removed under a read" with scenarios {
   in_family(() => check_concurrent("lab read top", "lab zero top --length 3K", reads))
 }
+
+test "whatever fails, an old catalog is upgraded completely or not at all" with scenarios {
+  scenarios.run(main.main, autostart: false, () => {
+    _ = vdisk("init --size 8K --cluster 1K")
+    helpers.write_old_family()
+    check_all_or_nothing("lab write top --at 2000", "t".repeat(100), ["lab list", "lab read top"])
+  })
+}

@@ -11,7 +11,7 @@ pub const max_disk_size = 1 << 60
 pub const max_cluster_size = 64 << 20
 
 // Data moves in batches of about this many bytes, which stay in the processor's cache.
-const batch_size = 256 << 10
+pub const batch_size = 256 << 10
 
 // A position or a length on a disk, in bytes.
 pub type Offset = Int where 0 <= it <= max_disk_size

@@ -1,4 +1,5 @@
 // Helpers for tests that run the command on a simulated machine, in the folder `lab`.
+import codec
 import server/scenarios { CommandResult, run_command }
 
 // Runs a command that has to succeed, and returns what it prints.
@@ -24,3 +25,13 @@ pub fn mapped(arguments: Str) -> List<Text> {
 }
 
 fn squeezed(row: Str) -> Text { row.words().list().join(" ") }
+
+// Makes a family as the first version of this program saved it. `base` has two clusters of 1,024
+// b's, and `top` has zeroed the first of them.
+pub fn write_old_family() {
+  hex = "ad512a6682e81efcaf64446261736583aa0a3016a9fd81805ba103241f1732f46102827c53a9fdc1"
+    + "b393000000e00043746f7083aa0a3016a9fd81805ba103241f1732f46101827c53a9fdc0a8d70100"
+    + "4462617365018260b726c8190004190020"
+  scenarios.write_file("lab/catalog", codec.from_hex(hex) else panic("it's hex"))
+  scenarios.write_file("lab/0.clusters", "b".repeat(2048))
+}

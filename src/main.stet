@@ -6,6 +6,7 @@ import ./catalog { Name }
 import ./damage { Damage }
 import ./disk
 import ./geometry { ClusterSize, DiskSize, Geometry }
+import ./input
 import ./merge
 import ./rebase
 import ./refusal { Refusal }
@@ -87,10 +88,8 @@ fn run(options: Options) {
     :list => print(reports.listing(store.load(folder)))
     :write(name, file, position) => {
       start = position.at.bytes
-      var input = disk.spooled(folder, name, start, io.reader_or_stdin(file?.path()))
-      store.change(folder, (edit family) => {
-        disk.write(folder, edit family, name, start, edit input)
-      })
+      source = input.open(file?.path(), folder, name, start)
+      store.change(folder, (edit family) => disk.write(folder, edit family, name, start, source))
     }
     :read(name, part) => store.inspect(folder, family => {
       span = family.geometry.span(part.at.bytes, part.length?.bytes)

@@ -275,3 +275,22 @@ test "only a disk that nothing stands on can be removed" with scenarios {
     expect_refusal("remove top", "there's no disk named top")
   })
 }
+
+test "a family in the old format can be read and changed" with scenarios {
+  in_lab(() => {
+    helpers.write_old_family()
+    expect listed() == ["base - 2 0", "top base 0 1"]
+    expect_refusal("create top", "there's already a disk named top")
+    _ = vdisk("write top --at 2047", "tt")
+    expect vdisk("read top --length 2050") == zeros(1024) + "b".repeat(1023) + "tt\0"
+  })
+}
+
+test "changes go on when the journal is full" with scenarios {
+  in_lab(() => {
+    _ = vdisk("create base")
+    for round in 0..300 { _ = vdisk("write base --at {round * 27}", "{round % 10}") }
+    image = vdisk("read base")
+    for round in 0..300 { expect image[round * 27..][..1] == "{round % 10}" }
+  })
+}

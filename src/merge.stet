@@ -3,8 +3,8 @@ import ./catalog { Catalog, Name }
 import ./data_files { DataFiles }
 import ./draft { Draft }
 import ./merge_plan
-import ./packed
 import ./refusal { Refusal }
+import ./transfer
 
 // The counts are in clusters.
 pub data Merged {
@@ -27,35 +27,24 @@ pub fn merge(folder: Path, edit family: Catalog, name: Name, through: Name?) -> 
   own_file = family.layers[chain[0]].file
   var files = DataFiles(folder, family.geometry)
   var changes = Draft(folder, family.geometry.cluster_size, family.own(plan.folded[plan.keeper]))
-  var copied = 0, upward_cost = 0
+  transfer.bring(edit changes, edit files, keeper.file, plan.contents, none)
+
+  var upward_cost = 0
   for extent in plan.contents.extents {
-    if extent.source.content is :zeroed {
-      changes.zero(extent.start, extent.end)
-      continue
-    }
-
-    if extent.source.file != own_file { upward_cost += extent.end - extent.start }
-    if extent.source.file == keeper.file {
-      changes.keep(extent)
-    } else {
-      size = family.geometry.cluster_size
-      files.each_batch(plan.contents, extent.start * size, extent.end * size, (at, batch) => {
-        changes.put(at / size, batch)
-      })
-
-      copied += extent.end - extent.start
+    if extent.source.file != own_file and extent.source.content is :stored(_) {
+      upward_cost += extent.end - extent.start
     }
   }
 
   merged = Merged {
     down_into: if plan.keeper > 0 { family.name(plan.folded[plan.keeper]) } else { none },
-    copied,
+    copied: changes.taken,
     upward_cost,
     removed: plan.folded[1..plan.unshared].map(layer => Text(family.name(layer))),
     kept: plan.folded[plan.unshared..].map(layer => Text(family.name(layer))),
   }
 
-  own = packed.pack((take changes).finish())
+  own = (take changes).finish()
   family.update(chain[0], keeper.file, family.layers[bottom].parent, own)
   family.drop(plan.folded[1..plan.unshared])
   merged

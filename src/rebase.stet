@@ -3,8 +3,8 @@ import ./catalog { Catalog, Name }
 import ./data_files { DataFiles }
 import ./draft { Draft }
 import ./extents { Cluster, Extent, FileId, Source, Table, cluster_limit, source_at }
-import ./packed
 import ./refusal { Refusal }
+import ./transfer
 
 // The clusters that the layer had to take on.
 pub data Rebased { copied: Int, zeroed: Int }
@@ -17,24 +17,23 @@ pub fn rebase(folder: Path, edit family: Catalog, name: Name, parent: Name?) -> 
 
   var new_chain: List<Size> = [disk]
   new_chain.extend(beneath)
-  before = family.view(family.chain(disk), 0, family.clusters)
-  after = family.view(new_chain, 0, family.clusters)
-
-  layer = family.layers[disk]
+  old_chain = family.chain(disk)
+  file = family.layers[disk].file
   var files = DataFiles(folder, family.geometry)
-  var changes = Draft(folder, files.geometry.cluster_size, family.own(disk))
-  var rebased = Rebased { copied: 0, zeroed: 0 }
-  for extent in repairs(before, after, layer.file).extents {
-    if extent.source.content is :zeroed {
-      changes.zero(extent.start, extent.end)
-      rebased.zeroed += extent.end - extent.start
-    } else {
-      rebased.copied += copy_differing(edit files, before, after, extent, edit changes)
+  var changes = Draft(folder, family.geometry.cluster_size, family.own(disk)), zeroed = 0
+  for (start, end) in family.windows(old_chain + beneath, 0, family.clusters) {
+    after = family.view(new_chain, start, end)
+    needed = repairs(family.view(old_chain, start, end), after, file)
+    for extent in needed.extents {
+      if extent.source.content is :zeroed { zeroed += extent.end - extent.start }
     }
+
+    transfer.bring(edit changes, edit files, file, needed, after)
   }
 
-  own = extents.overlay((take changes).finish(), family.view([disk], 0, family.clusters))
-  family.update(disk, layer.file, beneath.first(), packed.pack(own))
+  rebased = Rebased { copied: changes.taken, zeroed }
+  own = (take changes).finish_over(family.own(disk))
+  family.update(disk, file, beneath.first(), own)
   rebased
 }
 
@@ -91,33 +90,3 @@ fn repair(was: Source?, now: Source?, file: FileId) -> Source? {
 spec fn reads_alike(a: Source?, b: Source?) -> Bool { a == b or (is_blank(a) and is_blank(b)) }
 
 spec fn is_blank(source: Source?) -> Bool { source is none or source?.content is some(:zeroed) }
-
-// Copies the extent's clusters from `before`, and returns how many. Those that have the same bytes
-// in `after` are left out, so moving onto a near copy of the old base takes little room.
-fn copy_differing(
-  edit files: DataFiles,
-  before: Table,
-  after: Table,
-  extent: Extent,
-  edit changes: Draft,
-) -> Int {
-  size = files.geometry.cluster_size
-  batch = min(files.geometry.batch_size() / size, extent.end - extent.start)
-  var was = List.filled(batch * size, u8(0)), now = List.filled(batch * size, u8(0)), copied = 0
-  for first in extent.start..extent.end by batch {
-    count = min(batch, extent.end - first)
-    files.read(before, first * size, edit was[..count * size])
-    files.read(after, first * size, edit now[..count * size])
-
-    var start = 0
-    while start < count {
-      var end = start
-      while end < count and was[end * size..][..size] != now[end * size..][..size] { end += 1 }
-      changes.put(first + start, was[start * size..end * size])
-      copied += end - start
-      start = end + 1
-    }
-  }
-
-  copied
-}

@@ -2,7 +2,7 @@
 //
 // New data never goes over data that the saved catalog points to. So until the next catalog is
 // saved, every disk reads as it did, and a command that's cut short has changed nothing.
-import ./extents { Table }
+import ./extents { Extent }
 
 // The slots from `start` up to, but not including, `end`.
 pub data Slots { start: Int, end: Int }
@@ -14,21 +14,26 @@ pub type FreeSlots { pub readonly used: List<Slots>, pub readonly next: Int, pas
   }
   claim @passed <= @used.size and every i in 0..@passed { @used[i].end <= @next }
 
-pub fn used_by(own: Table) -> List<Slots> {
-  claim every extent in own.extents {
-    if extent.source.content is :stored(shift) {
-      result.has(Slots { start: extent.start + shift, end: extent.end + shift })
-    }
+// Adds the slots that an extent has to those in use, and joins them to the last if they follow on.
+pub fn note_use(edit used: List<Slots>, extent: Extent) {
+  claim used.size >= old used.size
+  claim every i in 0..old used.size {
+    used[i].start == (old used)[i].start and used[i].end >= (old used)[i].end
   }
 
-  var used = List<Slots>()
-  for extent in own.extents {
-    if extent.source.content is :stored(shift) {
-      used.push(Slots { start: extent.start + shift, end: extent.end + shift })
-    }
+  claim if extent.source.content is :stored(shift) {
+    used.last() is some(last)
+      and last.start <= extent.start + shift
+      and last.end == extent.end + shift
   }
 
-  used
+  :stored(shift) = extent.source.content else return
+  slots = Slots { start: extent.start + shift, end: extent.end + shift }
+  if used.last() is some(last) and last.start <= last.end and last.end == slots.start {
+    used[used.size - 1] = Slots { ..slots, start: last.start }
+  } else {
+    used.push(slots)
+  }
 }
 
 pub fn FreeSlots.new(take used: List<Slots>) -> FreeSlots {

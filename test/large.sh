@@ -40,6 +40,31 @@ for cluster in 64K 3s 1M; do
   rm -r "$lab"
 done
 
+# The tables have enough extents for many windows.
+lab=striped
+{ head -c 1024 first; head -c 512 zeros; } > expected
+for _ in $(seq 14); do cat expected expected > doubled && mv doubled expected; done
+vdisk init --size 24M --cluster 1s
+vdisk create base
+vdisk write base < expected
+vdisk create near
+cat expected | vdisk write near
+vdisk write near second --at 5000
+vdisk create top --on base
+write_both top second 15000000
+vdisk create copy --on top
+vdisk detach copy > /dev/null
+check copy
+vdisk rebase top --onto near | grep -q 'copied 11720 clusters and zeroed 5859'
+check top
+vdisk merge top > /dev/null
+check top
+truncate -s 10M striped/0.clusters
+code=0
+vdisk read base > /dev/null 2> err || code=$?
+[ $code -eq 3 ]
+grep -q 'too short' err
+
 # The chain has more layers than the program may have open files.
 lab=deep
 head -c 4194304 first > expected

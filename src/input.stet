@@ -1,0 +1,68 @@
+// What a write is given, in a form that can be read at any offset.
+import io
+import ./catalog { Name }
+import ./draft
+import ./geometry { Offset }
+import ./store
+
+const max_held = 256 << 10
+
+pub type Input = held(List<u8>) | file(io.File, size: Size)
+
+// Opens the file, or else standard input, which is to be written to this disk from `start` on.
+pub fn open(path: Path?, folder: Path, name: Name, start: Offset) -> Input {
+  file = plain_file(path) else return spooled(io.reader_or_stdin(path), folder, name, start)
+  size = file.size()
+  if size > max_held { return :file(file, size) }
+
+  // A file in /proc has more bytes than its size says.
+  var last_and_next = [u8(0); 2]
+  if file.read_at(max(size - 1, 0), edit last_and_next) == min(size, 1) { return :file(file, size) }
+  spooled((take file).into_reader(), folder, name, start)
+}
+
+fn plain_file(path: Path?) -> io.File? {
+  named = path else return io.open_stdin()
+  if io.stat(named)?.kind is some(:file) { io.open(named) } else { none }
+}
+
+// Keeps what comes through a pipe, so that a write never waits for it while it has the lock. In
+// `vdisk lab read a | vdisk lab write b`, each command would otherwise wait for the other.
+fn spooled(take source: io.Reader, folder: Path, name: Name, start: Offset) -> Input {
+  // The write checks again under the lock. This is so that a mistake is reported at once.
+  family = store.load(folder)
+  family.check_changeable(family.find(name))
+
+  var held = List<u8>()
+  while held.size <= max_held {
+    chunk = source.next() else return :held(held)
+    _ = family.geometry.span(start, held.size + chunk.size)
+    held.extend(chunk)
+  }
+
+  spool = store.scratch_file(folder)
+  spool.write_at(0, held)
+  var size = held.size
+  while source.next() is some(chunk) {
+    _ = family.geometry.span(start, size + chunk.size)
+    if not draft.is_zeros(chunk) { spool.write_at(size, chunk) }
+    size += chunk.size
+  }
+
+  spool.resize(size)
+  :file(spool, size)
+}
+
+pub fn Input.size(self) -> Size {
+  match self {
+    :held(bytes) => bytes.size
+    :file(_, size) => size
+  }
+}
+
+pub fn Input.read(self, at: Size, edit into: [u8]) {
+  match self {
+    :held(bytes) => into.copy_from(bytes[at..][..into.size])
+    :file(file, _) => if file.read_at(at, edit into) < into.size { fail file.error(:changed) }
+  }
+}
