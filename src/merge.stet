@@ -24,22 +24,17 @@ pub fn merge(folder: Path, edit family: Catalog, name: Name, through: Name?) -> 
   plan = merge_plan.plan(family, copy chain[..depth + 2])
 
   keeper = family.layers[plan.folded[plan.keeper]]
-  own_file = family.layers[chain[0]].file
   var files = DataFiles(folder, family.geometry)
   var changes = Draft(folder, family.geometry.cluster_size, family.own(plan.folded[plan.keeper]))
-  transfer.bring(edit changes, edit files, keeper.file, plan.contents, none)
-
-  var upward_cost = 0
-  for extent in plan.contents.extents {
-    if extent.source.file != own_file and extent.source.content is :stored(_) {
-      upward_cost += extent.end - extent.start
-    }
+  for (start, end) in family.windows(plan.folded, 0, family.clusters) {
+    contents = family.view(plan.folded, start, end)
+    transfer.bring(edit changes, edit files, keeper.file, contents, none)
   }
 
   merged = Merged {
     down_into: if plan.keeper > 0 { family.name(plan.folded[plan.keeper]) } else { none },
     copied: changes.taken,
-    upward_cost,
+    upward_cost: plan.supplied[1..].sum(),
     removed: plan.folded[1..plan.unshared].map(layer => Text(family.name(layer))),
     kept: plan.folded[plan.unshared..].map(layer => Text(family.name(layer))),
   }

@@ -4,13 +4,13 @@
 // of them, the keeper, and the clusters that show from the others are copied into it. The merge
 // goes upward if the keeper is the disk itself, and otherwise downward.
 import ./catalog { Catalog }
-import ./extents { Extent, FileId, Table }
+import ./extents { FileId }
 
 pub data Plan {
-  folded: List<Size>,  // from the top down
-  unshared: Size,      // how many of those, from the top, no other layer depends on
-  keeper: Size,        // a position in `folded`
-  contents: Table,     // what the folded layers supply together
+  folded: List<Size>,   // from the top down
+  unshared: Size,       // how many of those, from the top, no other layer depends on
+  keeper: Size,         // a position in `folded`
+  supplied: List<Int>,  // how many stored clusters show from each of the folded layers
 }
 
 pub fn plan(family: Catalog, take folded: List<Size>) -> Plan {
@@ -25,11 +25,10 @@ pub fn plan(family: Catalog, take folded: List<Size>) -> Plan {
     }
   }
 
-  // No safe keeper would take less copying.
+  // No safe keeper supplies more, and so none would take less copying.
   claim if succeeds {
-    every depth in 0..result.unshared {
-      copies(result.contents.extents, family.layers[result.folded[result.keeper]].file)
-        <= copies(result.contents.extents, family.layers[result.folded[depth]].file)
+    result.supplied.size == result.folded.size and every depth in 0..result.unshared {
+      result.supplied[depth] <= result.supplied[result.keeper]
     }
   }
 
@@ -44,10 +43,10 @@ pub fn plan(family: Catalog, take folded: List<Size>) -> Plan {
     }
   }
 
-  contents = family.view(folded, 0, family.clusters)
+  supplied = count_supplied(family, folded)
   unshared = count_unshared(family, folded)
-  keeper = cheapest(contents, folded[..unshared].map(layer => family.layers[layer].file))
-  Plan { folded, unshared, keeper, contents }
+  keeper = fullest(supplied[..unshared])
+  Plan { folded, unshared, keeper, supplied }
 }
 
 // Whether nothing branches off the chain between its top and this depth.
@@ -59,15 +58,19 @@ pub spec fn is_safe(family: Catalog, folded: [Size], depth: Int) -> Bool {
   }
 }
 
-// How many clusters have to be copied to bring all the stored ones into one file.
-pub spec fn copies(contents: [Extent], file: FileId) -> Int {
-  contents.sum(extent => {
-    if extent.source.file != file and extent.source.content is :stored(_) {
-      extent.end - extent.start
-    } else {
-      0
+fn count_supplied(family: Catalog, folded: [Size]) -> List<Int> {
+  claim if succeeds { result.size == folded.size }
+
+  var held = Map<FileId, Int>()
+  for (start, end) in family.windows(folded, 0, family.clusters) {
+    for extent in family.view(folded, start, end).extents {
+      if extent.source.content is :stored(_) {
+        held.get_or_insert(extent.source.file, 0) += extent.end - extent.start
+      }
     }
-  })
+  }
+
+  folded.map(layer => held.get(family.layers[layer].file) else 0)
 }
 
 fn count_unshared(family: Catalog, folded: [Size]) -> Size {
@@ -105,30 +108,14 @@ fn children_by_parent(family: Catalog) -> List<List<Size>> {
   children
 }
 
-// Returns the position of the file that already holds the most, or the first of those that tie.
-fn cheapest(contents: Table, files: [FileId]) -> Size {
-  require files.size > 0
-  claim result < files.size
-  claim every file in files {
-    copies(contents.extents, files[result]) <= copies(contents.extents, file)
-  }
-
-  var held = Map<FileId, Int>()
-  spec var stored = 0
-  for at, extent in contents.extents {
-    invariant every file: FileId {
-      (held.get(file) else 0) + copies(contents.extents[..at], file) == stored
-    }
-
-    if extent.source.content is :stored(_) {
-      spec stored += extent.end - extent.start
-      held.get_or_insert(extent.source.file, 0) += extent.end - extent.start
-    }
-  }
+// Returns the position of the largest count, or the first of those that tie.
+fn fullest(counts: [Int]) -> Size {
+  require counts.size > 0
+  claim result < counts.size and every i in 0..counts.size { counts[i] <= counts[result] }
 
   var best = 0
-  for position, file in files {
-    if (held.get(file) else 0) > (held.get(files[best]) else 0) { best = position }
+  for position, count in counts {
+    if count > counts[best] { best = position }
   }
 
   best

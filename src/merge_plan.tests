@@ -1,5 +1,5 @@
 import ./catalog { Name }
-import ./extents { Content, Source }
+import ./extents { Content, Extent, Source, Table }
 import ./geometry { Geometry }
 import ./packed
 
