@@ -35,8 +35,12 @@ SPEC.md is a brief, so these were decided here. Each could go another way.
   those that only the new parent has. A disk can't be moved onto itself or onto a layer above it.
 - Overwritten data keeps its room until the change is saved, so a layer's file can reach twice the
   disk's size. Freed room is reused, but it's only given back when it's at the end of the file.
-- Piped input is first saved in the family's folder, so it needs that much room again.
+- Piped input of over 256K is first saved in the family's folder, so it needs that much room again.
 - Changes wait for each other and for running reads. `list` and `map` never wait.
 - A merge or a rebase prints its summary after it's saved, so it stands even if that output is lost.
 - In a family's folder, files named like `7.clusters` or `.incoming-…` are removed if no layer uses
   them. Other files are left alone.
+- A family that an earlier version saved still opens. Its first change saves the catalog in today's
+  format, which earlier versions report as damaged.
+- A file that shrinks while it's being written to a disk fails the write. If it grows, just the
+  bytes that it had at first are written.
