@@ -156,6 +156,10 @@ pub fn change<T: Owned, E>(folder: Path, work: fn(edit Catalog) -> T fails E) ->
 // A run that was killed may have put an entry or a snapshot in place without syncing it. If the
 // slots that it freed were reused, a power cut could bring back a catalog that points to them.
 fn open_durable(folder: Path) -> (Opened, Catalog) {
+  // Only a confirmed entry can vouch for the snapshot beneath it.
+  claim if succeeds and result.0.journal?.stamp is none { io.sync returned _ }
+  claim if succeeds { result.0.journal?.status is not some(:written) }
+
   loop {
     file = open_catalog(folder, to_write: true)
     (family, found) = decode(read_catalog(file))
