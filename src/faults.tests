@@ -1,5 +1,6 @@
 // These tests kill commands, cut the power, fail the disk and run two commands at once.
-import server/scenarios { check_all_or_nothing, check_concurrent }
+import sim
+import server/scenarios { check_all_or_nothing, check_concurrent, run_command, write_file }
 import ./helpers { vdisk }
 import ./main
 
@@ -81,5 +82,35 @@ test "whatever fails, an old catalog is upgraded completely or not at all" with 
     _ = vdisk("init --size 8K --cluster 1K")
     helpers.write_old_family()
     check_all_or_nothing("lab write top --at 2000", "t".repeat(100), ["lab list", "lab read top"])
+  })
+}
+
+// Wherever the change to the file falls, the disk gets one whole version of it, or none.
+test "a file that shrinks or grows during a write is never padded or torn" with scenarios {
+  in_family(() => {
+    edited = "p".repeat(each(1199, 1201))
+    before = vdisk("read top")
+    var failed = 0
+    for operation in 1..=40 {
+      write_file("patch", "p".repeat(1200))
+      (outcome, edit_made) = sim.pause_at_file_operation(
+        operation,
+        1m,
+        () => run_command("lab write top patch"),
+        _ => write_file("patch", edited),
+      )
+
+      if operation == 40 { expect edit_made is none }  // So no operation was left out.
+      after = vdisk("read top")
+      if outcome.exit_code == 0 {
+        expect [1200, edited.size].any(size => after == "p".repeat(size) + before[size..])
+        _ = vdisk("write top", before)
+      } else {
+        expect outcome.exit_code == 3 and outcome.stderr.contains("changed") and after == before
+        failed += 1
+      }
+    }
+
+    expect (failed > 0) == (edited.size < 1200)
   })
 }

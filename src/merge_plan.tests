@@ -47,3 +47,21 @@ test "a merge doesn't go down into a shared layer, or past one" {
   family.create("on_middle", "middle")
   expect keeper_of(family) == "top"
 }
+
+// The top's clusters fill several windows, and the base's are all in the first or all in the last.
+test "every window counts toward the direction" {
+  (first, count) = (each(0, 30_000), each(9999, 10_000, 10_001))
+  var family = Catalog(Geometry { disk_size: 50_000 * 512, cluster_size: 512 })
+  add(edit family, "base", none, (first, first + count), :stored(-first))
+  var striped = Table.new()
+  for stripe in 0..10_000 {
+    start = 10_001 + 2 * stripe
+    source = Source { file: 1, content: :stored(stripe - start) }
+    striped.push(Extent { start, end: start + 1, source })
+  }
+
+  family.add("top", 1, 0, packed.pack(striped))
+  expect family.windows([1, 0], 0, family.clusters).size > 2
+  expect plan(family, [1, 0]).supplied == [10_000, count]
+  expect keeper_of(family) == if count > 10_000 { "base" } else { "top" }
+}
