@@ -33,14 +33,103 @@ test "whatever fails, a change happens completely or not at all" with scenarios 
   in_family(() => check_all_or_nothing(each(Change.all).arguments, reads: reads))
 }
 
+// Tries every fault. That may leave the files of different runs behind, so a run of its own checks
+// that the command takes the path that the test is about.
+fn check_whole(arguments: Str, input: [u8], shown_by: [Text], check_outcome: fn()) {
+  if each(true, false) {
+    check_all_or_nothing("lab {arguments}", input, shown_by)
+  } else {
+    _ = vdisk(arguments, input)
+    check_outcome()
+  }
+}
+
 test "whatever fails, a merge downward happens completely or not at all" with scenarios {
   in_family(() => {
     _ = vdisk("create tip --on top")
     _ = vdisk("write tip --at 1s", "the tip")
     _ = vdisk("write tip --at 5s", "the end")
     _ = vdisk("merge side")
-    check_all_or_nothing("lab merge tip --through base", reads: ["lab list", "lab read tip"])
-    expect scenarios.read_file_bytes("lab/0.clusters") is not none  // That was the base's file.
+    check_whole("merge tip --through base", [], ["lab list", "lab read tip"], () => {
+      expect scenarios.read_file_bytes("lab/0.clusters") is not none  // That was the base's file.
+    })
+  })
+}
+
+// `top` has to copy one cluster, leave out two that are the same on `side`, and zero another.
+fn before_rebase() {
+  _ = vdisk("write side --at 3s", "s".repeat(512) + "b".repeat(512) + "s".repeat(512))
+}
+
+test "whatever fails, a disk moves onto another parent completely or not at all" with scenarios {
+  in_family(() => {
+    before_rebase()
+    check_whole("rebase top --onto side", [], reads, () => {
+      expect helpers.listed() == ["base - 5 0", "side base 3 0", "top side 3 1"]
+    })
+  })
+}
+
+test "a merge or a rebase stands even if its summary is lost" with scenarios {
+  in_family(() => {
+    before_rebase()
+    (command, row) = each(("rebase top --onto side", "top side 3 1"), ("merge top", "top - 5 0"))
+    var exit_code = 0
+    simulate(replay: "error(Stdout.flush, 1, failed(other))", () => {
+      exit_code = run_command("lab {command}").exit_code
+    })
+
+    scenarios.power_loss()
+    expect exit_code == 3 and helpers.listed().has(row)
+  })
+}
+
+test "a parent can't be written or removed while a disk is moving onto it" with scenarios {
+  in_family(() => {
+    before_rebase()
+    other = each("lab write side patch", "lab remove side", "lab rebase side --onto top")
+    if each(true, false) {
+      check_concurrent("lab rebase top --onto side", other, reads)
+    } else {
+      check_concurrent(other, "lab rebase top --onto side", reads)
+    }
+  })
+}
+
+fn catalog_size() -> Size? { scenarios.read_file_bytes("lab/catalog")?.size }
+
+// One long name leaves no room for another entry. Only a new snapshot changes the file's size.
+fn fill_journal() {
+  size = catalog_size()
+  _ = vdisk("create {"x".repeat(7970)}")
+  expect catalog_size() == size
+}
+
+test "whatever fails, a change to a full journal happens completely or not at all" with scenarios {
+  in_family(() => {
+    fill_journal()
+    size = catalog_size()
+    check_whole("write top patch --at 100", [], reads, () => { expect catalog_size() != size })
+  })
+}
+
+test "a command that waits while a full journal is replaced uses the new one" with scenarios {
+  in_family(() => {
+    fill_journal()
+    check_concurrent(Change.overwrite.arguments, each("lab write side patch", "lab map top"), reads)
+  })
+}
+
+// More than 256K goes through a scratch file, and takes two batches. It ends in a hole there.
+test "whatever fails, a long write from a pipe happens completely or not at all" with scenarios {
+  scenarios.run(main.main, autostart: false, () => {
+    _ = vdisk("init --size 448K --cluster 64K")
+    _ = vdisk("create top")
+    _ = vdisk("write top --at 400000", "before")
+    piped = "p".repeat(330_000) + "\0".repeat(70_003)
+    check_whole("write top --at 1", piped, ["lab list", "lab read top"], () => {
+      expect vdisk("read top --length 400006") == "\0{piped}re"
+    })
   })
 }
 
