@@ -2,19 +2,21 @@
 // disk. Only a write changes an image, so a merge or a rebase that alters a disk is caught.
 import random
 import server/scenarios { run_command }
+import ./catalog { Catalog }
 import ./helpers { listed, mapped, vdisk }
+import ./journal
 import ./main
-
-const cluster = 1024
-const clusters = 6
-const size = 5632  // The last cluster is half of one.
 
 type Mark = absent | zeroed | data
 data Disk { parent: Text?, image: List<u8>, marks: List<Mark> }
-data Model { disks: Map<Text, Disk> = Map() }
 
-fn part(image: [u8], index: Int) -> [u8] {
-  image[index * cluster..min((index + 1) * cluster, size)]
+// Striped writes leave every second, third or fourth cluster as zeros, which makes many extents.
+data Model { size: Size, cluster: Size, is_striped: Bool = false, disks: Map<Text, Disk> = Map() }
+
+fn Model.clusters(self) -> Size { @size.ceil_div(@cluster) }
+
+fn part(cluster: Size, image: [u8], index: Int) -> [u8] {
+  image[index * cluster..min((index + 1) * cluster, image.size)]
 }
 
 fn mark_for(bytes: [u8]) -> Mark {
@@ -22,7 +24,7 @@ fn mark_for(bytes: [u8]) -> Mark {
 }
 
 fn Model.image(self, name: Text?) -> List<u8> {
-  if name is some(disk) { @disks[disk].image } else { List.filled(size, u8(0)) }
+  if name is some(disk) { @disks[disk].image } else { List.filled(@size, u8(0)) }
 }
 
 fn Model.chain(self, name: Text?) -> List<Text> {
@@ -39,27 +41,38 @@ fn Model.supplier(self, chain: [Text], index: Int) -> Text? {
 
 fn Model.create(edit self, name: Text, parent: Text?) {
   _ = vdisk(if parent is some(beneath) { "create {name} --on {beneath}" } else { "create {name}" })
-  @disks[name] = Disk { parent, image: @image(parent), marks: List.filled(clusters, Mark.absent) }
+  @disks[name] = Disk {
+    parent,
+    image: @image(parent),
+    marks: List.filled(@clusters(), Mark.absent),
+  }
 }
 
 // A `fill` of none uses the zero command.
 fn Model.write(edit self, name: Text, start: Int, length: Size, fill: u8?) {
   // The bytes vary, so that data that's put in the wrong place shows.
-  bytes = List.filled_by(length, i => u8(Int(fill else 0) * (1 + i / 100 % 7) % 127))
+  seed = Int(fill else 0)
+  var bytes = List.filled_by(length, i => u8(seed * (1 + i / 100 % 7) % 127))
+  if @is_striped {
+    for at in start.round_up(@cluster) - start..length by (seed + 1) * @cluster {
+      bytes[at..min(at + @cluster, length)].fill(0)
+    }
+  }
+
   outcome = if fill is none {
     run_command("lab zero {name} --at {start} --length {length}")
   } else {
     run_command("lab write {name} --at {start}", bytes)
   }
 
-  is_allowed = @dependents(name) == 0 and start + length <= size
+  is_allowed = @dependents(name) == 0 and start + length <= @size
   expect outcome.exit_code == if is_allowed { 0 } else { 1 }
   if not is_allowed or length == 0 { return }
 
   edit disk = @disks[name]
   disk.image[start..start + length].copy_from(bytes)
-  for index in start / cluster..=(start + length - 1) / cluster {
-    disk.marks[index] = mark_for(part(disk.image, index))
+  for index in start / @cluster..=(start + length - 1) / @cluster {
+    disk.marks[index] = mark_for(part(@cluster, disk.image, index))
   }
 }
 
@@ -68,8 +81,8 @@ fn Model.merge(edit self, folded: [Text]) {
   var safe = 1
   while safe < folded.size and @dependents(folded[safe]) == 1 { safe += 1 }
 
-  var marks = List.filled(clusters, Mark.absent), holders = List<Text>()
-  for index in 0..clusters {
+  var marks = List.filled(@clusters(), Mark.absent), holders = List<Text>()
+  for index in 0..@clusters() {
     holder = @supplier(folded, index) else continue
     marks[index] = @disks[holder].marks[index]
     if marks[index] is :data { holders.push(holder) }
@@ -96,9 +109,10 @@ fn Model.rebase(edit self, name: Text, parent: Text?) {
   beneath = @image(parent)
   edit disk = @disks[name]
   disk.parent = parent
-  for index in 0..clusters {
-    if disk.marks[index] is :absent and part(disk.image, index) != part(beneath, index) {
-      disk.marks[index] = mark_for(part(disk.image, index))
+  for index in 0..disk.marks.size {
+    bytes = part(@cluster, disk.image, index)
+    if disk.marks[index] is :absent and bytes != part(@cluster, beneath, index) {
+      disk.marks[index] = mark_for(bytes)
     }
   }
 }
@@ -110,15 +124,15 @@ fn Model.remove(edit self, name: Text) {
 }
 
 fn Model.map(self, name: Text) -> List<Text> {
-  labels = List.filled_by(clusters, index => match @supplier(@chain(name), index) {
+  labels = List.filled_by(@clusters(), index => match @supplier(@chain(name), index) {
     some(layer) => "{@disks[layer].marks[index].name} {layer}"
     none => "empty -"
   })
 
   var rows = List<Text>(), first = 0
-  for next in 1..=clusters {
-    if next < clusters and labels[next] == labels[first] { continue }
-    rows.push("{first * cluster} {min(next * cluster, size) - first * cluster} {labels[first]}")
+  for next in 1..=@clusters() {
+    if next < @clusters() and labels[next] == labels[first] { continue }
+    rows.push("{first * @cluster} {min(next * @cluster, @size) - first * @cluster} {labels[first]}")
     first = next
   }
 
@@ -134,6 +148,22 @@ fn Model.check(self) {
   }
 
   expect listed().sorted() == rows.sorted()
+  expect_slots_apart(saved_catalog())
+}
+
+fn saved_catalog() -> Catalog {
+  journal.decode(scenarios.read_file_bytes("lab/catalog") else panic("init made it")).0
+}
+
+fn expect_slots_apart(family: Catalog) {
+  for layer in 0..family.layers.size {
+    var is_used = List.filled(2 * family.clusters, false)
+    for extent in family.own(layer).window(0, family.clusters).extents {
+      :stored(shift) = extent.source.content else continue
+      expect not is_used[extent.start + shift..extent.end + shift].has(true)
+      is_used[extent.start + shift..extent.end + shift].fill(true)
+    }
+  }
 }
 
 // Offsets and lengths are mostly at the edge of a sector, or a byte from one.
@@ -146,8 +176,8 @@ fn Model.take_step(edit self, edit rng: random.Rng, step: Int) {
   name = rng.choice(names) else return @create("d{step}", none)
   other: Text? = if rng.below(5) == 0 { none } else { names[rng.below(names.size)] }
   chain = @chain(name)
-  start = near_edge(edit rng, 10)
-  length = near_edge(edit rng, 11 - start / 512)
+  start = near_edge(edit rng, @size / 512 - 1)
+  length = near_edge(edit rng, @size / 512 - start / 512)
   match rng.below(12) {
     0..=3 => {
       @create("d{step}", other)
@@ -162,19 +192,60 @@ fn Model.take_step(edit self, edit rng: random.Rng, step: Int) {
 
   disk = @disks.get(name) else return
   expect mapped(name) == @map(name)
-  from = min(start, size)
-  count = min(length, size - from)
+  from = min(start, @size)
+  count = min(length, @size - from)
   expect vdisk("read {name} --at {from} --length {count}").bytes == disk.image[from..][..count]
 }
 
-test "random commands agree with a model of whole images" with scenarios {
-  var rng = random.new(each(0..24))
+fn in_model(take blank: Model, scene: fn(edit Model)) {
   scenarios.run(main.main, autostart: false, () => {
-    _ = vdisk("init --size {size} --cluster {cluster}")
-    var model = Model {}
-    for step in 0..60 {
-      model.take_step(edit rng, step)
-      model.check()
+    _ = vdisk("init --size {blank.size} --cluster {blank.cluster}")
+    var model = copy blank
+    scene(edit model)
+  })
+}
+
+fn Model.take_steps(edit self, seed: Int, count: Int) {
+  var rng = random.new(seed)
+  for step in 0..count {
+    @take_step(edit rng, step)
+    @check()
+  }
+}
+
+// The last cluster is half of one.
+test "random commands agree with a model of whole images" with scenarios {
+  seed = each(0..24)
+  in_model(Model { size: 5632, cluster: 1024 }, (edit model) => model.take_steps(seed, 60))
+}
+
+// One size of cluster doesn't divide a batch, and the other is larger than one.
+test "they agree on a disk of several batches" with scenarios {
+  run_as_written()
+  (cluster, seed) = (each(1536, 300 << 10), each(0..3))
+  in_model(Model { size: 800 << 10, cluster }, (edit model) => model.take_steps(seed, 30))
+}
+
+test "they agree on a disk of several windows" with scenarios {
+  run_as_written()
+  set_time_limit(120s)
+  opening = each(0..3)
+  in_model(Model { size: 5 << 20, cluster: 512, is_striped: true }, (edit model) => {
+    model.create("base", none)
+    model.write("base", 0, model.size, 1)
+    model.create("other", none)
+    model.write("other", 700, model.size - 700, 2)
+    model.create("top", "base")
+    model.write("top", 4 << 20, 1 << 20, 3)
+    expect saved_catalog().windows([0], 0, model.clusters()).size > 2
+
+    match opening {
+      0 => model.merge(["top", "base"])
+      1 => model.rebase("top", "other")
+      else => model.rebase("top", none)
     }
+
+    model.check()
+    model.take_steps(opening, 8)
   })
 }
