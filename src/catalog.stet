@@ -37,6 +37,32 @@ pub type Catalog {
   pub readonly changed: Changed = :nothing,
   bytes: List<u8> = [],
 }
+  claim every layer in @layers { layer.name.fits(@bytes.size) and layer.own.fits(@bytes.size) }
+
+spec fn Piece.fits(self, size: Int) -> Bool { @start <= @end <= size }
+
+// All that the catalog says of one layer, wherever its bytes are kept.
+pub spec data Record { name: [u8], file: FileId, parent: Int?, own: [u8] }
+
+pub spec fn Catalog.record(self, position: Int) -> Record {
+  require 0 <= position < @layers.size
+
+  layer = @layers[position]
+  Record {
+    name: @bytes[layer.name.start..layer.name.end],
+    file: layer.file,
+    parent: layer.parent,
+    own: @bytes[layer.own.start..layer.own.end],
+  }
+}
+
+pub spec fn Catalog.has_disk(self, name: Str) -> Bool {
+  any layer in 0..@layers.size { @record(layer).name == name.bytes }
+}
+
+pub spec fn Catalog.has_dependents(self, disk: Int) -> Bool {
+  any layer in @layers { layer.parent == disk }
+}
 
 pub fn Catalog.new(geometry: Geometry) -> Catalog {
   Catalog { geometry, clusters: geometry.cluster_count() }
@@ -63,7 +89,8 @@ fn Catalog.position(self, name: Str) -> Size? {
 }
 
 pub fn Catalog.find(self, name: Str) -> Size {
-  claim if succeeds { result < @layers.size }
+  claim succeeds == @has_disk(name)
+  claim if succeeds { result < @layers.size and @record(result).name == name.bytes }
 
   @position(name) else fail Refusal.no_such_disk(name)
 }
@@ -93,37 +120,107 @@ fn Catalog.note_change(edit self, layer: Size) {
 
 // Replaces all of a layer but its name.
 pub fn Catalog.update(edit self, layer: Size, file: FileId, parent: Size?, own: [u8]) {
+  require layer < @layers.size
+  claim @layers.size == old @layers.size and @clusters == old @clusters
+  claim @record(layer) == Record { name: (old self).record(layer).name, file, parent, own }
+  claim every other in 0..@layers.size {
+    other == layer or @record(other) == (old self).record(other)
+  }
+
   kept = @keep(own)
   @layers[layer] = Layer { file, parent, name: @layers[layer].name, own: kept }
   @note_change(layer)
 }
 
 // Only a disk that nothing stands on may be written or removed, as that would spoil its layers.
-pub fn Catalog.check_changeable(self, disk: Size) {
-  claim succeeds == (every layer in @layers { layer.parent != disk })
+pub fn Catalog.find_changeable(self, name: Str) -> Size {
+  claim if succeeds { @find(name) returns disk and result == disk }
+  claim succeeds == (@find(name) returns disk and not @has_dependents(disk))
 
+  disk = @find(name)
   for child, layer in @layers {
     if layer.parent == disk { fail Refusal.has_dependent(@name(disk), @name(child)) }
   }
+
+  disk
 }
 
 pub fn Catalog.remove(edit self, name: Name) {
-  disk = @find(name)
-  @check_changeable(disk)
-  @drop([disk])
+  claim if fails { identical(self, old self) }
+  claim if succeeds {
+    (old self).find_changeable(name) returns disk and @is_rest_of(old self, [disk])
+  }
+
+  @drop([@find_changeable(name)])
+}
+
+// The position that a layer has once those in `gone` are taken out.
+pub spec fn renumbered(position: Int, gone: [Size]) -> Int {
+  range_list(0, position).count(earlier => not gone.has(earlier))
+}
+
+pub spec fn Record.renumbered(self, gone: [Size]) -> Record {
+  beneath = @parent else return self
+  Record { ..self, parent: renumbered(beneath, gone) }
+}
+
+// Whether this has just the layers of `before` that aren't gone, each on the same parent as before.
+pub spec fn Catalog.is_rest_of(self, before: Catalog, gone: [Size]) -> Bool {
+  @layers.size == renumbered(before.layers.size, gone) and every layer in 0..before.layers.size {
+    gone.has(layer) or @has_at(renumbered(layer, gone), before.record(layer).renumbered(gone))
+  }
+}
+
+pub spec fn Catalog.has_at(self, position: Int, record: Record) -> Bool {
+  0 <= position < @layers.size and @record(position) == record
 }
 
 // Takes out layers that no others stand on. Those after them get new positions.
 pub fn Catalog.drop(edit self, gone: [Size]) {
+  claim @is_rest_of(old self, gone) and @clusters == old @clusters
+
   var moved_to = List<Size?>.filled(@layers.size, 0), kept = List<Layer>()
-  for layer in gone { moved_to[layer] = none }
+  for done, layer in gone {
+    invariant moved_to.size == @layers.size
+    invariant every i in 0..@layers.size { (moved_to[i] is none) == gone[..done].has(i) }
+
+    moved_to[layer] = none
+  }
+
   for position, layer in @layers {
+    invariant moved_to.size == @layers.size and kept.size == renumbered(position, gone)
+    invariant every i in 0..@layers.size { (moved_to[i] is none) == gone.has(i) }
+    invariant every i in 0..position {
+      if moved_to[i] is some(to) {
+        to == renumbered(i, gone) and to < kept.size and kept[to] == @layers[i]
+      }
+    }
+
+    invariant every each in kept { each.name.fits(@bytes.size) and each.own.fits(@bytes.size) }
+
     if moved_to[position] is none { continue }
     moved_to[position] = kept.size
     kept.push(layer)
   }
 
-  for edit layer in kept {
+  spec unmoved = kept
+  for done, edit layer in kept {
+    invariant kept.size == unmoved.size
+    invariant every i in 0..kept.size {
+      kept[i].name == unmoved[i].name
+        and kept[i].own == unmoved[i].own
+        and kept[i].file == unmoved[i].file
+    }
+
+    invariant every i in done..kept.size { kept[i] == unmoved[i] }
+    invariant every i in 0..done {
+      if unmoved[i].parent is some(parent) {
+        kept[i].parent is some(to) and to == renumbered(parent, gone)
+      } else {
+        kept[i].parent is none
+      }
+    }
+
     beneath = layer.parent else continue
     position = moved_to[beneath] else panic("a layer was dropped from under another")
     layer.parent = position
@@ -342,24 +439,20 @@ pub fn decode(take saved: List<u8>, changes: [Piece] = []) -> Catalog {
   cluster_size = ClusterSize.of(number(snapshot, edit at)) else fail Damage.bad_catalog
   count = number(snapshot, edit at)
   if count > snapshot.size { fail Damage.bad_catalog }
-  var family = Catalog(Geometry { disk_size, cluster_size })
-  family.layers.reserve(count + changes.size + 1)
-  for _ in 0..count { family.layers.push(read_record(snapshot, edit at)) }
+  var layers = List<Layer>()
+  layers.reserve(count + changes.size + 1)
+  for _ in 0..count { layers.push(read_record(snapshot, edit at)) }
   if at != snapshot.size { fail Damage.bad_catalog }
 
   for change in changes {
     at = change.start
     position = number(saved[..change.end], edit at)
     layer = read_record(saved[..change.end], edit at)
-    if position > family.layers.size or at != change.end { fail Damage.bad_catalog }
-    if position == family.layers.size {
-      family.layers.push(layer)
-    } else {
-      family.layers[position] = layer
-    }
+    if position > layers.size or at != change.end { fail Damage.bad_catalog }
+    if position == layers.size { layers.push(layer) } else { layers[position] = layer }
   }
 
-  family.bytes = saved
+  family = Catalog { ..Catalog(Geometry { disk_size, cluster_size }), layers, bytes: saved }
   if not family.is_sound() { fail Damage.bad_catalog }
   family
 }

@@ -23,7 +23,7 @@ pub fn read<E>(folder: Path, family: Catalog, name: Name, span: Span, add: fn([u
 
 // Writes all of the input from `start` on.
 pub fn write(folder: Path, edit family: Catalog, name: Name, start: Offset, source: Input) {
-  disk = changeable(family, name)
+  disk = family.find_changeable(name)
   span = family.geometry.span(start, source.size())
   var changes = Draft(folder, family.geometry.cluster_size, family.own(disk))
   put(edit changes, folder, family, disk, span.start, source)
@@ -33,7 +33,7 @@ pub fn write(folder: Path, edit family: Catalog, name: Name, start: Offset, sour
 // Marks the span's whole clusters as zeroed, and writes zeros into those that it only partly
 // covers.
 pub fn zero(folder: Path, edit family: Catalog, name: Name, span: Span) {
-  disk = changeable(family, name)
+  disk = family.find_changeable(name)
   size = family.geometry.cluster_size
   whole_start = min(span.start.ceil_div(size) * size, span.end)
   whole_end = max(span.end / size * size, whole_start)
@@ -80,12 +80,6 @@ fn put(
       (_, _) => false,
     )
   }
-}
-
-fn changeable(family: Catalog, name: Name) -> Size {
-  disk = family.find(name)
-  family.check_changeable(disk)
-  disk
 }
 
 fn apply(edit family: Catalog, disk: Size, take changes: Draft) {

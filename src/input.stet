@@ -31,7 +31,7 @@ fn plain_file(path: Path?) -> io.File? {
 fn spooled(take source: io.Reader, folder: Path, name: Name, start: Offset) -> Input {
   // The write checks again under the lock. This is so that a mistake is reported at once.
   family = store.load(folder)
-  family.check_changeable(family.find(name))
+  _ = family.find_changeable(name)
 
   var held = List<u8>()
   while held.size <= max_held {
