@@ -25,8 +25,8 @@ pub type Draft {
 }
 
 pub fn Draft.new(folder: Path, cluster_size: ClusterSize, own: Packed) -> Draft {
-  var used = List<Slots>()
-  own.each_in(0, own.clusters, extent => slots.note_use(edit used, extent))
+  var used = List<Slots>(), reader = own.reader(0, own.clusters)
+  while reader.next() is some(extent) { slots.note_use(edit used, extent) }
   Draft { folder, file: own.file, cluster_size, free: FreeSlots(used), added: Packer() }
 }
 

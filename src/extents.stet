@@ -19,6 +19,19 @@ pub data Source { file: FileId, content: Content }
 // The clusters from `start` up to, but not including, `end`.
 pub data Extent { start: Cluster, end: Cluster, source: Source } where start < end
 
+// New data goes beside the data that it replaces, so a file has up to two slots for each cluster.
+pub fn Extent.is_in_bounds(self, clusters: Cluster) -> Bool {
+  @end <= clusters and match @source.content {
+    :zeroed => true
+    :stored(shift) => 0 <= @start + shift and @end + shift <= 2 * clusters
+  }
+}
+
+// The same, for one cluster.
+pub spec fn Content.is_in_bounds(self, cluster: Int, clusters: Int) -> Bool {
+  0 <= cluster < clusters and if self is :stored(shift) { 0 <= cluster + shift < 2 * clusters }
+}
+
 pub type Table { pub readonly extents: List<Extent> = [] }
   claim every i in 1..@extents.size { @extents[i - 1].end <= @extents[i].start }
 

@@ -3,7 +3,7 @@
 import bytes { Bytes }
 import crc
 import ./catalog { Name }
-import ./extents { Cluster, Extent, FileId, Table }
+import ./extents { FileId, Table }
 import ./geometry { Geometry }
 import ./packed
 
@@ -34,15 +34,9 @@ pub fn Catalog.is_sound(self) -> Bool {
   clusters = @geometry.cluster_count()
   @tree_order().size == @layers.size
     and Set.of(@layers.map((_, layer) => layer.file)).size == @layers.size
-    and @layers.all((_, layer) => layer.own.extents.all(e => is_in_bounds(e, layer.file, clusters)))
-}
-
-// New data goes beside the data that it replaces, so a file has up to two slots for each cluster.
-fn is_in_bounds(extent: Extent, file: FileId, clusters: Cluster) -> Bool {
-  extent.source.file == file and extent.end <= clusters and match extent.source.content {
-    :zeroed => true
-    :stored(shift) => 0 <= extent.start + shift and extent.end + shift <= 2 * clusters
-  }
+    and @layers.all((_, layer) => {
+      layer.own.extents.all(e => e.source.file == layer.file and e.is_in_bounds(clusters))
+    })
 }
 
 // Returns none if the bytes are damaged.

@@ -1,6 +1,6 @@
 // The old catalog is also the plain version of the new one.
 import random
-import ./extents { Content, Source }
+import ./extents { Content, Extent, Source }
 
 fn Catalog.encode(self) -> List<u8> {
   body = bytes.encode(self)

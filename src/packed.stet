@@ -3,9 +3,11 @@
 //
 // The bytes are a count of marks, the marks and then the steps. A step is a varint, which has a
 // length in clusters above two bits for its kind. A mark lets a reader start partway through.
+part packed_meaning
+
 import leb128
 import ./damage { Damage }
-import ./extents { Cluster, Content, Extent, FileId, Source, Table }
+import ./extents { Cluster, Content, Extent, FileId, Source, Table, source_at }
 
 const gap = 0
 const zeroed = 1
@@ -21,6 +23,11 @@ pub data Packed { bytes: [u8], file: FileId, clusters: Cluster }
 
 // Reads a varint that has to be there.
 pub inline fn number(bytes: [u8], edit at: Int) -> Int {
+  claim succeeds == (number_size(bytes, old at) > 0 and number_at(bytes, old at) < 1 << 63)
+  claim if succeeds {
+    result == number_at(bytes, old at) and at == old at + number_size(bytes, old at)
+  }
+
   first = bytes.get(at) else fail Damage.bad_catalog
   if first < 128 {
     at += 1
@@ -37,8 +44,19 @@ fn mark_field(marks: [u8], mark: Int, field: Int) -> Int {
 
 // How many of the marks are at or before this cluster.
 fn marks_up_to(marks: [u8], cluster: Cluster) -> Int {
+  claim if succeeds { 0 <= result <= marks.size / mark_size }
+  claim if succeeds and result > 0 { mark_at(marks, result - 1).cluster <= cluster }
+  claim if succeeds and result < marks.size / mark_size { cluster < mark_at(marks, result).cluster }
+  claim if fails {
+    any mark in 0..marks.size / mark_size { mark_at(marks, mark).cluster >= 1 << 63 }
+  }
+
   var low = 0, high = marks.size / mark_size
   while low < high {
+    invariant 0 <= low <= high <= marks.size / mark_size
+    invariant low == 0 or mark_at(marks, low - 1).cluster <= cluster
+    invariant high == marks.size / mark_size or cluster < mark_at(marks, high).cluster
+
     middle = (low + high) / 2
     if mark_field(marks, middle, 0) <= cluster { low = middle + 1 } else { high = middle }
   }
@@ -48,51 +66,177 @@ fn marks_up_to(marks: [u8], cluster: Cluster) -> Int {
 
 // Returns the marks and the steps.
 inline fn Packed.parts(self) -> ([u8], [u8]) {
+  claim succeeds == has_parts(@bytes)
+  claim if succeeds {
+    result.0 == marks_in(@bytes) and result.1 == steps_in(@bytes)
+  }
+
   var at = 0
   count = number(@bytes, edit at)
   if count > (@bytes.size - at) / mark_size { fail Damage.bad_catalog }
   (@bytes[at..][..count * mark_size], @bytes[at + count * mark_size..])
 }
 
-// Visits the extents from `start` to `end`, in order, cut to fit.
-pub inline fn Packed.each_in<E>(self, start: Cluster, end: Cluster, visit: fn(Extent) fails E) {
+// Unpacks the extents from `start` to `end`, in order, cut to fit.
+pub type Reader {
+  pub readonly file: FileId,
+  pub readonly clusters: Cluster,
+  start: Cluster,
+  end: Cluster,
+  steps: [u8],
+  at: Int,
+  cluster: Cluster,
+  slot: Int,
+}
+  claim 0 <= @at <= @steps.size and 0 <= @slot
+
+spec fn Reader.place(self) -> Place { Place { at: @at, cluster: @cluster, slot: @slot } }
+
+// What the reader has yet to give at a cluster.
+pub spec fn Reader.left(self, cluster: Int) -> Content? {
+  if @start <= cluster < @end { content_from(@steps, @clusters, @place(), cluster) } else { none }
+}
+
+pub spec fn Reader.is_intact(self) -> Bool { leads_to_end(@steps, @clusters, @place()) }
+
+pub inline fn Packed.reader(self, start: Cluster, end: Cluster) -> Reader {
+  claim if succeeds { result.file == @file and result.clusters == @clusters }
+  claim if @is_intact() {
+    succeeds and result.is_intact() and every cluster: Int {
+      result.left(cluster) == if start <= cluster < end { @content(cluster) } else { none }
+    }
+  }
+
   (marks, steps) = @parts()
   var cluster = 0, slot = 0, at = 0
   passed = marks_up_to(marks, start)
   if passed > 0 {
+    proof if @is_intact() {
+      skip_ahead(steps, @clusters, origin(), mark_at(marks, passed - 1))
+    }
+
     cluster = mark_field(marks, passed - 1, 0)
     slot = mark_field(marks, passed - 1, 1)
     at = mark_field(marks, passed - 1, 2)
     if at > steps.size { fail Damage.bad_catalog }
   }
 
-  while at < steps.size and cluster < end {
-    step = number(steps, edit at)
-    (length, kind) = (step >> 2, step & 3)
-    if length == 0 or length > @clusters - cluster { fail Damage.bad_catalog }
-    first = cluster
-    cluster += length
-    if kind == gap { continue }
+  Reader { file: @file, clusters: @clusters, start, end, steps, at, cluster, slot }
+}
 
-    if kind != zeroed {
-      if kind == stored_at { slot = number(steps, edit at) }
+pub inline fn Reader.next(edit self) -> Extent? {
+  claim @file == old @file and @clusters == old @clusters
+  claim if (old self).is_intact() { succeeds and @is_intact() }
+  claim if succeeds and result is none {
+    every cluster: Int { (old self).left(cluster) is none }
+  }
 
-      // New data goes beside the data that it replaces, so a file has up to two slots per cluster.
-      if slot > 2 * @clusters - length { fail Damage.bad_catalog }
-      slot += length
-    }
-
-    if max(first, start) < min(cluster, end) {
-      content: Content = if kind == zeroed { :zeroed } else { :stored(slot - cluster) }
-      source = Source { file: @file, content }
-      visit(Extent { start: max(first, start), end: min(cluster, end), source })
+  claim if succeeds and result is some(extent) {
+    every cluster: Int {
+      if cluster < extent.end {
+        @left(cluster) is none
+          and (old self).left(cluster)
+            == if extent.start <= cluster { some(extent.source.content) } else { none }
+      } else {
+        @left(cluster) == (old self).left(cluster)
+      }
     }
   }
+
+  // This holds even if the bytes are damaged.
+  claim if succeeds and result is some(extent) {
+    extent.source.file == @file and extent.is_in_bounds(@clusters)
+  }
+
+  while @at < @steps.size and @cluster < @end {
+    invariant @steps == old @steps and @start == old @start and @end == old @end
+    invariant @file == old @file and @clusters == old @clusters
+    invariant if (old self).is_intact() { @is_intact() }
+    invariant every cluster: Int { @left(cluster) == (old self).left(cluster) }
+
+    first = max(@cluster, @start)
+    content = @take_step() else continue
+    last = min(@cluster, @end)
+    if first < last {
+      return Extent { start: first, end: last, source: Source { file: @file, content } }
+    }
+  }
+
+  none
+}
+
+// Returns none for a gap.
+inline fn Reader.take_step(edit self) -> Content? {
+  claim @steps == old @steps and @start == old @start and @end == old @end
+  claim @file == old @file and @clusters == old @clusters
+  claim succeeds == (step_at(@steps, @clusters, (old self).place()) is not none)
+  claim if succeeds {
+    step_at(@steps, @clusters, (old self).place()) is some(step)
+      and step.content == result
+      and step.next == @place()
+  }
+
+  claim if succeeds and result is some(:stored(shift)) {
+    0 <= old @cluster + shift and @cluster + shift <= 2 * @clusters
+  }
+
+  step = number(@steps, edit @at)
+  (length, kind) = (step >> 2, step & 3)
+  if length == 0 or length > @clusters - @cluster { fail Damage.bad_catalog }
+  @cluster += length
+  if kind == gap { return none }
+  if kind == zeroed { return :zeroed }
+
+  if kind == stored_at { @slot = number(@steps, edit @at) }
+  if @slot > 2 * @clusters - length { fail Damage.bad_catalog }
+  @slot += length
+  :stored(@slot - @cluster)
+}
+
+pub spec fn Packed.source(self, cluster: Int) -> Source? { sourced(@file, @content(cluster)) }
+
+pub spec fn sourced(file: FileId, held: Content?) -> Source? {
+  if held is some(content) { Source { file, content } } else { none }
 }
 
 pub fn Packed.window(self, start: Cluster, end: Cluster) -> Table {
-  var part = Table.new()
-  @each_in(start, end, extent => part.push(extent))
+  claim if @is_intact() {
+    succeeds and every cluster: Int {
+      source_at(result.extents, cluster)
+        == if start <= cluster < end { @source(cluster) } else { none }
+    }
+  }
+
+  // Not even a damaged table points outside the disk, or outside its own file's slots.
+  claim if succeeds {
+    every cluster: Int {
+      if source_at(result.extents, cluster) is some(source) {
+        source.file == @file and source.content.is_in_bounds(cluster, @clusters)
+      }
+    }
+  }
+
+  var part = Table.new(), reader = @reader(start, end)
+  while reader.next() is some(extent) {
+    invariant reader.file == @file and reader.clusters == @clusters
+    invariant every cluster: Int {
+      if source_at(part.extents, cluster) is some(source) {
+        source.file == @file
+          and source.content.is_in_bounds(cluster, @clusters)
+          and reader.left(cluster) is none
+      }
+    }
+
+    invariant if @is_intact() {
+      reader.is_intact() and every cluster: Int {
+        (source_at(part.extents, cluster) else sourced(@file, reader.left(cluster)))
+          == if start <= cluster < end { @source(cluster) } else { none }
+      }
+    }
+
+    part.push(extent)
+  }
+
   part
 }
 
@@ -100,6 +244,7 @@ pub fn Packed.window(self, start: Cluster, end: Cluster) -> Table {
 pub fn Packed.reach(self, start: Cluster, count: Size) -> Cluster {
   require start < @clusters
   claim if succeeds { start < result <= @clusters }
+  claim if @is_intact() { succeeds }
 
   (marks, _) = @parts()
   mark = marks_up_to(marks, start) + count / extents_per_mark
@@ -130,14 +275,31 @@ pub fn overlay(upper: Packed, lower: Packed) -> List<u8> {
 pub data Totals { stored: Int = 0, zeroed: Int = 0, slots: Int = 0 }
 
 pub fn Packed.totals(self) -> Totals {
-  var totals = Totals {}
-  @each_in(0, @clusters, extent => match extent.source.content {
-    :zeroed => totals.zeroed += extent.end - extent.start
-    :stored(shift) => {
-      totals.stored += extent.end - extent.start
-      totals.slots = max(totals.slots, extent.end + shift)
+  // So cutting the file to that many slots loses nothing.
+  claim if @is_intact() {
+    succeeds and every cluster: Int {
+      if @content(cluster) is some(:stored(shift)) { cluster + shift < result.slots }
     }
-  })
+  }
+
+  var totals = Totals {}, reader = @reader(0, @clusters)
+  while reader.next() is some(extent) {
+    invariant if @is_intact() {
+      reader.is_intact() and every cluster: Int {
+        if @content(cluster) is some(:stored(shift)) {
+          cluster + shift < totals.slots or reader.left(cluster) == @content(cluster)
+        }
+      }
+    }
+
+    match extent.source.content {
+      :zeroed => totals.zeroed += extent.end - extent.start
+      :stored(shift) => {
+        totals.stored += extent.end - extent.start
+        totals.slots = max(totals.slots, extent.end + shift)
+      }
+    }
+  }
 
   totals
 }
