@@ -105,7 +105,7 @@ pub fn Catalog.create(edit self, name: Name, parent: Name?) {
     if layer.file < is_taken.size { is_taken[layer.file] = true }
   }
 
-  @add(name, is_taken.find(false) else is_taken.size, beneath, packed.pack(Table.new()))
+  @add(name, is_taken.find(false) else is_taken.size, beneath, packed.pack(Table.new(), @clusters))
 }
 
 pub fn Catalog.add(edit self, name: Name, file: FileId, parent: Size?, own: [u8]) {

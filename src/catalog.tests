@@ -15,7 +15,7 @@ fn sample() -> Catalog {
 fn stored(start: Int, end: Int, shift: Int) -> List<u8> {
   var own = Table.new()
   own.push(Extent { start, end, source: Source { file: 0, content: :stored(shift) } })
-  packed.pack(own)
+  packed.pack(own, extents.cluster_limit)
 }
 
 fn Catalog.names(self, layers: [Size]) -> List<Text> { layers.map(layer => Text(@name(layer))) }

@@ -27,7 +27,7 @@ pub type Draft {
 pub fn Draft.new(folder: Path, cluster_size: ClusterSize, own: Packed) -> Draft {
   var used = List<Slots>(), reader = own.reader(0, own.clusters)
   while reader.next() is some(extent) { slots.note_use(edit used, extent) }
-  Draft { folder, file: own.file, cluster_size, free: FreeSlots(used), added: Packer() }
+  Draft { folder, file: own.file, cluster_size, free: FreeSlots(used), added: Packer(own.clusters) }
 }
 
 // Adds clusters that need no new data: zeroed ones, or those in the layer's file already.

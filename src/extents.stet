@@ -19,6 +19,8 @@ pub data Source { file: FileId, content: Content }
 // The clusters from `start` up to, but not including, `end`.
 pub data Extent { start: Cluster, end: Cluster, source: Source } where start < end
 
+pub spec fn Extent.has(self, cluster: Int) -> Bool { @start <= cluster < @end }
+
 // New data goes beside the data that it replaces, so a file has up to two slots for each cluster.
 pub fn Extent.is_in_bounds(self, clusters: Cluster) -> Bool {
   @end <= clusters and match @source.content {

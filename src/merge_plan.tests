@@ -18,7 +18,7 @@ fn add(edit family: Catalog, name: Name, parent: Name?, range: (Int, Int), conte
   layer = family.layers[disk]
   var own = Table.new()
   own.push(Extent { start: range.0, end: range.1, source: Source { file: layer.file, content } })
-  family.update(disk, layer.file, layer.parent, packed.pack(own))
+  family.update(disk, layer.file, layer.parent, packed.pack(own, family.clusters))
 }
 
 fn keeper_of(family: Catalog) -> Text {
@@ -60,7 +60,7 @@ test "every window counts toward the direction" {
     striped.push(Extent { start, end: start + 1, source })
   }
 
-  family.add("top", 1, 0, packed.pack(striped))
+  family.add("top", 1, 0, packed.pack(striped, family.clusters))
   expect family.windows([1, 0], 0, family.clusters).size > 2
   expect plan(family, [1, 0]).supplied == [10_000, count]
   expect keeper_of(family) == if count > 10_000 { "base" } else { "top" }

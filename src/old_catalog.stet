@@ -55,7 +55,7 @@ pub fn Catalog.upgraded(self) -> catalog.Catalog {
   for name, _ in @layers { positions[name] = positions.size }
   for name, layer in @layers {
     parent = layer.parent.map(beneath => positions[beneath])
-    family.add(name, layer.file, parent, packed.pack(layer.own))
+    family.add(name, layer.file, parent, packed.pack(layer.own, family.clusters))
   }
 
   family

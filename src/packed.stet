@@ -260,11 +260,27 @@ pub const window_extents = 4096
 
 // Lays one table of a layer over another, and packs the result.
 pub fn overlay(upper: Packed, lower: Packed) -> List<u8> {
-  var both = Packer(), start: Cluster = 0
+  require upper.clusters == lower.clusters
+  claim if succeeds { is_intact(result, upper.clusters) }
+  claim if upper.is_intact() and lower.is_intact() {
+    succeeds and every cluster: Int {
+      content_at(result, upper.clusters, cluster)
+        == (upper.content(cluster) else lower.content(cluster))
+    }
+  }
+
+  var both = Packer(upper.clusters), start: Cluster = 0
   while start < upper.clusters {
+    invariant both.clusters() == upper.clusters
+    invariant if upper.is_intact() and lower.is_intact() {
+      every cluster: Int {
+        both.content(cluster)
+          == if cluster < start { upper.content(cluster) else lower.content(cluster) } else { none }
+      }
+    }
+
     end = min(upper.reach(start, window_extents), lower.reach(start, window_extents))
-    part = extents.overlay(upper.window(start, end), lower.window(start, end))
-    for extent in part.extents { both.push(extent) }
+    both.push_all(extents.overlay(upper.window(start, end), lower.window(start, end)))
     start = end
   }
 
@@ -305,19 +321,32 @@ pub fn Packed.totals(self) -> Totals {
 }
 
 // Builds a packed table. The last extent is held back, since the next may continue it.
-pub type Packer {
-  marks: List<u8> = [],
-  steps: List<u8> = [],
-  count: Int = 0,
-  cluster: Cluster = 0,
-  slot: Int = 0,
-  last: Extent? = none,
+pub type Packer { marks: List<u8> = [], steps: Steps, count: Int = 0, last: Extent? = none }
+  claim @marks.size % mark_size == 0 and are_marks_of(@marks, @steps.bytes, @steps.clusters)
+  claim every mark in 0..@marks.size / mark_size { mark_at(@marks, mark).cluster < @steps.cluster }
+
+pub spec fn Packer.clusters(self) -> Cluster { @steps.clusters }
+
+// What has been pushed at a cluster.
+pub spec fn Packer.content(self, cluster: Int) -> Content? {
+  if @last is some(last) and last.has(cluster) { return last.source.content }
+  @steps.content(cluster)
 }
 
-pub fn Packer.new() -> Packer { Packer {} }
+pub fn Packer.new(clusters: Cluster) -> Packer {
+  claim result.clusters() == clusters and every cluster: Int { result.content(cluster) is none }
+
+  Packer { steps: Steps { clusters } }
+}
 
 // Adds an extent after all the others.
 pub fn Packer.push(edit self, extent: Extent) {
+  claim @clusters() == (old self).clusters()
+  claim every cluster: Int {
+    @content(cluster)
+      == if extent.has(cluster) { some(extent.source.content) } else { (old self).content(cluster) }
+  }
+
   if @last is some(last) {
     if last.end == extent.start and last.source == extent.source {
       @last = Extent { ..extent, start: last.start }
@@ -331,47 +360,155 @@ pub fn Packer.push(edit self, extent: Extent) {
 }
 
 pub fn Packer.finish(take self) -> List<u8> {
+  claim is_intact(result, (old self).clusters())
+  claim every cluster: Int {
+    content_at(result, (old self).clusters(), cluster) == (old self).content(cluster)
+  }
+
   if @last is some(last) { @put(last) }
+  proof skip_ahead(@steps.bytes, @steps.clusters, origin(), @steps.end())
+  joined(@marks, @steps.bytes)
+}
+
+fn joined(marks: [u8], steps: [u8]) -> List<u8> {
+  proved require marks.size % mark_size == 0
+  claim has_parts(result) and marks_in(result) == marks and steps_in(result) == steps
+
   var bytes = List<u8>()
-  leb128.put(edit bytes, u64(@marks.size / mark_size))
-  bytes.extend(@marks)
-  bytes.extend(@steps)
+  put_number(edit bytes, marks.size / mark_size)
+  spec count = bytes
+  bytes.extend(marks)
+  bytes.extend(steps)
+  proof number_stays(count, bytes, 0)
   bytes
 }
 
+// Its `require` stops a change from saving a table that couldn't be read back.
 fn Packer.put(edit self, extent: Extent) {
-  require @cluster <= extent.start
-
-  if @count > 0 and @count % extents_per_mark == 0 {
-    for field in [Int(@cluster), @slot, @steps.size] { @marks.put_le64(u64(field)) }
+  require @steps.cluster <= extent.start and extent.is_in_bounds(@steps.clusters)
+  claim @last == old @last and @clusters() == (old self).clusters()
+  claim every cluster: Int {
+    @steps.content(cluster)
+      == if extent.has(cluster) {
+        some(extent.source.content)
+      } else {
+        (old @steps).content(cluster)
+      }
   }
 
-  if @cluster < extent.start { @put_step(extent.start - @cluster, gap) }
-  length = extent.end - extent.start
-  match extent.source.content {
-    :zeroed => @put_step(length, zeroed)
-    :stored(shift) => {
-      if extent.start + shift == @slot {
-        @put_step(length, stored_next)
+  if @count > 0 and @count % extents_per_mark == 0 { put_mark(edit @marks, @steps) }
+  prove are_marks_of(@marks, @steps.bytes, @steps.clusters)
+  spec before = @steps.bytes
+  proof skip_ahead(before, @steps.clusters, origin(), @steps.end())
+  if @steps.cluster < extent.start { @steps.put(extent.start, none) }
+  @steps.put(extent.end, extent.source.content)
+  @count += 1
+  prove every mark in 0..@marks.size / mark_size {
+    leads_to(@steps.bytes, @steps.clusters, origin(), mark_at(@marks, mark))
+  } by {
+    steps_stay(before, @steps.bytes, @steps.clusters, origin(), mark_at(@marks, mark))
+  }
+}
+
+fn put_mark(edit marks: List<u8>, steps: Steps) {
+  proved require marks.size % mark_size == 0
+  claim marks.size == old marks.size + mark_size
+  claim mark_at(marks, old marks.size / mark_size) == steps.end()
+  claim every mark in 0..old marks.size / mark_size {
+    mark_at(marks, mark) == mark_at(old marks, mark)
+  }
+
+  marks.put_le64(u64(steps.cluster))
+  marks.put_le64(u64(steps.slot))
+  marks.put_le64(u64(steps.bytes.size))
+}
+
+// The steps so far, and the cluster and the slot that they've come to.
+type Steps { clusters: Cluster, bytes: List<u8> = [], cluster: Cluster = 0, slot: Int = 0 }
+  claim 0 <= @slot <= 2 * @clusters
+  claim leads_to(@bytes, @clusters, origin(), Place {
+    at: @bytes.size,
+    cluster: @cluster,
+    slot: @slot,
+  })
+
+spec fn Steps.end(self) -> Place { Place { at: @bytes.size, cluster: @cluster, slot: @slot } }
+
+spec fn Steps.content(self, cluster: Int) -> Content? {
+  content_from(@bytes, @clusters, origin(), cluster)
+}
+
+// Adds a step up to `end`. With no content, it's a gap.
+fn Steps.put(edit self, end: Cluster, content: Content?) {
+  proved require @cluster < end <= @clusters
+  proved require if content is some(:stored(shift)) {
+    0 <= @cluster + shift and end + shift <= 2 * @clusters
+  }
+
+  claim @cluster == end and @clusters == old @clusters and (old @bytes).is_prefix_of(@bytes)
+  claim every cluster: Int {
+    @content(cluster)
+      == if old @cluster <= cluster < end { content } else { (old self).content(cluster) }
+  }
+
+  step = (end - @cluster) * 4
+  match content {
+    none => put_number(edit @bytes, step + gap)
+    some(:zeroed) => put_number(edit @bytes, step + zeroed)
+    some(:stored(shift)) => {
+      if @cluster + shift == @slot {
+        put_number(edit @bytes, step + stored_next)
       } else {
-        @put_step(length, stored_at)
-        leb128.put(edit @steps, u64(extent.start + shift))
+        put_number(edit @bytes, step + stored_at)
+        spec first = @bytes
+        put_number(edit @bytes, @cluster + shift)
+        proof number_stays(first, @bytes, old @bytes.size)
       }
 
-      @slot = extent.end + shift
+      @slot = end + shift
     }
   }
 
-  @cluster = extent.end
-  @count += 1
+  @cluster = end
+  spec added = Step { content, next: Place { at: @bytes.size, cluster: end, slot: @slot } }
+  proof step_added(old @bytes, @bytes, @clusters, (old self).end(), added)
 }
 
-fn Packer.put_step(edit self, length: Int, kind: Int) {
-  leb128.put(edit @steps, u64(length * 4 + kind))
+inline fn put_number(edit bytes: List<u8>, value: Int) {
+  require value >= 0
+  claim (old bytes).is_prefix_of(bytes) and old bytes.size < bytes.size
+  claim number_at(bytes, old bytes.size) == value
+  claim number_size(bytes, old bytes.size) == bytes.size - old bytes.size
+
+  leb128.put(edit bytes, u64(value))
+  proof leb128.reads_back(bytes[old bytes.size..], u64(value))
 }
 
-pub fn pack(plain: Table) -> List<u8> {
-  var packer = Packer()
-  for extent in plain.extents { packer.push(extent) }
+pub fn pack(plain: Table, clusters: Cluster) -> List<u8> {
+  claim is_intact(result, clusters)
+  claim every cluster: Int {
+    content_at(result, clusters, cluster) == source_at(plain.extents, cluster)?.content
+  }
+
+  var packer = Packer(clusters)
+  packer.push_all(plain)
   (take packer).finish()
+}
+
+fn Packer.push_all(edit self, plain: Table) {
+  claim @clusters() == (old self).clusters()
+  claim every cluster: Int {
+    @content(cluster)
+      == (source_at(plain.extents, cluster)?.content else (old self).content(cluster))
+  }
+
+  for done, extent in plain.extents {
+    invariant @clusters() == (old self).clusters()
+    invariant every cluster: Int {
+      @content(cluster)
+        == (source_at(plain.extents[..done], cluster)?.content else (old self).content(cluster))
+    }
+
+    @push(extent)
+  }
 }

@@ -151,3 +151,87 @@ proof fn skip_ahead(steps: [u8], clusters: Cluster, from: Place, to: Place) {
     skip_ahead(steps, clusters, step.next, to)
   }
 }
+
+// ## Adding bytes at the end changes nothing that came before
+
+proof fn size_stays(bytes: [u8], longer: [u8], from: Int) {
+  require bytes.is_prefix_of(longer), leb128.end(bytes, from) > 0
+  decreases 10 - from
+  claim leb128.end(longer, from) == leb128.end(bytes, from)
+
+  if bytes[from] >= 128 { size_stays(bytes, longer, from + 1) }
+}
+
+proof fn value_stays(bytes: [u8], longer: [u8], size: Int) {
+  require bytes.is_prefix_of(longer), 0 <= size <= bytes.size
+  claim leb128.value(longer, size) == leb128.value(bytes, size)
+
+  if size > 0 { value_stays(bytes, longer, size - 1) }
+}
+
+proof fn number_stays(bytes: [u8], longer: [u8], at: Int) {
+  require bytes.is_prefix_of(longer)
+  claim if number_size(bytes, at) > 0 {
+    number_size(longer, at) == number_size(bytes, at)
+      and number_at(longer, at) == number_at(bytes, at)
+  }
+
+  if number_size(bytes, at) > 0 {
+    size_stays(bytes[at..], longer[at..], 0)
+    value_stays(bytes[at..], longer[at..], number_size(bytes, at))
+  }
+}
+
+proof fn step_stays(steps: [u8], longer: [u8], clusters: Cluster, place: Place) {
+  require steps.is_prefix_of(longer), step_at(steps, clusters, place) is not none
+  claim step_at(longer, clusters, place) == step_at(steps, clusters, place)
+
+  number_stays(steps, longer, place.at)
+  number_stays(steps, longer, place.at + number_size(steps, place.at))
+}
+
+proof fn steps_stay(steps: [u8], longer: [u8], clusters: Cluster, from: Place, to: Place) {
+  require steps.is_prefix_of(longer), leads_to(steps, clusters, from, to)
+  decreases max(steps.size - from.at, 0)
+  claim leads_to(longer, clusters, from, to)
+  claim every cluster: Int {
+    if cluster < to.cluster {
+      content_from(longer, clusters, from, cluster) == content_from(steps, clusters, from, cluster)
+    }
+  }
+
+  if from != to and step_at(steps, clusters, from) is some(step) {
+    step_stays(steps, longer, clusters, from)
+    steps_stay(steps, longer, clusters, step.next, to)
+  }
+}
+
+proof fn one_step_more(steps: [u8], clusters: Cluster, from: Place, to: Place, step: Step) {
+  require leads_to(steps, clusters, from, to), step_at(steps, clusters, to) == step
+  decreases max(steps.size - from.at, 0)
+  claim leads_to(steps, clusters, from, step.next)
+
+  if from != to and step_at(steps, clusters, from) is some(first) {
+    one_step_more(steps, clusters, first.next, to, step)
+  }
+}
+
+// What one more step does to steps that run from the origin to `end`.
+proof fn step_added(steps: [u8], longer: [u8], clusters: Cluster, end: Place, step: Step) {
+  require steps.is_prefix_of(longer), leads_to(steps, clusters, origin(), end), end.at == steps.size
+  require step_at(longer, clusters, end) == step, step.next.at == longer.size
+  claim leads_to(longer, clusters, origin(), step.next)
+  claim every cluster: Int {
+    content_from(longer, clusters, origin(), cluster)
+      == if end.cluster <= cluster < step.next.cluster {
+        step.content
+      } else {
+        content_from(steps, clusters, origin(), cluster)
+      }
+  }
+
+  steps_stay(steps, longer, clusters, origin(), end)
+  one_step_more(longer, clusters, origin(), end, step)
+  skip_ahead(steps, clusters, origin(), end)
+  skip_ahead(longer, clusters, origin(), end)
+}

@@ -16,7 +16,7 @@ fn scattered(edit rng: random.Rng) -> Catalog {
       own.push(Extent { start, end: start + 1 + rng.below(4), source: Source { file, content } })
     }
 
-    family.add(name, file, if file > 0 { 0 } else { none }, packed.pack(own))
+    family.add(name, file, if file > 0 { 0 } else { none }, packed.pack(own, family.clusters))
   }
 
   family
