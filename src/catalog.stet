@@ -5,7 +5,7 @@
 import crc
 import leb128
 import ./damage { Damage }
-import ./extents { Cluster, FileId, Table }
+import ./extents { Cluster, Content, FileId, Source, Table, cluster_limit, nearest, source_at }
 import ./geometry { ClusterSize, DiskSize, Geometry }
 import ./packed { Packed, number }
 import ./refusal { Refusal }
@@ -54,6 +54,26 @@ pub spec fn Catalog.record(self, position: Int) -> Record {
     parent: layer.parent,
     own: @bytes[layer.own.start..layer.own.end],
   }
+}
+
+// Whether no layer's table is damaged.
+pub spec fn Catalog.is_intact(self) -> Bool {
+  every layer in 0..@layers.size { packed.is_intact(@record(layer).own, @clusters) }
+}
+
+// What the layer itself has at a cluster.
+pub spec fn Catalog.content(self, layer: Int, cluster: Int) -> Content? {
+  if layer < 0 or layer >= @layers.size { return none }
+  packed.content_at(@record(layer).own, @clusters, cluster)
+}
+
+// The source of a cluster in the first of these layers that has it.
+pub spec fn Catalog.supplier(self, chain: [Size], cluster: Int) -> Source? {
+  claim result is none or 0 <= cluster < @clusters
+
+  top = chain.first() else return none
+  content = @content(top, cluster) else return @supplier(chain[1..], cluster)
+  Source { file: @layers[top].file, content }
 }
 
 pub spec fn Catalog.has_disk(self, name: Str) -> Bool {
@@ -255,9 +275,28 @@ pub spec fn Catalog.is_descent(self, chain: [Size]) -> Bool {
 // Returns where the clusters from `start` to `end` come from, in these layers, top first. It takes
 // one search in each layer, and after that a read's cost doesn't depend on the depth.
 pub fn Catalog.view(self, chain: [Size], start: Cluster, end: Cluster) -> Table {
+  claim if @is_intact() {
+    succeeds and every cluster in 0..cluster_limit {
+      source_at(result.extents, cluster)
+        == if start <= cluster < end { @supplier(chain, cluster) } else { none }
+    }
+  }
+
   var windows = List<Table>()
-  for layer in chain {
+  for depth, layer in chain {
+    invariant if @is_intact() {
+      every cluster: Int {
+        if start <= cluster < end {
+          (nearest(windows, cluster) else @supplier(chain[depth..], cluster))
+            == @supplier(chain, cluster)
+        } else {
+          nearest(windows, cluster) is none
+        }
+      }
+    }
+
     window = @own(layer).window(start, end)
+    proof extents.put_beneath(windows, window)
     if not window.extents.is_empty() { windows.push(window) }
   }
 
@@ -273,10 +312,14 @@ pub fn Catalog.windows(
   end: Cluster,
 ) -> List<(Cluster, Cluster)> {
   require end <= @clusters
+  claim if @is_intact() { succeeds }
+  claim if succeeds and start <= end { are_parts_of(result, start, end) }
 
   count = max(packed.window_extents, 4 * layers.size)
   var windows = List<(Cluster, Cluster)>(), at = start
   while at < end {
+    invariant if start <= end { at <= end and are_parts_of(windows, start, at) }
+
     var until = end
     if end - at > count {
       for layer in layers { until = min(until, @own(layer).reach(at, count)) }
@@ -287,6 +330,18 @@ pub fn Catalog.windows(
   }
 
   windows
+}
+
+// Whether the ranges run from `start` to `end`, with no gap and no overlap.
+pub spec fn are_parts_of(ranges: [(Cluster, Cluster)], start: Int, end: Int) -> Bool {
+  boundary(ranges, start, ranges.size) == end and every i in 0..ranges.size {
+    ranges[i].0 == boundary(ranges, start, i) and start <= ranges[i].0 < ranges[i].1 <= end
+  }
+}
+
+// Where the first `count` ranges end.
+pub spec fn boundary(ranges: [(Cluster, Cluster)], start: Int, count: Int) -> Int {
+  if 0 < count <= ranges.size { ranges[count - 1].1 } else { start }
 }
 
 // Returns the layers so that each is followed by all that stand on it.

@@ -166,6 +166,15 @@ pub spec fn nearest(stack: [Table], cluster: Int) -> Source? {
   source_at(top.extents, cluster) else nearest(stack[1..], cluster)
 }
 
+pub proof fn put_beneath(stack: [Table], lowest: Table) {
+  claim every cluster: Int {
+    nearest(stack + [lowest], cluster)
+      == (nearest(stack, cluster) else source_at(lowest.extents, cluster))
+  }
+
+  if stack.size > 0 { put_beneath(stack[1..], lowest) }
+}
+
 // Reduces a stack of tables, top first, to one. Laying each over the next would take quadratic
 // time in a deep stack. By halves, an extent is handled only about log2(depth) times.
 pub fn flatten(stack: [Table]) -> Table {
