@@ -206,3 +206,35 @@ proof fn only_one_extent_matters(extents: [Extent], index: Int, cluster: Int) {
     only_one_extent_matters(extents[..extents.size - 1], min(index, extents.size - 1), cluster)
   }
 }
+
+// What a loop over a table's extents needs: from the end of the one before, the table has a gap and
+// then this extent. An index past the last stands for the gap at the end.
+pub proof fn up_to_extent(whole: Table, index: Int) {
+  require 0 <= index <= whole.extents.size
+  claim every cluster: Int {
+    if (index == 0 or whole.extents[index - 1].end <= cluster)
+        and (index == whole.extents.size or cluster < whole.extents[index].end) {
+      source_at(whole.extents, cluster)
+        == if whole.extents.get(index) is some(extent) and extent.start <= cluster {
+          some(extent.source)
+        } else {
+          none
+        }
+    }
+  } by {
+    only_one_extent_matters(whole.extents, index, cluster)
+  }
+
+  claim if whole.extents.get(index) is some(extent) {
+    source_at(whole.extents, extent.start) == extent.source
+      and source_at(whole.extents, extent.end - 1) == extent.source
+  } by {
+    only_one_extent_matters(whole.extents, index, whole.extents[index].start)
+    only_one_extent_matters(whole.extents, index, whole.extents[index].end - 1)
+  }
+}
+
+// Where the first `count` extents end, or `start` if there are none.
+pub spec fn Table.end_of(self, count: Int, start: Int) -> Int {
+  if 0 < count <= @extents.size { @extents[count - 1].end } else { start }
+}

@@ -4,7 +4,7 @@
 // of them, the keeper, and the clusters that show from the others are copied into it. The merge
 // goes upward if the keeper is the disk itself, and otherwise downward.
 import ./catalog { Catalog }
-import ./extents { FileId }
+import ./extents { Cluster, FileId, Source, Table, cluster_limit, source_at }
 
 pub data Plan {
   folded: List<Size>,   // from the top down
@@ -25,10 +25,19 @@ pub fn plan(family: Catalog, take folded: List<Size>) -> Plan {
     }
   }
 
-  // No safe keeper supplies more, and so none would take less copying.
+  // No safe keeper would copy less.
+  claim if family.is_intact() {
+    succeeds and every depth in 0..result.unshared {
+      copies(family, result.folded, family.layers[result.folded[result.keeper]].file)
+        <= copies(family, result.folded, family.layers[result.folded[depth]].file)
+    }
+  }
+
+  // No safe keeper supplies more, and in a tie the higher layer is kept.
   claim if succeeds {
     result.supplied.size == result.folded.size and every depth in 0..result.unshared {
       result.supplied[depth] <= result.supplied[result.keeper]
+        and (depth >= result.keeper or result.supplied[depth] < result.supplied[result.keeper])
     }
   }
 
@@ -46,6 +55,7 @@ pub fn plan(family: Catalog, take folded: List<Size>) -> Plan {
   supplied = count_supplied(family, folded)
   unshared = count_unshared(family, folded)
   keeper = fullest(supplied[..unshared])
+  proof fuller_copies_less(family, folded, family.layers[folded[keeper]].file)
   Plan { folded, unshared, keeper, supplied }
 }
 
@@ -58,19 +68,88 @@ pub spec fn is_safe(family: Catalog, folded: [Size], depth: Int) -> Bool {
   }
 }
 
+// How many stored clusters show from files other than the one that's kept.
+pub spec fn copies(family: Catalog, folded: [Size], kept: FileId) -> Int {
+  range_list(0, family.clusters).count(cluster => {
+    data_file(family.supplier(folded, cluster)) is some(file) and file != kept
+  })
+}
+
+// How many stored clusters before `end` show from this file.
+spec fn shown(family: Catalog, folded: [Size], file: FileId, end: Int) -> Int {
+  range_list(0, end).count(cluster => data_file(family.supplier(folded, cluster)) == file)
+}
+
+pub spec fn data_file(source: Source?) -> FileId? {
+  if source is some(found) and found.content is :stored(_) { found.file } else { none }
+}
+
 fn count_supplied(family: Catalog, folded: [Size]) -> List<Int> {
+  proved require family.is_descent(folded)
   claim if succeeds { result.size == folded.size }
+  claim if family.is_intact() {
+    succeeds and every depth, layer in folded {
+      result[depth] == shown(family, folded, family.layers[layer].file, family.clusters)
+    }
+  }
 
   var held = Map<FileId, Int>()
-  for (start, end) in family.windows(folded, 0, family.clusters) {
-    for extent in family.view(folded, start, end).extents {
+  windows = family.windows(folded, 0, family.clusters)
+  for done, (start, end) in windows {
+    invariant if family.is_intact() {
+      has_counted(held, family, folded, catalog.boundary(windows, 0, done))
+    }
+
+    view = family.view(folded, start, end)
+    for index, extent in view.extents {
+      invariant if family.is_intact() {
+        start <= view.end_of(index, start) <= end
+          and has_counted(held, family, folded, view.end_of(index, start))
+      }
+
+      proof extents.up_to_extent(view, index)
+      proof if family.is_intact() {
+        shown_along(family, folded, view.end_of(index, start), extent.start, none)
+        shown_along(family, folded, extent.start, extent.end, extent.source)
+      }
+
       if extent.source.content is :stored(_) {
         held.get_or_insert(extent.source.file, 0) += extent.end - extent.start
       }
     }
+
+    proof extents.up_to_extent(view, view.extents.size)
+    proof if family.is_intact() {
+      shown_along(family, folded, view.end_of(view.extents.size, start), end, none)
+    }
   }
 
   folded.map(layer => held.get(family.layers[layer].file) else 0)
+}
+
+spec fn has_counted(held: Map<FileId, Int>, family: Catalog, folded: [Size], end: Int) -> Bool {
+  every file: FileId { (held.get(file) else 0) == shown(family, folded, file, end) }
+}
+
+proof fn shown_along(family: Catalog, folded: [Size], start: Int, end: Int, source: Source?) {
+  require 0 <= start <= end,
+    every cluster in start..end { family.supplier(folded, cluster) == source }
+  decreases end - start
+  claim every file: FileId {
+    shown(family, folded, file, end)
+      == shown(family, folded, file, start)
+        + if data_file(source) == file { end - start } else { 0 }
+  }
+
+  if start < end { shown_along(family, folded, start, end - 1, source) }
+}
+
+// Each stored cluster that shows is either kept or copied.
+proof fn fuller_copies_less(family: Catalog, folded: [Size], kept: FileId) {
+  claim every other: FileId {
+    copies(family, folded, kept) + shown(family, folded, kept, family.clusters)
+      == copies(family, folded, other) + shown(family, folded, other, family.clusters)
+  }
 }
 
 fn count_unshared(family: Catalog, folded: [Size]) -> Size {
@@ -112,6 +191,7 @@ fn children_by_parent(family: Catalog) -> List<List<Size>> {
 fn fullest(counts: [Int]) -> Size {
   require counts.size > 0
   claim result < counts.size and every i in 0..counts.size { counts[i] <= counts[result] }
+  claim every i in 0..result { counts[i] < counts[result] }
 
   var best = 0
   for position, count in counts {
