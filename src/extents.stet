@@ -34,6 +34,10 @@ pub spec fn Content.is_in_bounds(self, cluster: Int, clusters: Int) -> Bool {
   0 <= cluster < clusters and if self is :stored(shift) { 0 <= cluster + shift < 2 * clusters }
 }
 
+pub spec fn slot_of(content: Content?, cluster: Int) -> Int? {
+  if content is some(:stored(shift)) { cluster + shift } else { none }
+}
+
 pub type Table { pub readonly extents: List<Extent> = [] }
   claim every i in 1..@extents.size { @extents[i - 1].end <= @extents[i].start }
 

@@ -7,7 +7,7 @@ part packed_meaning
 
 import leb128
 import ./damage { Damage }
-import ./extents { Cluster, Content, Extent, FileId, Source, Table, source_at }
+import ./extents { Cluster, Content, Extent, FileId, Source, Table, slot_of, source_at }
 
 const gap = 0
 const zeroed = 1

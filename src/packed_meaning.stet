@@ -130,6 +130,17 @@ pub spec fn content_at(bytes: [u8], clusters: Cluster, cluster: Int) -> Content?
   content_from(steps_in(bytes), clusters, origin(), cluster)
 }
 
+// Whether the table is intact, and no two of its clusters share a slot.
+pub spec fn is_consistent(bytes: [u8], clusters: Cluster) -> Bool {
+  is_intact(bytes, clusters) and every a in 0..clusters {
+    every b in 0..clusters {
+      if a != b and slot_of(content_at(bytes, clusters, a), a) is some(slot) {
+        slot_of(content_at(bytes, clusters, b), b) != slot
+      }
+    }
+  }
+}
+
 pub spec fn Packed.is_intact(self) -> Bool { is_intact(@bytes, @clusters) }
 
 pub spec fn Packed.content(self, cluster: Int) -> Content? {

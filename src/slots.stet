@@ -7,6 +7,10 @@ import ./extents { Extent }
 // The slots from `start` up to, but not including, `end`.
 pub data Slots { start: Int, end: Int }
 
+pub spec fn is_used(used: [Slots], slot: Int) -> Bool {
+  any slots in used { slots.start <= slot < slots.end }
+}
+
 // Hands out the gaps between the slots in use, lowest first. `passed` counts those below `next`.
 pub type FreeSlots { pub readonly used: List<Slots>, pub readonly next: Int, passed: Size }
   claim every j in 0..@used.size {
@@ -16,15 +20,10 @@ pub type FreeSlots { pub readonly used: List<Slots>, pub readonly next: Int, pas
 
 // Adds the slots that an extent has to those in use, and joins them to the last if they follow on.
 pub fn note_use(edit used: List<Slots>, extent: Extent) {
-  claim used.size >= old used.size
-  claim every i in 0..old used.size {
-    used[i].start == (old used)[i].start and used[i].end >= (old used)[i].end
-  }
-
-  claim if extent.source.content is :stored(shift) {
-    used.last() is some(last)
-      and last.start <= extent.start + shift
-      and last.end == extent.end + shift
+  claim every slot: Int {
+    is_used(used, slot)
+      == (is_used(old used, slot)
+        or (extent.source.content is :stored(shift) and extent.has(slot - shift)))
   }
 
   :stored(shift) = extent.source.content else return
