@@ -61,6 +61,29 @@ pub spec fn Catalog.is_intact(self) -> Bool {
   every layer in 0..@layers.size { packed.is_intact(@record(layer).own, @clusters) }
 }
 
+// Whether every table is intact, and no two clusters anywhere share a slot of a file.
+pub spec fn Catalog.is_consistent(self) -> Bool {
+  every layer in 0..@layers.size {
+    packed.is_consistent(@record(layer).own, @clusters) and every other in 0..@layers.size {
+      other == layer or @layers[other].file != @layers[layer].file
+    }
+  }
+}
+
+// Whether all is as it was `before`, apart from this layer's table and its parent.
+pub spec fn Catalog.differs_only_in(self, before: Catalog, layer: Int) -> Bool {
+  @layers.size == before.layers.size
+    and @clusters == before.clusters
+    and every other in 0..@layers.size {
+      if other == layer {
+        @record(layer).name == before.record(layer).name
+          and @record(layer).file == before.record(layer).file
+      } else {
+        @record(other) == before.record(other)
+      }
+    }
+}
+
 // What the layer itself has at a cluster.
 pub spec fn Catalog.content(self, layer: Int, cluster: Int) -> Content? {
   if layer < 0 or layer >= @layers.size { return none }
@@ -117,18 +140,48 @@ pub fn Catalog.find(self, name: Str) -> Size {
 
 // Adds a layer that has no clusters yet, so it reads the same as its parent.
 pub fn Catalog.create(edit self, name: Name, parent: Name?) {
+  spec added = old @layers.size
+  claim succeeds
+    == (not (old self).has_disk(name)
+      and if parent is some(beneath) { (old self).has_disk(beneath) })
+  claim if fails { identical(self, old self) }
+  claim if (old self).is_consistent() { @is_consistent() }
+  claim if succeeds {
+    @layers.size == added + 1
+      and @record(added).name == name.bytes
+      and (every layer in 0..added { @record(layer) == (old self).record(layer) })
+      and (every cluster: Int { @content(added, cluster) is none })
+      and if parent is some(beneath) {
+        (old self).find(beneath) returns found and @layers[added].parent == found
+      } else {
+        @layers[added].parent is none
+      }
+  }
+
   if @position(name) is not none { fail Refusal.name_taken(name) }
   beneath: Size? = if parent is some(parent_name) { @find(parent_name) } else { none }
+  @add(name, @unused_file(), beneath, packed.pack(Table.new(), @clusters))
+}
 
-  var is_taken = List.filled(@layers.size, false)
-  for layer in @layers {
+fn Catalog.unused_file(self) -> FileId {
+  claim every layer in @layers { layer.file != result }
+
+  var is_taken = List.filled(@layers.size + 1, false)
+  for done, layer in @layers {
+    invariant is_taken.size == @layers.size + 1
+    invariant every each in @layers[..done] { each.file >= is_taken.size or is_taken[each.file] }
+
     if layer.file < is_taken.size { is_taken[layer.file] = true }
   }
 
-  @add(name, is_taken.find(false) else is_taken.size, beneath, packed.pack(Table.new(), @clusters))
+  is_taken.find(false) else panic("there are more numbers than layers")
 }
 
 pub fn Catalog.add(edit self, name: Name, file: FileId, parent: Size?, own: [u8]) {
+  claim @layers.size == old @layers.size + 1 and @clusters == old @clusters
+  claim @record(old @layers.size) == Record { name: name.bytes, file, parent, own }
+  claim every other in 0..old @layers.size { @record(other) == (old self).record(other) }
+
   layer = Layer { file, parent, name: @keep(name), own: @keep(own) }
   @layers.push(layer)
   @note_change(@layers.size - 1)
@@ -167,6 +220,7 @@ pub fn Catalog.find_changeable(self, name: Str) -> Size {
 
 pub fn Catalog.remove(edit self, name: Name) {
   claim if fails { identical(self, old self) }
+  claim if (old self).is_consistent() { @is_consistent() }
   claim if succeeds {
     (old self).find_changeable(name) returns disk and @is_rest_of(old self, [disk])
   }
@@ -198,6 +252,9 @@ pub spec fn Catalog.has_at(self, position: Int, record: Record) -> Bool {
 // Takes out layers that no others stand on. Those after them get new positions.
 pub fn Catalog.drop(edit self, gone: [Size]) {
   claim @is_rest_of(old self, gone) and @clusters == old @clusters
+  claim every position in 0..@layers.size {
+    any layer in 0..old @layers.size { not gone.has(layer) and renumbered(layer, gone) == position }
+  }
 
   var moved_to = List<Size?>.filled(@layers.size, 0), kept = List<Layer>()
   for done, layer in gone {
@@ -209,6 +266,10 @@ pub fn Catalog.drop(edit self, gone: [Size]) {
 
   for position, layer in @layers {
     invariant moved_to.size == @layers.size and kept.size == renumbered(position, gone)
+    invariant every to in 0..kept.size {
+      any i in 0..position { moved_to[i] == to }
+    }
+
     invariant every i in 0..@layers.size { (moved_to[i] is none) == gone.has(i) }
     invariant every i in 0..position {
       if moved_to[i] is some(to) {

@@ -1,7 +1,7 @@
 // Reads and writes one disk by bytes, which needn't line up with its clusters.
 import ./catalog { Catalog, Name }
 import ./data_files { DataFiles }
-import ./draft { Draft }
+import ./draft { Base, Draft }
 import ./geometry { Offset, Span, batch_size }
 import ./input { Input }
 
@@ -21,8 +21,36 @@ pub fn read<E>(folder: Path, family: Catalog, name: Name, span: Span, add: fn([u
   }
 }
 
+// Whether the cluster has any of the bytes from `start` to `end`.
+spec fn is_touched(family: Catalog, cluster: Int, start: Int, end: Int) -> Bool {
+  size = family.geometry.cluster_size
+  start < end and start / size <= cluster < end.ceil_div(size)
+}
+
+// Whether only this disk has changed, which nothing stands on. It has every cluster that these
+// bytes touch, and is as it was elsewhere.
+spec fn is_written(before: Catalog, after: Catalog, disk: Size, start: Int, end: Int) -> Bool {
+  disk < before.layers.size
+    and not before.has_dependents(disk)
+    and after.is_consistent()
+    and after.differs_only_in(before, disk)
+    and after.layers[disk].parent == before.layers[disk].parent
+    and every cluster: Int {
+      if is_touched(before, cluster, start, end) {
+        after.content(disk, cluster) is not none
+      } else {
+        after.content(disk, cluster) == before.content(disk, cluster)
+      }
+    }
+}
+
 // Writes all of the input from `start` on.
 pub fn write(folder: Path, edit family: Catalog, name: Name, start: Offset, source: Input) {
+  claim if succeeds and (old family).is_consistent() {
+    (old family).find(name) returns disk
+      and is_written(old family, family, disk, start, start + source.size())
+  }
+
   disk = family.find_changeable(name)
   span = family.geometry.span(start, source.size())
   var changes = Draft(folder, family.geometry.cluster_size, family.own(disk))
@@ -33,6 +61,20 @@ pub fn write(folder: Path, edit family: Catalog, name: Name, start: Offset, sour
 // Marks the span's whole clusters as zeroed, and writes zeros into those that it only partly
 // covers.
 pub fn zero(folder: Path, edit family: Catalog, name: Name, span: Span) {
+  claim if succeeds and (old family).is_consistent() {
+    (old family).find(name) returns disk
+      and is_written(old family, family, disk, span.start, span.end)
+  }
+
+  // Each cluster that's covered whole hides what's beneath it.
+  claim if succeeds and (old family).is_consistent() {
+    (old family).find(name) returns disk
+      and every cluster in span.start.ceil_div(old family.geometry.cluster_size)
+          ..span.end / old family.geometry.cluster_size {
+            family.content(disk, cluster) is some(:zeroed)
+          }
+  }
+
   disk = family.find_changeable(name)
   size = family.geometry.cluster_size
   whole_start = min(span.start.ceil_div(size) * size, span.end)
@@ -56,11 +98,33 @@ fn put(
   start: Offset,
   source: Input,
 ) {
+  claim changes.base() == (old changes).base()
+  claim if (old changes).is_consistent() { changes.is_consistent() }
+  claim if succeeds {
+    every cluster: Int {
+      if is_touched(family, cluster, start, start + source.size()) {
+        changes.content(cluster) is not none
+      } else {
+        changes.content(cluster) == (old changes).content(cluster)
+      }
+    }
+  }
+
   if source.size() == 0 { return }
   size = family.geometry.cluster_size
   end = start + source.size()
   per_batch = family.geometry.batch_size() / size
   for first in start / size..end.ceil_div(size) by per_batch {
+    invariant changes.base() == (old changes).base()
+    invariant if (old changes).is_consistent() { changes.is_consistent() }
+    invariant every cluster: Int {
+      if start / size <= cluster < min(first, end.ceil_div(size)) {
+        changes.content(cluster) is not none
+      } else {
+        changes.content(cluster) == (old changes).content(cluster)
+      }
+    }
+
     last = min(first + per_batch, end.ceil_div(size))
     (from, to) = (max(start, first * size), min(end, last * size))
     changes.put(
