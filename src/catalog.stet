@@ -99,6 +99,19 @@ pub spec fn Catalog.supplier(self, chain: [Size], cluster: Int) -> Source? {
   Source { file: @layers[top].file, content }
 }
 
+// A source that names a layer's file came from that layer.
+pub proof fn known_by_file(family: Catalog, chain: [Size], layer: Size) {
+  require family.is_consistent(), layer < family.layers.size
+  claim every cluster: Int {
+    if family.supplier(chain, cluster) is some(source)
+        and source.file == family.layers[layer].file {
+      family.content(layer, cluster) == source.content
+    }
+  }
+
+  if chain.size > 0 { known_by_file(family, chain[1..], layer) }
+}
+
 pub spec fn Catalog.has_disk(self, name: Str) -> Bool {
   any layer in 0..@layers.size { @record(layer).name == name.bytes }
 }
@@ -228,6 +241,15 @@ pub fn Catalog.remove(edit self, name: Name) {
   @drop([@find_changeable(name)])
 }
 
+pub spec fn Catalog.is_consistent_without(self, gone: [Size]) -> Bool {
+  every layer in 0..@layers.size {
+    gone.has(layer)
+      or (packed.is_consistent(@record(layer).own, @clusters) and every other in 0..@layers.size {
+        other == layer or gone.has(other) or @layers[other].file != @layers[layer].file
+      })
+  }
+}
+
 // The position that a layer has once those in `gone` are taken out.
 pub spec fn renumbered(position: Int, gone: [Size]) -> Int {
   range_list(0, position).count(earlier => not gone.has(earlier))
@@ -251,10 +273,12 @@ pub spec fn Catalog.has_at(self, position: Int, record: Record) -> Bool {
 
 // Takes out layers that no others stand on. Those after them get new positions.
 pub fn Catalog.drop(edit self, gone: [Size]) {
-  claim @is_rest_of(old self, gone) and @clusters == old @clusters
-  claim every position in 0..@layers.size {
-    any layer in 0..old @layers.size { not gone.has(layer) and renumbered(layer, gone) == position }
+  proved require every position, layer in @layers {
+    if layer.parent is some(parent) and gone.has(parent) { gone.has(position) }
   }
+
+  claim @is_rest_of(old self, gone) and @clusters == old @clusters
+  claim if (old self).is_consistent_without(gone) { @is_consistent() }
 
   var moved_to = List<Size?>.filled(@layers.size, 0), kept = List<Layer>()
   for done, layer in gone {
@@ -316,11 +340,20 @@ pub fn Catalog.chain(self, disk: Size) -> List<Size> {
   require disk < @layers.size
   claim @is_descent(result) and result[0] == disk
   claim @layers[result[result.size - 1]].parent is none
+  claim every lower in 0..result.size {
+    every upper in 0..lower { result[upper] != result[lower] }
+  }
 
   var chain: List<Size> = [disk]
   while @layers[chain[chain.size - 1]].parent is some(parent) {
     if parent >= @layers.size { panic("the parents were checked as they were loaded") }
     chain.push(parent)
+  }
+
+  prove every lower in 0..chain.size {
+    every upper in 0..lower { chain[upper] != chain[lower] }
+  } by {
+    no_layer_repeats(self, chain, upper, lower)
   }
 
   chain
@@ -331,6 +364,16 @@ pub spec fn Catalog.is_descent(self, chain: [Size]) -> Bool {
   chain.size > 0
     and (every layer in chain { layer < @layers.size })
     and every i in 1..chain.size { @layers[chain[i - 1]].parent == chain[i] }
+}
+
+// A chain that ends at a base has no layer twice.
+proof fn no_layer_repeats(family: Catalog, chain: [Size], upper: Int, lower: Int) {
+  require family.is_descent(chain), family.layers[chain[chain.size - 1]].parent is none
+  require 0 <= upper < lower < chain.size
+  decreases chain.size - lower
+  claim chain[upper] != chain[lower]
+
+  if lower + 1 < chain.size { no_layer_repeats(family, chain, upper + 1, lower + 1) }
 }
 
 // Returns where the clusters from `start` to `end` come from, in these layers, top first. It takes

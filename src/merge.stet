@@ -1,8 +1,9 @@
 // Folds a disk and the layers beneath it into one, as merge_plan decides.
-import ./catalog { Catalog, Name }
+import ./catalog { Catalog, Name, Record, renumbered }
 import ./data_files { DataFiles }
 import ./draft { Draft }
-import ./merge_plan
+import ./merge_plan { Plan }
+import ./packed
 import ./refusal { Refusal }
 import ./transfer
 
@@ -15,32 +16,162 @@ pub data Merged {
   kept: List<Text>,
 }
 
+// Whether `after` is `before` with these layers folded into the first, and those in `gone` removed.
+spec fn is_folded(before: Catalog, after: Catalog, folded: [Size], gone: [Size]) -> Bool {
+  before.is_descent(folded)
+    and after.layers.size == renumbered(before.layers.size, gone)
+    and has_merged_disk(before, after, folded, gone)
+    and every layer in 0..before.layers.size {
+      // Every other disk keeps its name, its table and its file, and stands on the same disk.
+      if layer != folded[0] and not gone.has(layer) {
+        after.has_at(renumbered(layer, gone), before.record(layer).renumbered(gone))
+          and if before.layers[layer].parent is some(parent) { not gone.has(parent) }
+      }
+    }
+}
+
+// Whether the disk has its own name, stands where the lowest layer stood, and has just the clusters
+// that showed through the folded layers. Its file can't be that of a layer that stays.
+spec fn has_merged_disk(before: Catalog, after: Catalog, folded: [Size], gone: [Size]) -> Bool {
+  require before.is_descent(folded)
+
+  (disk, lowest) = (renumbered(folded[0], gone), folded[folded.size - 1])
+  0 <= disk < after.layers.size
+    and not gone.has(folded[0])
+    and (if before.layers[lowest].parent is some(parent) { not gone.has(parent) })
+    and after.record(disk).name == before.record(folded[0]).name
+    and after.record(disk).parent == before.record(lowest).renumbered(gone).parent
+    and (every layer in 0..before.layers.size {
+      before.layers[layer].file != after.layers[disk].file or layer == folded[0] or gone.has(layer)
+    })
+    and every cluster: Int {
+      transfer.is_brought(
+        after.content(disk, cluster),
+        none,
+        after.layers[disk].file,
+        before.supplier(folded, cluster),
+        false,
+      )
+    }
+}
+
 // Folds in every layer down to `through`, or else just the parent.
 pub fn merge(folder: Path, edit family: Catalog, name: Name, through: Name?) -> Merged {
+  spec before = old family
+  claim if fails { identical(family, before) }
+  claim if succeeds and before.is_consistent() { family.is_consistent() }
+  claim if succeeds and before.is_consistent() {
+    before.find(name) returns disk and {
+      chain = before.chain(disk)
+      count = 1 + result.removed.size + result.kept.size
+      2 <= count <= chain.size
+        and (if through is some(lowest) {
+          before.record(chain[count - 1]).name == lowest.bytes
+        } else {
+          count == 2
+        })
+        and is_folded(before, family, chain[..count], chain[1..1 + result.removed.size])
+    }
+  }
+
   chain = family.chain(family.find(name))
   if chain.size == 1 { fail Refusal.is_base(name) }
   bottom = if through is some(lowest) { family.find(lowest) } else { chain[1] }
   depth = chain[1..].find(bottom) else fail Refusal.not_beneath(family.name(bottom), name)
   plan = merge_plan.plan(family, copy chain[..depth + 2])
 
-  keeper = family.layers[plan.folded[plan.keeper]]
-  var files = DataFiles(folder, family.geometry)
-  var changes = Draft(folder, family.geometry.cluster_size, family.own(plan.folded[plan.keeper]))
-  for (start, end) in family.windows(plan.folded, 0, family.clusters) {
-    contents = family.view(plan.folded, start, end)
-    transfer.bring(edit changes, edit files, keeper.file, contents, none)
-  }
-
+  (own, copied) = gather(folder, family, plan.folded, plan.folded[plan.keeper])
   merged = Merged {
     down_into: if plan.keeper > 0 { family.name(plan.folded[plan.keeper]) } else { none },
-    copied: changes.taken,
+    copied,
     upward_cost: plan.supplied[1..].sum(),
     removed: plan.folded[1..plan.unshared].map(layer => Text(family.name(layer))),
     kept: plan.folded[plan.unshared..].map(layer => Text(family.name(layer))),
   }
 
-  own = (take changes).finish()
-  family.update(chain[0], keeper.file, family.layers[bottom].parent, own)
-  family.drop(plan.folded[1..plan.unshared])
+  prove plan.folded == chain[..depth + 2]
+    and plan.folded[1..plan.unshared] == chain[1..plan.unshared]
+  prove if family.layers[bottom].parent is some(parent) {
+    depth + 2 < chain.size and parent == chain[depth + 2]
+  }
+
+  fold(edit family, plan, own)
   merged
+}
+
+// Whether the table has just the clusters that show through these layers, for the keeper's file.
+spec fn is_gathered(family: Catalog, folded: [Size], keeper: Size, own: [u8]) -> Bool {
+  keeper < family.layers.size
+    and packed.is_consistent(own, family.clusters)
+    and every cluster: Int {
+      transfer.is_brought(
+        packed.content_at(own, family.clusters, cluster),
+        none,
+        family.layers[keeper].file,
+        family.supplier(folded, cluster),
+        false,
+      )
+    }
+}
+
+// Copies what shows into the keeper's file. Returns the new table, and how many clusters it copied.
+fn gather(folder: Path, family: Catalog, folded: [Size], keeper: Size) -> (List<u8>, Int) {
+  claim if succeeds and family.is_consistent() { is_gathered(family, folded, keeper, result.0) }
+
+  file = family.layers[keeper].file
+  var files = DataFiles(folder, family.geometry)
+  var changes = Draft(folder, family.geometry.cluster_size, family.own(keeper))
+  spec base = changes.base()
+  proof if family.is_consistent() { catalog.known_by_file(family, folded, keeper) }
+  windows = family.windows(folded, 0, family.clusters)
+  for done, (start, end) in windows {
+    invariant changes.base() == base
+    invariant if family.is_consistent() {
+      changes.is_consistent() and every cluster: Int {
+        transfer.is_brought(
+          changes.content(cluster),
+          none,
+          file,
+          if cluster < catalog.boundary(windows, 0, done) {
+            family.supplier(folded, cluster)
+          } else {
+            none
+          },
+          false,
+        )
+      }
+    }
+
+    transfer.bring(edit changes, edit files, file, family.view(folded, start, end), none)
+  }
+
+  copied = changes.taken
+  ((take changes).finish(), copied)
+}
+
+// Gives the disk its new table, and takes out the layers that only it needed.
+fn fold(edit family: Catalog, plan: Plan, own: [u8]) {
+  proved require family.is_descent(plan.folded) and plan.keeper < plan.unshared <= plan.folded.size
+  proved require not plan.folded[1..plan.unshared].has(plan.folded[0])
+  proved require if family.layers[plan.folded[plan.folded.size - 1]].parent is some(parent) {
+    not plan.folded[1..plan.unshared].has(parent)
+  }
+
+  proved require every child, layer in family.layers {
+    if layer.parent is some(parent) and plan.folded[1..plan.unshared].has(parent) {
+      child == plan.folded[0] or plan.folded[1..plan.unshared].has(child)
+    }
+  }
+
+  spec is_ready = (old family).is_consistent()
+    and is_gathered(old family, plan.folded, plan.folded[plan.keeper], own)
+  claim if is_ready { family.is_consistent() }
+  claim if is_ready {
+    is_folded(old family, family, plan.folded, plan.folded[1..plan.unshared])
+  }
+
+  (keeper, lowest) = (plan.folded[plan.keeper], plan.folded[plan.folded.size - 1])
+  prove keeper == plan.folded[0] or plan.folded[1..plan.unshared].has(keeper)
+  family.update(plan.folded[0], family.layers[keeper].file, family.layers[lowest].parent, own)
+  family.drop(plan.folded[1..plan.unshared])
 }

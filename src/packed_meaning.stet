@@ -132,6 +132,10 @@ pub spec fn content_at(bytes: [u8], clusters: Cluster, cluster: Int) -> Content?
 
 // Whether the table is intact, and no two of its clusters share a slot.
 pub spec fn is_consistent(bytes: [u8], clusters: Cluster) -> Bool {
+  opaque
+
+  claim if result { is_intact(bytes, clusters) }
+
   is_intact(bytes, clusters) and every a in 0..clusters {
     every b in 0..clusters {
       if a != b and slot_of(content_at(bytes, clusters, a), a) is some(slot) {
