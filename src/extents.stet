@@ -45,6 +45,8 @@ pub Table is Bytes
 
 // What a table means: the source of one cluster, or none if the table doesn't have it.
 pub spec fn source_at(extents: [Extent], cluster: Int) -> Source? {
+  claim result is none or 0 <= cluster < cluster_limit
+
   last = extents.last() else return none
   if last.start <= cluster < last.end { return last.source }
   source_at(extents[..extents.size - 1], cluster)

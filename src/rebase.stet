@@ -2,26 +2,106 @@
 import ./catalog { Catalog, Name }
 import ./data_files { DataFiles }
 import ./draft { Draft }
-import ./extents { Cluster, Extent, FileId, Source, Table, cluster_limit, source_at }
+import ./extents { Cluster, Content, Extent, FileId, Source, Table, cluster_limit, source_at }
+import ./packed
 import ./refusal { Refusal }
 import ./transfer
 
 // The clusters that the layer had to take on.
 pub data Rebased { copied: Int, zeroed: Int }
 
+// Whether only this disk has changed, and now stands on `beneath`, with the clusters that it needs.
+spec fn is_moved(before: Catalog, after: Catalog, old_chain: [Size], beneath: [Size]) -> Bool {
+  disk = old_chain.first() else return false
+  disk < before.layers.size
+    and not beneath.has(disk)
+    and after.is_consistent()
+    and after.differs_only_in(before, disk)
+    and after.layers[disk].parent == beneath.first()
+    and every cluster: Int {
+      is_repaired(
+        after.content(disk, cluster),
+        before.content(disk, cluster),
+        before.supplier(old_chain, cluster),
+        before.supplier([disk] + beneath, cluster),
+      )
+    }
+}
+
+// What the layer has `now` at a cluster, given what it `had`, what the disk `was` reading and what
+// it `would` read on the new parent. If that's data from another place, then their bytes decide.
+spec fn is_repaired(now: Content?, had: Content?, was: Source?, would: Source?) -> Bool {
+  if reads_alike(was, would) { now == had } else { not is_blank(was) or now is some(:zeroed) }
+}
+
 pub fn rebase(folder: Path, edit family: Catalog, name: Name, parent: Name?) -> Rebased {
+  spec before = old family
+  claim if fails { identical(family, before) }
+  claim if succeeds and before.is_consistent() {
+    before.find(name) returns disk
+      and if parent is some(onto) {
+        before.find(onto) returns found
+          and is_moved(before, family, before.chain(disk), before.chain(found))
+      } else {
+        is_moved(before, family, before.chain(disk), [])
+      }
+  }
+
   var beneath = List<Size>()
   if parent is some(onto) { beneath = family.chain(family.find(onto)) }
   disk = family.find(name)
   if beneath.has(disk) { fail Refusal.would_loop(name, family.name(beneath[0])) }
 
+  (own, rebased) = gather(folder, family, family.chain(disk), beneath)
+  family.update(disk, family.layers[disk].file, beneath.first(), own)
+  rebased
+}
+
+// Copies what the top of the chain would lose on `beneath`, and returns its new table.
+fn gather(
+  folder: Path,
+  family: Catalog,
+  old_chain: [Size],
+  beneath: [Size],
+) -> (List<u8>, Rebased) {
+  require old_chain.size > 0
+  claim if succeeds and family.is_consistent() {
+    packed.is_consistent(result.0, family.clusters) and every cluster: Int {
+      is_repaired(
+        packed.content_at(result.0, family.clusters, cluster),
+        family.content(old_chain[0], cluster),
+        family.supplier(old_chain, cluster),
+        family.supplier([old_chain[0]] + beneath, cluster),
+      )
+    }
+  }
+
+  disk = old_chain[0]
   var new_chain: List<Size> = [disk]
   new_chain.extend(beneath)
-  old_chain = family.chain(disk)
   file = family.layers[disk].file
   var files = DataFiles(folder, family.geometry)
   var changes = Draft(folder, family.geometry.cluster_size, family.own(disk)), zeroed = 0
-  for (start, end) in family.windows(old_chain + beneath, 0, family.clusters) {
+  spec base = changes.base()
+  proof if family.is_consistent() { catalog.known_by_file(family, old_chain, disk) }
+  windows = family.windows(old_chain + beneath, 0, family.clusters)
+  for done, (start, end) in windows {
+    invariant changes.base() == base
+    invariant if family.is_consistent() {
+      changes.is_consistent() and every cluster: Int {
+        if cluster < catalog.boundary(windows, 0, done) {
+          is_repaired(
+            changes.content(cluster),
+            none,
+            family.supplier(old_chain, cluster),
+            family.supplier(new_chain, cluster),
+          )
+        } else {
+          changes.content(cluster) is none
+        }
+      }
+    }
+
     after = family.view(new_chain, start, end)
     needed = repairs(family.view(old_chain, start, end), after, file)
     for extent in needed.extents {
@@ -32,9 +112,7 @@ pub fn rebase(folder: Path, edit family: Catalog, name: Name, parent: Name?) -> 
   }
 
   rebased = Rebased { copied: changes.taken, zeroed }
-  own = (take changes).finish_over(family.own(disk))
-  family.update(disk, file, beneath.first(), own)
-  rebased
+  ((take changes).finish_over(family.own(disk)), rebased)
 }
 
 // Returns what has to be laid over `after` for it to read as `before` does. `file` is the layer's.
