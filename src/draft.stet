@@ -259,9 +259,19 @@ pub fn Draft.finish_over(take self, own: Packed) -> List<u8> {
 
 // Real data nearly always shows itself in the first sector, and the inner loop is vectorized.
 pub simd fn is_zeros(data: [u8]) -> Bool {
-  for sector in data.chunks(sector_size) {
+  claim result == every byte in data { byte == 0 }
+
+  for start in 0..data.size by sector_size {
+    invariant every i in 0..min(start, data.size) { data[i] == 0 }
+
+    sector = data[start..min(start + sector_size, data.size)]
     var bits = u8(0)
-    for byte in sector { bits |= byte }
+    for done, byte in sector {
+      invariant (bits == 0) == every i in 0..done { sector[i] == 0 }
+
+      bits |= byte
+    }
+
     if bits != 0 { return false }
   }
 

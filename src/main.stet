@@ -5,6 +5,7 @@ import ./amount { Amount }
 import ./catalog { Name }
 import ./damage { Damage }
 import ./disk
+import ./draft
 import ./geometry { ClusterSize, DiskSize, Geometry }
 import ./input
 import ./merge
@@ -12,6 +13,18 @@ import ./rebase
 import ./refusal { Refusal }
 import ./reports
 import ./store
+
+// A command can only write its data through a Draft, and has to leave the rest to the store.
+claim never uses files except [
+  files.read,
+  draft.Draft.flush,
+  draft.Draft.finish,
+  input.open,
+  store.init,
+  store.load,
+  store.inspect,
+  store.change,
+]
 
 // Keeps a family of layered virtual disks in FOLDER. BYTES is a number such as 4096, 64K or 10G,
 // or 8s for 512-byte sectors.

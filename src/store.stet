@@ -132,6 +132,11 @@ pub fn change<T: Owned, E>(folder: Path, work: fn(edit Catalog) -> T fails E) ->
   // A change is only ever built on a catalog that's durable.
   claim before commit(_, _, _, _) { open_durable returned _ }
 
+  // No command damages a table, or lets two clusters share a slot.
+  claim before commit(_, _, changed, _) {
+    any open_durable(_) returned found { not found.1.is_consistent() or changed.is_consistent() }
+  }
+
   _lock = lock(folder, shared: false)
   (opened, loaded) = open_durable(folder)
   var family = take loaded
@@ -229,6 +234,9 @@ fn reclaim(folder: Path, saved: Catalog) {
 
 // Cuts a data file after the last slot in use, or removes it if there's none.
 fn reclaim_layer(folder: Path, saved: Catalog, layer: Size) {
+  claim before io.File.resize(_, kept) { not saved.is_intact() or fits_in(saved, layer, kept) }
+  claim before io.remove(_, _) { not saved.is_intact() or fits_in(saved, layer, 0) }
+
   path = data_path(folder, saved.layers[layer].file)
   found = io.stat(path) else return
   size = saved.own(layer).totals().slots * saved.geometry.cluster_size
@@ -236,5 +244,14 @@ fn reclaim_layer(folder: Path, saved: Catalog, layer: Size) {
     io.remove(path, durable: false)
   } else if found.size > size {
     io.open_to_write(path, create: false, durable: false).resize(size)
+  }
+}
+
+// Whether all of the layer's data is in the first `size` bytes of its file.
+spec fn fits_in(family: Catalog, layer: Size, size: Int) -> Bool {
+  every cluster: Int {
+    if extents.slot_of(family.content(layer, cluster), cluster) is some(slot) {
+      (slot + 1) * family.geometry.cluster_size <= size
+    }
   }
 }
