@@ -1,3 +1,4 @@
+import random
 import tasks
 import ./extents { Extent, Source }
 
@@ -77,6 +78,50 @@ test "a catalog that makes no sense is refused, even with the right checksum" {
   }
 
   expect decode(family.snapshot()) fails :bad_catalog
+}
+
+// The plain version compares every two layers, and walks down from each.
+fn is_plainly_sound(family: Catalog) -> Bool {
+  for start, layer in family.layers {
+    for other in 0..start {
+      if family.layers[other].file == layer.file { return false }
+      if family.name(other) == family.name(start) { return false }
+    }
+
+    var at = start, steps = 0
+    while family.layers[at].parent is some(parent) {
+      if parent >= family.layers.size or steps == family.layers.size { return false }
+      (at, steps) = (parent, steps + 1)
+    }
+  }
+
+  true
+}
+
+// The proofs take it from this check that no two layers share a file. With files from a wide range,
+// their hashes often collide.
+test "the check of a catalog agrees with a plain one" {
+  var rng = random.new(each(1, 2)), sound = 0
+  for _ in 0..1000 {
+    count = 1 + rng.below(40)
+    var family = Catalog(Geometry { disk_size: 4096, cluster_size: 1024 })
+    var order = List.filled_by(count, layer => layer)
+    rng.shuffle(edit order)
+    for layer in 0..count { family.add("d{layer}", rng.below(1 << 40), none, []) }
+    for rank in 1..count { family.layers[order[rank]].parent = order[rng.below(rank)] }
+
+    (a, b) = (rng.below(count), rng.below(count))
+    match rng.below(4) {
+      0 => family.layers[a].file = family.layers[b].file
+      1 => family.layers[a].name = family.keep("d{b}")
+      else => family.layers[a].parent = rng.below(count + 1)
+    }
+
+    expect family.is_sound() == is_plainly_sound(family)
+    if family.is_sound() { sound += 1 }
+  }
+
+  expect 200 < sound < 800
 }
 
 // Looking through the chain for each cluster would take over a billion steps.
