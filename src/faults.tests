@@ -203,3 +203,20 @@ test "a file that shrinks or grows during a write is never padded or torn" with 
     expect (failed > 0) == (edited.size < 1200)
   })
 }
+
+test "the room that a killed write took is given back by a change to another disk" with scenarios {
+  in_family(() => {
+    operation = each(1..=40)
+    (_, killed) = sim.pause_at_file_operation(
+      operation,
+      1m,
+      () => run_command("lab write top patch"),
+      writer => sim.kill(writer),
+    )
+
+    if operation == 40 { expect killed is none }  // So no operation was left out.
+    _ = vdisk("create new")
+    slots = if vdisk("read top").starts_with("p") { 5 } else { 3 }
+    expect scenarios.read_file_bytes("lab/2.clusters")?.size == slots * 512
+  })
+}

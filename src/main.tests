@@ -148,7 +148,10 @@ fn file_size(name: Str) -> Size? { scenarios.read_file_bytes("lab/{name}")?.size
 test "space is reused and given back, and other files are left alone" with scenarios {
   in_lab(() => {
     _ = vdisk("create base")
-    for name in ["notes", "07.clusters", "9.clusters"] { write_file("lab/{name}", "x") }
+    for name in ["notes", "07.clusters", "9.clusters", ".incoming-1f"] {
+      write_file("lab/{name}", "x")
+    }
+
     for round in 0..4 {
       _ = vdisk("write base", "{round}".repeat(2048))
       expect file_size("0.clusters") == if round % 2 == 0 { 2048 } else { 4096 }
@@ -156,6 +159,7 @@ test "space is reused and given back, and other files are left alone" with scena
 
     _ = vdisk("zero base --length 8K")
     expect file_size("0.clusters") is none and file_size("9.clusters") is none
+    expect file_size(".incoming-1f") is none
     expect file_size("notes") == 1 and file_size("07.clusters") == 1
   })
 }

@@ -37,5 +37,12 @@ expect_text err 'past the end'
 "$PROGRAM" lab read copy | cmp - image
 [ "$(ls -A lab | wc -l)" -eq 3 ]
 
+# A file in /proc has more bytes than its size says.
+if [ -r /proc/version ]; then
+  cat /proc/version > version
+  expect_exit 0 "$PROGRAM" lab write copy /proc/version
+  "$PROGRAM" lab read copy --length $(($(wc -c < version))) | cmp - version
+fi
+
 expect_exit 0 "$PROGRAM" --help
 expect_text out usage
