@@ -84,6 +84,10 @@ pub fn zero(folder: Path, edit family: Catalog, name: Name, span: Span) {
   put(edit changes, folder, family, disk, span.start, zeros(whole_start - span.start))
   if whole_start < whole_end { changes.mark(whole_start / size, whole_end / size, :zeroed) }
   put(edit changes, folder, family, disk, whole_end, zeros(span.end - whole_end))
+  prove every cluster: Int {
+    (changes.content(cluster) is not none) == is_touched(family, cluster, span.start, span.end)
+  }
+
   apply(edit family, disk, changes)
 }
 
@@ -147,6 +151,22 @@ fn put(
 }
 
 fn apply(edit family: Catalog, disk: Size, take changes: Draft) {
+  require disk < family.layers.size
+  spec before = old family
+  spec base = Base { own: before.record(disk).own, clusters: before.clusters }
+  claim if succeeds
+      and before.is_consistent()
+      and (old changes).is_consistent()
+      and (old changes).base() == base {
+    family.is_consistent()
+      and family.differs_only_in(before, disk)
+      and family.layers[disk].parent == before.layers[disk].parent
+      and every cluster: Int {
+        family.content(disk, cluster)
+          == ((old changes).content(cluster) else before.content(disk, cluster))
+      }
+  }
+
   layer = family.layers[disk]
   own = (take changes).finish_over(family.own(disk))
   family.update(disk, layer.file, layer.parent, own)
