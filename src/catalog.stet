@@ -181,7 +181,6 @@ fn Catalog.unused_file(self) -> FileId {
 
   var is_taken = List.filled(@layers.size + 1, false)
   for done, layer in @layers {
-    invariant is_taken.size == @layers.size + 1
     invariant every each in @layers[..done] { each.file >= is_taken.size or is_taken[each.file] }
 
     if layer.file < is_taken.size { is_taken[layer.file] = true }
@@ -281,12 +280,7 @@ pub fn Catalog.drop(edit self, gone: [Size]) {
   claim if (old self).is_consistent_without(gone) { @is_consistent() }
 
   var moved_to = List<Size?>.filled(@layers.size, 0), kept = List<Layer>()
-  for done, layer in gone {
-    invariant moved_to.size == @layers.size
-    invariant every i in 0..@layers.size { (moved_to[i] is none) == gone[..done].has(i) }
-
-    moved_to[layer] = none
-  }
+  for layer in gone { moved_to[layer] = none }
 
   for position, layer in @layers {
     invariant moved_to.size == @layers.size and kept.size == renumbered(position, gone)
@@ -310,14 +304,6 @@ pub fn Catalog.drop(edit self, gone: [Size]) {
 
   spec unmoved = kept
   for done, edit layer in kept {
-    invariant kept.size == unmoved.size
-    invariant every i in 0..kept.size {
-      kept[i].name == unmoved[i].name
-        and kept[i].own == unmoved[i].own
-        and kept[i].file == unmoved[i].file
-    }
-
-    invariant every i in done..kept.size { kept[i] == unmoved[i] }
     invariant every i in 0..done {
       if unmoved[i].parent is some(parent) {
         kept[i].parent is some(to) and to == renumbered(parent, gone)

@@ -119,8 +119,6 @@ fn put(
   end = start + source.size()
   per_batch = family.geometry.batch_size() / size
   for first in start / size..end.ceil_div(size) by per_batch {
-    invariant changes.base() == (old changes).base()
-    invariant if (old changes).is_consistent() { changes.is_consistent() }
     invariant every cluster: Int {
       if start / size <= cluster < min(first, end.ceil_div(size)) {
         changes.content(cluster) is not none

@@ -262,15 +262,9 @@ pub simd fn is_zeros(data: [u8]) -> Bool {
   claim result == every byte in data { byte == 0 }
 
   for start in 0..data.size by sector_size {
-    invariant every i in 0..min(start, data.size) { data[i] == 0 }
-
     sector = data[start..min(start + sector_size, data.size)]
     var bits = u8(0)
-    for done, byte in sector {
-      invariant (bits == 0) == every i in 0..done { sector[i] == 0 }
-
-      bits |= byte
-    }
+    for byte in sector { bits |= byte }
 
     if bits != 0 { return false }
   }

@@ -234,9 +234,6 @@ pub proof fn up_to_extent(whole: Table, index: Int) {
   claim if whole.extents.get(index) is some(extent) {
     source_at(whole.extents, extent.start) == extent.source
       and source_at(whole.extents, extent.end - 1) == extent.source
-  } by {
-    only_one_extent_matters(whole.extents, index, whole.extents[index].start)
-    only_one_extent_matters(whole.extents, index, whole.extents[index].end - 1)
   }
 }
 

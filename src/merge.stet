@@ -89,8 +89,6 @@ pub fn merge(folder: Path, edit family: Catalog, name: Name, through: Name?) -> 
     kept: plan.folded[plan.unshared..].map(layer => Text(family.name(layer))),
   }
 
-  prove plan.folded == chain[..depth + 2]
-    and plan.folded[1..plan.unshared] == chain[1..plan.unshared]
   prove if family.layers[bottom].parent is some(parent) {
     depth + 2 < chain.size and parent == chain[depth + 2]
   }
@@ -171,7 +169,6 @@ fn fold(edit family: Catalog, plan: Plan, own: [u8]) {
   }
 
   (keeper, lowest) = (plan.folded[plan.keeper], plan.folded[plan.folded.size - 1])
-  prove keeper == plan.folded[0] or plan.folded[1..plan.unshared].has(keeper)
   family.update(plan.folded[0], family.layers[keeper].file, family.layers[lowest].parent, own)
   family.drop(plan.folded[1..plan.unshared])
 }

@@ -53,10 +53,6 @@ fn marks_up_to(marks: [u8], cluster: Cluster) -> Int {
 
   var low = 0, high = marks.size / mark_size
   while low < high {
-    invariant 0 <= low <= high <= marks.size / mark_size
-    invariant low == 0 or mark_at(marks, low - 1).cluster <= cluster
-    invariant high == marks.size / mark_size or cluster < mark_at(marks, high).cluster
-
     middle = (low + high) / 2
     if mark_field(marks, middle, 0) <= cluster { low = middle + 1 } else { high = middle }
   }
@@ -149,8 +145,6 @@ pub inline fn Reader.next(edit self) -> Extent? {
   }
 
   while @at < @steps.size and @cluster < @end {
-    invariant @steps == old @steps and @start == old @start and @end == old @end
-    invariant @file == old @file and @clusters == old @clusters
     invariant if (old self).is_intact() { @is_intact() }
     invariant every cluster: Int { @left(cluster) == (old self).left(cluster) }
 
@@ -218,7 +212,6 @@ pub fn Packed.window(self, start: Cluster, end: Cluster) -> Table {
 
   var part = Table.new(), reader = @reader(start, end)
   while reader.next() is some(extent) {
-    invariant reader.file == @file and reader.clusters == @clusters
     invariant every cluster: Int {
       if source_at(part.extents, cluster) is some(source) {
         source.file == @file
@@ -271,7 +264,6 @@ pub fn overlay(upper: Packed, lower: Packed) -> List<u8> {
 
   var both = Packer(upper.clusters), start: Cluster = 0
   while start < upper.clusters {
-    invariant both.clusters() == upper.clusters
     invariant if upper.is_intact() and lower.is_intact() {
       every cluster: Int {
         both.content(cluster)
@@ -376,10 +368,8 @@ fn joined(marks: [u8], steps: [u8]) -> List<u8> {
 
   var bytes = List<u8>()
   put_number(edit bytes, marks.size / mark_size)
-  spec count = bytes
   bytes.extend(marks)
   bytes.extend(steps)
-  proof number_stays(count, bytes, 0)
   bytes
 }
 
@@ -481,7 +471,6 @@ inline fn put_number(edit bytes: List<u8>, value: Int) {
   claim number_size(bytes, old bytes.size) == bytes.size - old bytes.size
 
   leb128.put(edit bytes, u64(value))
-  proof leb128.reads_back(bytes[old bytes.size..], u64(value))
 }
 
 pub fn pack(plain: Table, clusters: Cluster) -> List<u8> {
@@ -502,13 +491,5 @@ fn Packer.push_all(edit self, plain: Table) {
       == (source_at(plain.extents, cluster)?.content else (old self).content(cluster))
   }
 
-  for done, extent in plain.extents {
-    invariant @clusters() == (old self).clusters()
-    invariant every cluster: Int {
-      @content(cluster)
-        == (source_at(plain.extents[..done], cluster)?.content else (old self).content(cluster))
-    }
-
-    @push(extent)
-  }
+  for extent in plain.extents { @push(extent) }
 }

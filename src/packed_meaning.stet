@@ -169,14 +169,6 @@ proof fn skip_ahead(steps: [u8], clusters: Cluster, from: Place, to: Place) {
 
 // ## Adding bytes at the end changes nothing that came before
 
-proof fn size_stays(bytes: [u8], longer: [u8], from: Int) {
-  require bytes.is_prefix_of(longer), leb128.end(bytes, from) > 0
-  decreases 10 - from
-  claim leb128.end(longer, from) == leb128.end(bytes, from)
-
-  if bytes[from] >= 128 { size_stays(bytes, longer, from + 1) }
-}
-
 proof fn value_stays(bytes: [u8], longer: [u8], size: Int) {
   require bytes.is_prefix_of(longer), 0 <= size <= bytes.size
   claim leb128.value(longer, size) == leb128.value(bytes, size)
@@ -192,7 +184,6 @@ proof fn number_stays(bytes: [u8], longer: [u8], at: Int) {
   }
 
   if number_size(bytes, at) > 0 {
-    size_stays(bytes[at..], longer[at..], 0)
     value_stays(bytes[at..], longer[at..], number_size(bytes, at))
   }
 }
@@ -202,7 +193,6 @@ proof fn step_stays(steps: [u8], longer: [u8], clusters: Cluster, place: Place) 
   claim step_at(longer, clusters, place) == step_at(steps, clusters, place)
 
   number_stays(steps, longer, place.at)
-  number_stays(steps, longer, place.at + number_size(steps, place.at))
 }
 
 proof fn steps_stay(steps: [u8], longer: [u8], clusters: Cluster, from: Place, to: Place) {

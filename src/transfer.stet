@@ -52,7 +52,6 @@ pub fn bring(
   per_batch = files.geometry.batch_size() / size
   var compared = List<u8>()
   for index, extent in wanted.extents {
-    invariant changes.base() == (old changes).base()
     invariant if stays_consistent { changes.is_consistent() }
     invariant every cluster: Int {
       is_brought(
@@ -75,7 +74,6 @@ pub fn bring(
     }
 
     for start in extent.start..extent.end by per_batch {
-      invariant changes.base() == (old changes).base()
       invariant if stays_consistent { changes.is_consistent() }
       invariant every cluster: Int {
         is_brought(
