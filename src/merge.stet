@@ -1,8 +1,9 @@
 // Folds a disk and the layers beneath it into one, as merge_plan decides.
-import ./catalog { Catalog, Name, Record, renumbered }
+import ./catalog { Catalog, Name, renumbered }
 import ./data_files { DataFiles }
 import ./draft { Draft }
-import ./merge_plan { Plan }
+import ./extents { FileId }
+import ./merge_plan { Plan, copies, is_safe }
 import ./packed
 import ./refusal { Refusal }
 import ./transfer
@@ -55,6 +56,17 @@ spec fn has_merged_disk(before: Catalog, after: Catalog, folded: [Size], gone: [
     }
 }
 
+// Whether keeping this file takes no more copying than keeping that of any safe layer.
+spec fn copies_least(before: Catalog, folded: [Size], kept: FileId) -> Bool {
+  require before.is_descent(folded)
+
+  every depth, layer in folded {
+    if is_safe(before, folded, depth) {
+      copies(before, folded, kept) <= copies(before, folded, before.layers[layer].file)
+    }
+  }
+}
+
 // Folds in every layer down to `through`, or else just the parent.
 pub fn merge(folder: Path, edit family: Catalog, name: Name, through: Name?) -> Merged {
   spec before = old family
@@ -64,13 +76,15 @@ pub fn merge(folder: Path, edit family: Catalog, name: Name, through: Name?) -> 
     before.find(name) returns disk and {
       chain = before.chain(disk)
       count = 1 + result.removed.size + result.kept.size
+      gone = chain[1..min(1 + result.removed.size, chain.size)]
       2 <= count <= chain.size
         and (if through is some(lowest) {
           before.record(chain[count - 1]).name == lowest.bytes
         } else {
           count == 2
         })
-        and is_folded(before, family, chain[..count], chain[1..1 + result.removed.size])
+        and is_folded(before, family, chain[..count], gone)
+        and copies_least(before, chain[..count], family.layers[renumbered(disk, gone)].file)
     }
   }
 
@@ -91,6 +105,10 @@ pub fn merge(folder: Path, edit family: Catalog, name: Name, through: Name?) -> 
 
   prove if family.layers[bottom].parent is some(parent) {
     depth + 2 < chain.size and parent == chain[depth + 2]
+  }
+
+  prove if family.is_consistent() {
+    copies_least(family, plan.folded, family.layers[plan.folded[plan.keeper]].file)
   }
 
   fold(edit family, plan, own)
@@ -166,6 +184,8 @@ fn fold(edit family: Catalog, plan: Plan, own: [u8]) {
   claim if is_ready { family.is_consistent() }
   claim if is_ready {
     is_folded(old family, family, plan.folded, plan.folded[1..plan.unshared])
+      and family.layers[renumbered(plan.folded[0], plan.folded[1..plan.unshared])].file
+        == (old family).layers[plan.folded[plan.keeper]].file
   }
 
   (keeper, lowest) = (plan.folded[plan.keeper], plan.folded[plan.folded.size - 1])
