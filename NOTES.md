@@ -22,6 +22,7 @@ SPEC.md is a brief, so these were decided here. Each could go another way.
 6. A command happens completely or not at all, even if it's killed, the power fails or another
    command runs at the same time.
 7. Reads stay quick through deep chains.
+8. No two clusters share a slot of a file, and new data never goes over a slot that's in use.
 
 ## Other rules
 - A disk is whole sectors, up to 1E. A cluster is whole sectors, up to 64M, and needn't divide the
@@ -35,6 +36,7 @@ SPEC.md is a brief, so these were decided here. Each could go another way.
   those that only the new parent has. A disk can't be moved onto itself or onto a layer above it.
 - Overwritten data keeps its room until the change is saved, so a layer's file can reach twice the
   disk's size. Freed room is reused, but it's only given back when it's at the end of the file.
+- The room that a killed command took is given back by the next change to any disk.
 - Piped input of over 256K is first saved in the family's folder, so it needs that much room again.
 - Changes wait for each other and for running reads. `list` and `map` never wait.
 - A merge or a rebase prints its summary after it's saved, so it stands even if that output is lost.
