@@ -4,22 +4,24 @@ import sim
 import server/scenarios { CommandResult, main_host, run_command }
 import ./main
 
-// The two families have the same disks in the same files, but different bytes and tables.
-fn in_two_families(scene: fn()) {
-  scenarios.run(main.main, autostart: false, () => {
-    for (folder, letter, length) in [("lab", "l", 512), ("other", "o", 1024)] {
-      for (command, input) in [
-        ("init --size 3K --cluster 1s", ""),
-        ("create base", ""),
-        ("write base", letter.repeat(2048)),
-        ("create side --on base", ""),
-        ("create top --on base", ""),
-        ("write top", letter.upper_ascii().repeat(length)),
-      ] {
-        expect run_command("{folder} {command}", input) == CommandResult {}
-      }
-    }
+// All have the same disks in the same files. The letter and the length make them differ.
+fn make_family(folder: Str, letter: Str, length: Size) {
+  for (command, input) in [
+    ("init --size 3K --cluster 1s", ""),
+    ("create base", ""),
+    ("write base", letter.repeat(2048)),
+    ("create side --on base", ""),
+    ("create top --on base", ""),
+    ("write top", letter.upper_ascii().repeat(length)),
+  ] {
+    expect run_command("{folder} {command}", input) == CommandResult {}
+  }
+}
 
+fn in_two_families(scene: fn()) {
+  scenarios.run(main.main, autostart: false, files: [("patch", "p".repeat(700))], () => {
+    make_family("lab", "l", 512)
+    make_family("other", "o", 1024)
     scene()
   })
 }
@@ -36,12 +38,14 @@ fn swap_folders() {
   })
 }
 
+const piped = "from a pipe"
+
 // Swaps the folders before one of the command's file operations. Returns none if it had ended.
 fn run_with_swap(command: Str, operation: Int) -> CommandResult? {
   (outcome, swapped) = sim.pause_at_file_operation(
     operation,
     1m,
-    () => run_command("lab {command}"),
+    () => run_command("lab {command}", piped),
     _ => swap_folders(),
   )
 
@@ -53,5 +57,50 @@ test "a merge leaves alone a family that takes its folder's name" with scenarios
     before = contents("other")
     expect run_with_swap("merge top", 12) is not none
     expect contents("lab") == before
+  })
+}
+
+const commands: List<Text> = [
+  "list",
+  "read top",
+  "map top",
+  "create new --on top",
+  "write top patch --at 100",
+  "write side",
+  "zero top --at 300 --length 1K",
+  "merge top",
+  "rebase top --onto side",
+  "detach top",
+  "remove top",
+]
+
+// The command acts on the family that was there before the swap, or on the one that's there after.
+test "a command keeps to one family, whenever the folders are swapped" with scenarios {
+  run_as_written()
+  (command, operation) = (each(commands), each(1..=50))
+  in_two_families(() => {
+    (first, second) = (contents("lab"), contents("other"))
+    outcome = run_with_swap(command, operation) else return
+    expect operation < 50  // So no operation was left out.
+
+    make_family("twin1", "l", 512)
+    make_family("twin2", "o", 1024)
+    on_first = (run_command("twin1 {command}", piped), contents("twin1"), second)
+    on_second = (run_command("twin2 {command}", piped), first, contents("twin2"))
+    found = (outcome, contents("other"), contents("lab"))
+    expect found == on_first or found == on_second
+  })
+}
+
+test "init never starts over in a family that takes its folder's name" with scenarios {
+  run_as_written()
+  operation = each(1..=50)
+  scenarios.run(main.main, autostart: false, files: [("lab/.keep", "")], () => {
+    make_family("other", "o", 1024)
+    before = contents("other")
+    outcome = run_with_swap("init --size 1M", operation) else return
+    expect operation < 50  // So no operation was left out.
+    expect contents("lab") == before
+    expect outcome.exit_code == if run_command("other list").exit_code == 0 { 0 } else { 1 }
   })
 }
