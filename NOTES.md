@@ -38,6 +38,8 @@ SPEC.md is a brief, so these were decided here. Each could go another way.
   disk's size. Freed room is reused, but it's only given back when it's at the end of the file.
 - The room that a killed command took is given back by the next change to any disk.
 - Piped input of over 256K is first saved in the family's folder, so it needs that much room again.
+- A command stays with the folder that it opened, even if that's renamed or a link to it is changed.
+  FOLDER may be a link, but the catalog and the data files may not.
 - Changes wait for each other and for running reads. `list` and `map` never wait.
 - A merge or a rebase prints its summary after it's saved, so it stands even if that output is lost.
 - In a family's folder, files named like `7.clusters` or `.incoming-…` are removed if no layer uses

@@ -8,12 +8,12 @@ import ./store
 const max_open_files = 128
 
 pub type DataFiles {
-  pub readonly folder: Path,
+  pub readonly folder: read io.Folder,
   pub readonly geometry: Geometry,
   open: Map<FileId, io.File>,
 }
 
-pub fn DataFiles.new(folder: Path, geometry: Geometry) -> DataFiles {
+pub fn DataFiles.new(folder: io.Folder, geometry: Geometry) -> DataFiles {
   DataFiles { folder, geometry, open: Map() }
 }
 
@@ -37,7 +37,7 @@ pub fn DataFiles.read(edit self, view: Table, offset: Int, edit into: [u8]) {
 fn DataFiles.read_stored(edit self, file: FileId, at: Int, edit into: [u8]) {
   if not @open.has(file) {
     if @open.size == max_open_files { @open.clear() }
-    @open[file] = io.open(store.data_path(@folder, file))
+    @open[file] = @folder.open(store.data_name(file))
   }
 
   if @open[file].read_at(at, edit into) < into.size { fail store.short_file(file) }

@@ -1,11 +1,12 @@
 // Reads and writes one disk by bytes, which needn't line up with its clusters.
+import io
 import ./catalog { Catalog, Name }
 import ./data_files { DataFiles }
 import ./draft { Base, Draft }
 import ./geometry { Offset, Span, batch_size }
 import ./input { Input }
 
-pub fn read<E>(folder: Path, family: Catalog, name: Name, span: Span, add: fn([u8]) fails E) {
+pub fn read<E>(folder: io.Folder, family: Catalog, name: Name, span: Span, add: fn([u8]) fails E) {
   chain = family.chain(family.find(name))
   size = family.geometry.cluster_size
   var files = DataFiles(folder, family.geometry)
@@ -45,7 +46,7 @@ spec fn is_written(before: Catalog, after: Catalog, disk: Size, start: Int, end:
 }
 
 // Writes all of the input from `start` on.
-pub fn write(folder: Path, edit family: Catalog, name: Name, start: Offset, source: Input) {
+pub fn write(folder: io.Folder, edit family: Catalog, name: Name, start: Offset, source: Input) {
   claim if succeeds and (old family).is_consistent() {
     (old family).find(name) returns disk
       and is_written(old family, family, disk, start, start + source.size())
@@ -60,7 +61,7 @@ pub fn write(folder: Path, edit family: Catalog, name: Name, start: Offset, sour
 
 // Marks the span's whole clusters as zeroed, and writes zeros into those that it only partly
 // covers.
-pub fn zero(folder: Path, edit family: Catalog, name: Name, span: Span) {
+pub fn zero(folder: io.Folder, edit family: Catalog, name: Name, span: Span) {
   claim if succeeds and (old family).is_consistent() {
     (old family).find(name) returns disk
       and is_written(old family, family, disk, span.start, span.end)
@@ -96,7 +97,7 @@ fn zeros(count: Size) -> Input { :held(List.filled(count, u8(0))) }
 // Adds the clusters that the input covers. The rest of its first and last stays as it reads now.
 fn put(
   edit changes: Draft,
-  folder: Path,
+  folder: io.Folder,
   family: Catalog,
   disk: Size,
   start: Offset,

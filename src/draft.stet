@@ -10,7 +10,7 @@ import ./store
 // `taken` counts the clusters that were added by their bytes.
 pub type Draft {
   pub readonly taken: Int = 0,
-  folder: Path,
+  folder: read io.Folder,
   file: FileId,
   cluster_size: ClusterSize,
   free: FreeSlots,
@@ -57,7 +57,7 @@ pub spec fn Draft.is_consistent(self) -> Bool {
     }
 }
 
-pub fn Draft.new(folder: Path, cluster_size: ClusterSize, own: Packed) -> Draft {
+pub fn Draft.new(folder: io.Folder, cluster_size: ClusterSize, own: Packed) -> Draft {
   claim if succeeds {
     result.base() == Base { own: own.bytes, clusters: own.clusters }
   }
@@ -214,7 +214,7 @@ fn Draft.flush(edit self) {
 
 // Writing past the end of a file that was cut short would turn its lost clusters into zeros.
 fn Draft.open(self) -> io.File {
-  output = io.open_to_write(store.data_path(@folder, @file), durable: false)
+  output = @folder.open_to_write(store.data_name(@file), durable: false)
   slot_count = output.size() / @cluster_size
   if @free.used.any(used => used.end > slot_count) { fail store.short_file(@file) }
   output
@@ -237,7 +237,7 @@ pub fn Draft.finish(take self) -> List<u8> {
     store.sync_data(output)
 
     // The file's name is durable already if the layer had data.
-    if @free.used.is_empty() { io.sync(@folder) }
+    if @free.used.is_empty() { @folder.sync() }
   }
 
   (take @added).finish()

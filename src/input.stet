@@ -10,7 +10,7 @@ const max_held = 256 << 10
 pub type Input = held(List<u8>) | file(io.File, size: Size)
 
 // Opens the file, or else standard input, which is to be written to this disk from `start` on.
-pub fn open(path: Path?, folder: Path, name: Name, start: Offset) -> Input {
+pub fn open(path: Path?, folder: io.Folder, name: Name, start: Offset) -> Input {
   file = plain_file(path) else return spooled(io.reader_or_stdin(path), folder, name, start)
   size = file.size()
   if size > max_held { return :file(file, size) }
@@ -28,7 +28,7 @@ fn plain_file(path: Path?) -> io.File? {
 
 // Keeps what comes through a pipe, so that a write never waits for it while it has the lock. In
 // `vdisk lab read a | vdisk lab write b`, each command would otherwise wait for the other.
-fn spooled(take source: io.Reader, folder: Path, name: Name, start: Offset) -> Input {
+fn spooled(take source: io.Reader, folder: io.Folder, name: Name, start: Offset) -> Input {
   // The write checks again under the lock. This is so that a mistake is reported at once.
   family = store.load(folder)
   _ = family.find_changeable(name)

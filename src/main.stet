@@ -21,6 +21,7 @@ claim never uses files except [
   draft.Draft.finish,
   input.open,
   store.init,
+  store.open,
   store.load,
   store.inspect,
   store.change,
@@ -94,9 +95,12 @@ fn Shape.geometry(self) -> Geometry {
 }
 
 fn run(options: Options) {
-  folder = options.folder.path()
+  path = options.folder.path()
+  if options.command is :init(shape) { return store.init(path, shape.geometry()) }
+
+  folder = store.open(path)
   match options.command {
-    :init(shape) => store.init(folder, shape.geometry())
+    :init(_) => panic("that was done above")
     :create(name, create) => store.change(folder, (edit family) => family.create(name, create.on))
     :list => print(reports.listing(store.load(folder)))
     :write(name, file, position) => {
@@ -129,7 +133,7 @@ fn run(options: Options) {
   }
 }
 
-fn move_onto(folder: Path, name: Name, parent: Name?) {
+fn move_onto(folder: io.Folder, name: Name, parent: Name?) {
   rebased = store.change(folder, (edit family) => rebase.rebase(folder, edit family, name, parent))
   print(reports.rebase_summary(name, parent, rebased))
 }

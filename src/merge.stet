@@ -1,4 +1,5 @@
 // Folds a disk and the layers beneath it into one, as merge_plan decides.
+import io
 import ./catalog { Catalog, Name, renumbered }
 import ./data_files { DataFiles }
 import ./draft { Draft }
@@ -68,7 +69,7 @@ spec fn copies_least(before: Catalog, folded: [Size], kept: FileId) -> Bool {
 }
 
 // Folds in every layer down to `through`, or else just the parent.
-pub fn merge(folder: Path, edit family: Catalog, name: Name, through: Name?) -> Merged {
+pub fn merge(folder: io.Folder, edit family: Catalog, name: Name, through: Name?) -> Merged {
   spec before = old family
   claim if fails { identical(family, before) }
   claim if succeeds and before.is_consistent() { family.is_consistent() }
@@ -131,7 +132,7 @@ spec fn is_gathered(family: Catalog, folded: [Size], keeper: Size, own: [u8]) ->
 }
 
 // Copies what shows into the keeper's file. Returns the new table, and how many clusters it copied.
-fn gather(folder: Path, family: Catalog, folded: [Size], keeper: Size) -> (List<u8>, Int) {
+fn gather(folder: io.Folder, family: Catalog, folded: [Size], keeper: Size) -> (List<u8>, Int) {
   claim if succeeds and family.is_consistent() { is_gathered(family, folded, keeper, result.0) }
 
   file = family.layers[keeper].file

@@ -1,4 +1,5 @@
 // Moves a layer onto another parent, or off any, and keeps what it reads.
+import io
 import ./catalog { Catalog, Name }
 import ./data_files { DataFiles }
 import ./draft { Draft }
@@ -34,7 +35,7 @@ spec fn is_repaired(now: Content?, had: Content?, was: Source?, would: Source?) 
   if reads_alike(was, would) { now == had } else { not is_blank(was) or now is some(:zeroed) }
 }
 
-pub fn rebase(folder: Path, edit family: Catalog, name: Name, parent: Name?) -> Rebased {
+pub fn rebase(folder: io.Folder, edit family: Catalog, name: Name, parent: Name?) -> Rebased {
   spec before = old family
   claim if fails { identical(family, before) }
   claim if succeeds and before.is_consistent() {
@@ -59,7 +60,7 @@ pub fn rebase(folder: Path, edit family: Catalog, name: Name, parent: Name?) -> 
 
 // Copies what the top of the chain would lose on `beneath`, and returns its new table.
 fn gather(
-  folder: Path,
+  folder: io.Folder,
   family: Catalog,
   old_chain: [Size],
   beneath: [Size],

@@ -1,5 +1,8 @@
 // The folder that holds a family. It has the file `catalog`, and a data file for each layer that
 // stores clusters.
+//
+// A command opens the folder once, and reaches every file through that. If it went by the folder's
+// path, a rename could take it into another family, whose lock it doesn't hold.
 import codec
 import io
 import system { Disk }
@@ -11,34 +14,38 @@ import ./journal { Journal, Status }
 import ./old_catalog
 import ./refusal { Refusal }
 
+const catalog_name = "catalog"
+
 pub fn short_file(file: FileId) -> Damage { :short_file(data_name(file)) }
 
-fn data_name(file: FileId) -> Text { "{file}.clusters" }
+pub fn data_name(file: FileId) -> Text { "{file}.clusters" }
 
 fn data_file(name: Str) -> FileId? {
   file = try FileId.of(try name.cut('.').0.to_int())
   if name == data_name(file) { file } else { none }
 }
 
-pub fn data_path(folder: Path, file: FileId) -> Path { "{folder}/{data_name(file)}" }
+pub fn open(path: Path) -> io.Folder {
+  io.Folder.open_to_edit(path) catch io.Error { reason: :missing, .. } { fail Refusal.no_family }
+}
 
 const scratch_prefix = ".incoming-"
 
 // Returns a file that has no name, so it's gone once it's closed. It's in the family's folder since
 // it may be as large as a disk.
-pub fn scratch_file(folder: Path) -> io.File {
-  path: Path = "{folder}/{scratch_prefix}{codec.hex(Random.bytes(16))}"
-  file = io.create_new(path, replacing: none)
-  io.remove(path, durable: false)
+pub fn scratch_file(folder: io.Folder) -> io.File {
+  name = "{scratch_prefix}{codec.hex(Random.bytes(16))}"
+  file = folder.create_new(name, replacing: none)
+  folder.remove(name, durable: false)
   file
 }
 
-pub fn init(folder: Path, geometry: Geometry) {
-  io.make_folders(folder)
-  _lock = io.lock("{folder}/")
+pub fn init(path: Path, geometry: Geometry) {
+  folder = io.Folder.open_or_create(path)
+  _lock = folder.lock()
 
   // An init that was killed can leave a hidden file.
-  if io.list_names(folder).any(name => not name.starts_with(".")) { fail Refusal.folder_in_use }
+  if folder.list_names().any(name => not name.starts_with(".")) { fail Refusal.folder_in_use }
   save(folder, Catalog(geometry))
 }
 
@@ -52,12 +59,11 @@ pub fn sync_data(file: io.File) {
   }
 }
 
-fn open_catalog(folder: Path, to_write: Bool) -> io.File {
-  path: Path = "{folder}/catalog"
+fn open_catalog(folder: io.Folder, to_write: Bool) -> io.File {
   (if to_write {
-    io.open_to_write(path, create: false, durable: false)
+    folder.open_to_write(catalog_name, create: false, durable: false)
   } else {
-    io.open(path)
+    folder.open(catalog_name)
   }) catch io.Error { reason: :missing, .. } {
     fail Refusal.no_family
   }
@@ -83,7 +89,7 @@ fn decode(take saved: List<u8>) -> (Catalog, Journal?) {
 
 // This needs no lock. A read that overlaps the writing of an entry can look like damage, so damage
 // counts only if a second read finds the same bytes.
-pub fn load(folder: Path) -> Catalog {
+pub fn load(folder: io.Folder) -> Catalog {
   file = open_catalog(folder, to_write: false)
   (family, _) = decode(read_catalog(file)) catch Damage(_) { return load_at_rest(file) }
   family
@@ -98,24 +104,18 @@ fn load_at_rest(file: io.File) -> Catalog {
   }
 }
 
-fn save(folder: Path, family: Catalog) {
+fn save(folder: io.Folder, family: Catalog) {
   check_sound(family)
-  io.save("{folder}/catalog", journal.encode(family))
+  folder.save(catalog_name, journal.encode(family))
 }
 
 fn check_sound(family: Catalog) {
   if not family.is_sound() { panic("a change would have left the catalog unsound") }
 }
 
-fn lock(folder: Path, shared: Bool) -> io.Lock {
-  io.lock("{folder}/", shared: shared) catch io.Error { reason: :missing, .. } {
-    fail Refusal.no_family
-  }
-}
-
 // Keeps changes out while `work` reads the data files, since a change may reuse their slots.
-pub fn inspect<E>(folder: Path, work: fn(Catalog) fails E) {
-  _lock = lock(folder, shared: true)
+pub fn inspect<E>(folder: io.Folder, work: fn(Catalog) fails E) {
+  _lock = folder.lock(shared: true)
   work(load(folder))
 }
 
@@ -128,7 +128,7 @@ fn Opened.set_status(self, status: Status) {
 
 // Every command that changes a family goes through here. Saving an entry or a snapshot is the one
 // step that makes its change take effect.
-pub fn change<T: Owned, E>(folder: Path, work: fn(edit Catalog) -> T fails E) -> T {
+pub fn change<T: Owned, E>(folder: io.Folder, work: fn(edit Catalog) -> T fails E) -> T {
   // A change is only ever built on a catalog that's durable.
   claim before commit(_, _, _, _) { open_durable returned _ }
 
@@ -137,7 +137,7 @@ pub fn change<T: Owned, E>(folder: Path, work: fn(edit Catalog) -> T fails E) ->
     any open_durable(_) returned found { not found.1.is_consistent() or changed.is_consistent() }
   }
 
-  _lock = lock(folder, shared: false)
+  _lock = folder.lock()
   (opened, loaded) = open_durable(folder)
   var family = take loaded
 
@@ -160,16 +160,16 @@ pub fn change<T: Owned, E>(folder: Path, work: fn(edit Catalog) -> T fails E) ->
 
 // A run that was killed may have put an entry or a snapshot in place without syncing it. If the
 // slots that it freed were reused, a power cut could bring back a catalog that points to them.
-fn open_durable(folder: Path) -> (Opened, Catalog) {
+fn open_durable(folder: io.Folder) -> (Opened, Catalog) {
   // Only a confirmed entry can vouch for the snapshot beneath it.
-  claim if succeeds and result.0.journal?.stamp is none { io.sync returned _ }
+  claim if succeeds and result.0.journal?.stamp is none { io.Folder.sync(path: "") returned _ }
   claim if succeeds { result.0.journal?.status is not some(:written) }
 
   loop {
     file = open_catalog(folder, to_write: true)
     (family, found) = decode(read_catalog(file))
     if found?.status is not some(:written) {
-      if found?.stamp is none { io.sync(folder) }
+      if found?.stamp is none { folder.sync() }
       return (Opened { file, journal: found }, family)
     }
 
@@ -179,12 +179,12 @@ fn open_durable(folder: Path) -> (Opened, Catalog) {
 }
 
 // This changes whenever a file in the folder is made or removed.
-fn stamp(folder: Path) -> u64 {
-  time = (io.stat(folder) else fail Refusal.no_family).modified
+fn stamp(folder: io.Folder) -> u64 {
+  time = (folder.stat() else fail Refusal.no_family).modified
   u64.wrap(time.seconds) *% 1_000_000_000 +% u64(time.subsecond_nanos)
 }
 
-fn commit(folder: Path, opened: Opened, family: Catalog, is_tidy: Bool) {
+fn commit(folder: io.Folder, opened: Opened, family: Catalog, is_tidy: Bool) {
   if opened.journal is some(found)
       and family.changed is :one(layer)
       and found.entry(family, layer, stamp(folder)) is some(entry) {
@@ -204,7 +204,7 @@ fn commit(folder: Path, opened: Opened, family: Catalog, is_tidy: Bool) {
 }
 
 // A save that failed may still have happened, so this goes by the catalog that's there now.
-fn reclaim_after_failure(folder: Path) {
+fn reclaim_after_failure(folder: io.Folder) {
   {
     (opened, family) = open_durable(folder)
     reclaim(folder, family)
@@ -219,31 +219,31 @@ fn warn_of_unused_space(cause: LogLine) { Log.line("vdisk: unused space wasn't f
 
 // Reclaims the room of every layer, and removes the files of none. That also clears up after runs
 // that failed or were killed. `saved` has to be the durable catalog.
-fn reclaim(folder: Path, saved: Catalog) {
+fn reclaim(folder: io.Folder, saved: Catalog) {
   var owners = Map<FileId, Size>()
   for position, layer in saved.layers { owners[layer.file] = position }
-  for name in io.list_names(folder) {
+  for name in folder.list_names() {
     file = data_file(name)
     if file is some(number) and owners.get(number) is some(layer) {
       reclaim_layer(folder, saved, layer)
     } else if file is not none or name.starts_with(scratch_prefix) {
-      io.remove("{folder}/{name}", durable: false)
+      folder.remove(name, durable: false)
     }
   }
 }
 
 // Cuts a data file after the last slot in use, or removes it if there's none.
-fn reclaim_layer(folder: Path, saved: Catalog, layer: Size) {
+fn reclaim_layer(folder: io.Folder, saved: Catalog, layer: Size) {
   claim before io.File.resize(_, kept) { not saved.is_intact() or fits_in(saved, layer, kept) }
-  claim before io.remove(_, _) { not saved.is_intact() or fits_in(saved, layer, 0) }
+  claim before io.Folder.remove(_, _, _) { not saved.is_intact() or fits_in(saved, layer, 0) }
 
-  path = data_path(folder, saved.layers[layer].file)
-  found = io.stat(path) else return
+  name = data_name(saved.layers[layer].file)
+  found = folder.stat(name) else return
   size = saved.own(layer).totals().slots * saved.geometry.cluster_size
   if size == 0 {
-    io.remove(path, durable: false)
+    folder.remove(name, durable: false)
   } else if found.size > size {
-    io.open_to_write(path, create: false, durable: false).resize(size)
+    folder.open_to_write(name, create: false, durable: false).resize(size)
   }
 }
 

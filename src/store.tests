@@ -12,10 +12,10 @@ fn garble_reads(count: Int) {
 // The first read is the quick try, so it takes two more that agree.
 test "a catalog isn't called damaged while its bytes are still changing" {
   garble_reads(each(1, 2))
-  expect load("lab").clusters == 4
+  expect load(open("lab")).clusters == 4
 }
 
 test "a catalog is damaged if the same bad bytes are found again" {
   garble_reads(3)
-  expect load("lab") fails :bad_catalog
+  expect load(open("lab")) fails :bad_catalog
 }

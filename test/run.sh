@@ -44,5 +44,13 @@ if [ -r /proc/version ]; then
   "$PROGRAM" lab read copy --length $(($(wc -c < version))) | cmp - version
 fi
 
+# The folder can be named in any way, and a link to it can be changed during a read.
+expect_exit 0 "$PROGRAM" lab/. create top --on base
+head -c 500000 image | expect_exit 0 "$PROGRAM" lab/. write top
+expect_exit 0 "$PROGRAM" other init --size 1M --cluster 4K
+ln -s lab current
+"$PROGRAM" current read top | { dd bs=1 count=1 status=none; ln -sfn other current; cat; } > out
+cmp out image
+
 expect_exit 0 "$PROGRAM" --help
 expect_text out usage
