@@ -214,7 +214,8 @@ fn Draft.flush(edit self) {
 
 // Writing past the end of a file that was cut short would turn its lost clusters into zeros.
 fn Draft.open(self) -> io.File {
-  output = @folder.open_to_write(store.data_name(@file), durable: false)
+  name = store.data_name(@file)
+  output = @folder.open_to_write(name, create: @free.used.is_empty(), durable: false)
   slot_count = output.size() / @cluster_size
   if @free.used.any(used => used.end > slot_count) { fail store.short_file(@file) }
   output
