@@ -19,3 +19,13 @@ test "a write doesn't leave an empty file in the place of a missing one" with sc
     expect read_file_bytes("lab/0.clusters") is none
   })
 }
+
+test "a merge doesn't remove a good base when the disk's own file is missing" with scenarios {
+  in_lab(() => {
+    _ = vdisk("create top --on base")
+    _ = vdisk("write top", "t".repeat(2048))
+    scenarios.remove_file("lab/1.clusters")
+    expect run_command("lab merge top").exit_code == 3
+    expect vdisk("read base --length 2K") == "b".repeat(2048)
+  })
+}
