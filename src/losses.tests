@@ -1,5 +1,5 @@
 // These tests run commands on a family that has lost a data file, or the end of one.
-import server/scenarios { read_file_bytes, run_command }
+import server/scenarios { read_file_bytes, run_command, write_file }
 import ./helpers { vdisk }
 import ./main
 
@@ -27,5 +27,69 @@ test "a merge doesn't remove a good base when the disk's own file is missing" wi
     scenarios.remove_file("lab/1.clusters")
     expect run_command("lab merge top").exit_code == 3
     expect vdisk("read base --length 2K") == "b".repeat(2048)
+  })
+}
+
+test "a merge doesn't need a lost file whose clusters are all hidden" with scenarios {
+  in_lab(() => {
+    _ = vdisk("create top --on base")
+    _ = vdisk("write top", "t".repeat(2048))
+    scenarios.remove_file("lab/0.clusters")
+    _ = vdisk("merge top")
+    expect vdisk("read top --length 2K") == "t".repeat(2048)
+  })
+}
+
+// What `top` has of its own. They make a merge go each way, with and without anything to copy.
+const own_clusters: List<Text> = [
+  "",
+  "t".repeat(512),
+  "t".repeat(1536),
+  "t".repeat(2048),
+  "\0".repeat(512),
+  "b".repeat(1536) + "\0".repeat(512),
+]
+
+// Takes bytes off the end of the file, or with none removes it.
+fn lose(path: Str, count: Size?) {
+  bytes = read_file_bytes(path) else return
+  cut = count else return scenarios.remove_file(path)
+  write_file(path, bytes[..bytes.size - cut])
+}
+
+// It's none if the disk is gone, or can't be read.
+fn image(disk: Str) -> Text? {
+  outcome = run_command("lab read {disk}")
+  if outcome.exit_code == 0 { outcome.stdout } else { none }
+}
+
+fn data_files() -> List<List<u8>?> {
+  List.filled_by(3, file => read_file_bytes("lab/{file}.clusters"))
+}
+
+test "whatever file is lost, a merge or a rebase loses nothing more" with scenarios {
+  run_as_written()
+  in_lab(() => {
+    _ = vdisk("create top --on base")
+    _ = vdisk("write top", each(own_clusters))
+    _ = vdisk("create near")
+    _ = vdisk("write near", "b".repeat(1024) + "n".repeat(2048))
+    whole = image("top")
+    lose("lab/{each(0..3)}.clusters", each(none, some(1), some(512)))
+
+    disks: List<Text> = ["base", "top", "near"]
+    (images, files, rows) = (disks.map(disk => image(disk)), data_files(), helpers.listed())
+    outcome = run_command("lab {each("merge top", "rebase top --onto near", "detach top")}")
+    if outcome.exit_code != 0 {
+      expect outcome.exit_code == 3 and images.has(none)
+      expect data_files() == files and helpers.listed() == rows
+      return
+    }
+
+    // A disk that could be read still can, unless it's been folded into one that's whole.
+    for position, disk in disks {
+      if images[position] is none or image(disk) == images[position] { continue }
+      expect outcome.stdout.contains("removed: {disk}\n") and image("top") == whole
+    }
   })
 }
