@@ -32,6 +32,8 @@ SPEC.md is a brief, so these were decided here. Each could go another way.
 - A cluster that's written as all zeros counts as zeroed, and takes no room.
 - A merge's cost is the stored clusters that it copies. Hidden and zeroed ones are free. In a tie, the
   higher layer's file is kept.
+- A merge fails, and removes nothing, if data that shows through the folded layers has been lost
+  with a missing or short file.
 - A rebase compares bytes, and leaves out clusters that are the same on the new parent. It zeroes
   those that only the new parent has. A disk can't be moved onto itself or onto a layer above it.
 - Overwritten data keeps its room until the change is saved, so a layer's file can reach twice the

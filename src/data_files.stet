@@ -2,6 +2,7 @@
 import io
 import ./extents { FileId, Table }
 import ./geometry { Geometry }
+import ./packed { Packed }
 import ./store
 
 // A chain can have more layers than a process may have open files.
@@ -32,6 +33,13 @@ pub fn DataFiles.read(edit self, view: Table, offset: Int, edit into: [u8]) {
   }
 
   into[filled..].fill(0)
+}
+
+// Fails as a read would if the layer's file is missing, or ends before the last slot in use.
+pub fn DataFiles.check_whole(edit self, own: Packed) {
+  size = own.totals().slots * @geometry.cluster_size
+  var last = [u8(0)]
+  if size > 0 { @read_stored(own.file, size - 1, edit last) }
 }
 
 fn DataFiles.read_stored(edit self, file: FileId, at: Int, edit into: [u8]) {

@@ -5,7 +5,7 @@ import ./data_files { DataFiles }
 import ./draft { Draft }
 import ./extents { FileId }
 import ./merge_plan { Plan, copies, is_safe }
-import ./packed
+import ./packed { Packed }
 import ./refusal { Refusal }
 import ./transfer
 
@@ -163,7 +163,11 @@ fn gather(folder: io.Folder, family: Catalog, folded: [Size], keeper: Size) -> (
   }
 
   copied = changes.taken
-  ((take changes).finish(), copied)
+  own = (take changes).finish()
+
+  // The clusters that stay in place weren't read, and the other layers are about to be removed.
+  files.check_whole(Packed { bytes: own, file, clusters: family.clusters })
+  (own, copied)
 }
 
 // Gives the disk its new table, and takes out the layers that only it needed.
