@@ -298,3 +298,31 @@ test "changes go on when the journal is full" with scenarios {
     for round in 0..300 { expect image[round * 27..][..1] == "{round % 10}" }
   })
 }
+
+// The file of `top` has free slots in the middle, which a write fills before it has read that far.
+fn in_lab_with_free_slots(scene: fn()) {
+  scenarios.run(main, autostart: false, () => {
+    _ = vdisk("init --size 2M --cluster 64K")
+    add_disk("base", none, 0, 64)
+    add_disk("top", "base", 0, 256)
+    _ = vdisk("write top --at 256K", "u".repeat(320 << 10))
+    _ = vdisk("zero top --at 256K --length 256K")
+    scene()
+  })
+}
+
+// The disk has to get the bytes that the file had, unless the write is refused.
+fn expect_true_copy(path: Str) {
+  (bytes, before) = (scenarios.read_file_bytes(path), vdisk("read top"))
+  outcome = run_command("lab write top {path} --at 1M")
+  if outcome.exit_code == 0 {
+    expect vdisk("read top --at 1M --length {bytes?.size else 0}").bytes == bytes
+  } else {
+    expect outcome.exit_code == 1 and vdisk("read top") == before
+  }
+}
+
+test "a write from the disk's own data file doesn't garble it" with scenarios {
+  run_as_written()
+  in_lab_with_free_slots(() => expect_true_copy("lab/1.clusters"))
+}
