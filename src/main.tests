@@ -1,4 +1,5 @@
 // These tests run the real main on a simulated machine.
+import file_details
 import server/scenarios { CommandResult, run_command, write_file }
 import ./helpers { expect_refusal, listed, mapped, vdisk }
 
@@ -311,18 +312,36 @@ fn in_lab_with_free_slots(scene: fn()) {
   })
 }
 
-// The disk has to get the bytes that the file had, unless the write is refused.
-fn expect_true_copy(path: Str) {
-  (bytes, before) = (scenarios.read_file_bytes(path), vdisk("read top"))
-  outcome = run_command("lab write top {path} --at 1M")
+// Returns whether the write is accepted. If it is, the disk has to get the bytes that `file` had.
+fn write_true_copy(file: Str, named: Str) -> Bool {
+  (bytes, before) = (scenarios.read_file_bytes(file), vdisk("read top"))
+  outcome = run_command("lab write top {named} --at 1M")
   if outcome.exit_code == 0 {
-    expect vdisk("read top --at 1M --length {bytes?.size else 0}").bytes == bytes
+    reader = scenarios.start_command("lab read top --at 1M --length {bytes?.size else 0}")
+    expect reader.wait_for_exit(1m) == 0 and reader.stdout_bytes() == bytes
   } else {
     expect outcome.exit_code == 1 and vdisk("read top") == before
   }
+
+  outcome.exit_code == 0
 }
 
 test "a write from the disk's own data file doesn't garble it" with scenarios {
   run_as_written()
-  in_lab_with_free_slots(() => expect_true_copy("lab/1.clusters"))
+  in_lab_with_free_slots(() => { _ = write_true_copy("lab/1.clusters", "lab/1.clusters") })
+}
+
+test "none of a family's files is garbled as input, under any of its names" with scenarios {
+  run_as_written()
+  in_lab_with_free_slots(() => {
+    file = each("catalog", "0.clusters", "1.clusters")
+    named = each("lab/{file}", "soft", "hard")
+    scenarios.main_host().run_function(() => {
+      file_details.make_symlink_below(io.Folder.open_to_edit("."), "soft", "lab/{file}")
+      file_details.make_hard_link("lab/{file}", "hard")
+    })
+
+    // The write leaves the base's file alone, so it has no reason to refuse that.
+    expect write_true_copy("lab/{file}", named) or file != "0.clusters"
+  })
 }
