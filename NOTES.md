@@ -29,6 +29,7 @@ SPEC.md is a brief, so these were decided here. Each could go another way.
   disk's size.
 - A name is one printable word that doesn't start with a dash.
 - Reads and writes may start and end at any byte. One that goes past the end is refused whole.
+- A write is refused if its input is the family's catalog or the disk's own data file.
 - A cluster that's written as all zeros counts as zeroed, and takes no room.
 - A merge's cost is the stored clusters that it copies. Hidden and zeroed ones are free. In a tie, the
   higher layer's file is kept.

@@ -54,6 +54,7 @@ pub fn write(folder: io.Folder, edit family: Catalog, name: Name, start: Offset,
 
   disk = family.find_changeable(name)
   span = family.geometry.span(start, source.size())
+  source.check_apart(folder, family.layers[disk].file)
   var changes = Draft(folder, family.geometry.cluster_size, family.own(disk))
   put(edit changes, folder, family, disk, span.start, source)
   apply(edit family, disk, changes)

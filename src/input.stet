@@ -2,7 +2,9 @@
 import io
 import ./catalog { Name }
 import ./draft
+import ./extents { FileId }
 import ./geometry { Offset }
+import ./refusal { Refusal }
 import ./store
 
 const max_held = 256 << 10
@@ -57,6 +59,17 @@ pub fn Input.size(self) -> Size {
   match self {
     :held(bytes) => bytes.size
     :file(_, size) => size
+  }
+}
+
+// A write to this layer changes its data file and the catalog, so it can't read from either.
+pub fn Input.check_apart(self, folder: io.Folder, layer: FileId) {
+  :file(file, _) = self else return
+  source = file.stat()
+  for name in [store.data_name(layer), store.catalog_name] {
+    if folder.stat(name) is some(changed) and changed.is_same_file(source) {
+      fail Refusal.changes_input(name)
+    }
   }
 }
 

@@ -7,6 +7,7 @@ pub type Refusal =
   | name_taken(Text)
   | has_dependent(disk: Text, dependent: Text)
   | past_end(disk_size: Int)
+  | changes_input(file: Text)
   | is_base(Text)
   | not_beneath(layer: Text, disk: Text)
   | would_loop(disk: Text, parent: Text)
@@ -21,6 +22,7 @@ pub Refusal is Shown {
       :has_dependent(disk, dependent) =>
         "the disk {disk} has to stay as it is, since {dependent} depends on it"
       :past_end(disk_size) => "that goes past the end of the disk, which has {disk_size} bytes"
+      :changes_input(file) => "the input is the file {file}, which this write changes. Use a copy"
       :is_base(disk) => "the disk {disk} is a base, so there's nothing to merge it with"
       :not_beneath(layer, disk) => "the disk {layer} isn't beneath {disk}"
       :would_loop(disk, parent) => "on {parent}, the disk {disk} would stand on itself"

@@ -14,7 +14,7 @@ import ./journal { Journal, Status }
 import ./old_catalog
 import ./refusal { Refusal }
 
-const catalog_name = "catalog"
+pub const catalog_name = "catalog"
 
 pub fn short_file(file: FileId) -> Damage { :short_file(data_name(file)) }
 

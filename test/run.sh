@@ -44,6 +44,10 @@ if [ -r /proc/version ]; then
   "$PROGRAM" lab read copy --length $(($(wc -c < version))) | cmp - version
 fi
 
+# A disk's own data file is refused as its input, even if it comes as standard input.
+expect_exit 1 "$PROGRAM" lab write base < lab/0.clusters
+expect_text err 'which this write changes'
+
 # The folder can be named in any way, and a link to it can be changed during a read.
 expect_exit 0 "$PROGRAM" lab/. create top --on base
 head -c 500000 image | expect_exit 0 "$PROGRAM" lab/. write top
