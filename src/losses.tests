@@ -93,3 +93,14 @@ test "whatever file is lost, a merge or a rebase loses nothing more" with scenar
     }
   })
 }
+
+// The program never stores a cluster of zeros, but the data has no checksum.
+test "a stored cluster that has turned to zeros takes no room when it's moved" with scenarios {
+  in_lab(() => {
+    _ = vdisk("create top --on base")
+    write_file("lab/0.clusters", "\0".repeat(512) + "b".repeat(1536))
+    before = vdisk("read top")
+    expect vdisk("detach top") == "detached top, copied 3 clusters and zeroed 0\n"
+    expect vdisk("read top") == before and helpers.listed().has("top - 3 0")
+  })
+}
