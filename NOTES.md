@@ -11,6 +11,17 @@ SPEC.md is a brief, so these were decided here. Each could go another way.
   the others.
 - **May a different base have a different size?** No. All disks in a folder have one size and one
   cluster size.
+- **Should the data have checksums?** It has none, so altered bytes are read without warning. So are
+  the wrong clusters, if an older catalog is put back beside newer data files, or one is forged to
+  share a slot. A checksum for each cluster would catch those, but needs a new format and a much
+  larger catalog.
+- **Should a write fail if its input file changes at all?** It only fails if it finds the file too
+  short. So one that's rewritten in place, like the image of a running machine, can give the disk a
+  mix of old and new bytes, as it would with `cp`.
+- **Should a write be told how long its piped input is?** It isn't, so if the program that feeds it
+  dies, the part that arrived is written. A `--length` option could refuse that.
+- **Should `remove` work on a full file system?** It fails, since it needs room for a new catalog.
+  Zeroing the whole disk first frees its data, unless the journal is full too.
 
 ## Rules that must always hold
 1. A disk reads back what was last written to it. Anything else comes from the nearest layer
@@ -49,5 +60,5 @@ SPEC.md is a brief, so these were decided here. Each could go another way.
   them. Other files are left alone.
 - A family that an earlier version saved still opens. Its first change saves the catalog in today's
   format, which earlier versions report as damaged.
-- A file that shrinks while it's being written to a disk fails the write. If it grows, just the
-  bytes that it had at first are written.
+- A write takes as many bytes as its input file had at first, and fails if they're no longer there.
+- `init` counts a folder as empty if it has only hidden files.
