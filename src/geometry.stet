@@ -34,7 +34,9 @@ pub data Span { start: Offset, end: Offset } where start <= end
 pub fn Geometry.span(self, start: Offset, length: Offset?) -> Span {
   claim fails == (start + (length else 0) > @disk_size)
   claim if succeeds { result.start == start and result.end <= @disk_size }
-  claim if succeeds { result.end - result.start == (length else @disk_size - start) }
+  claim if succeeds {
+    result.end - result.start == (length else @disk_size - start)
+  }
 
   if start + (length else 0) > @disk_size { fail Refusal.past_end(@disk_size) }
   Span { start, end: if length is some(count) { start + count } else { @disk_size } }
