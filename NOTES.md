@@ -1,27 +1,21 @@
 # Notes
 
 ## Open questions
-SPEC.md is a brief, so these were decided here. Each could go another way.
+SPEC.md and the tickets leave these open, so they were decided here. Each could go another way.
 
 - **May a disk be written while layers stand on it?** No. The write would show through in those
   layers and spoil them, so it's refused. Make a new layer and write to that.
 - **Which disk survives a merge?** The upper one, under its own name, whichever way the data went.
-  The layers that were folded into it are gone, even a base, unless another layer depends on them.
+  The layers that were folded into it are gone, even a base, unless they're checkpoints or another
+  layer depends on them.
 - **Is a merge refused when the parent is shared?** No. It goes upward, and the parent stays for
   the others.
 - **May a different base have a different size?** No. All disks in a folder have one size and one
   cluster size.
-- **Should the data have checksums?** It has none, so altered bytes are read without warning. So are
-  the wrong clusters, if an older catalog is put back beside newer data files, or one is forged to
-  share a slot. A checksum for each cluster would catch those, but needs a new format and a much
-  larger catalog.
-- **Should a write fail if its input file changes at all?** It only fails if it finds the file too
-  short. So one that's rewritten in place, like the image of a running machine, can give the disk a
-  mix of old and new bytes, as it would with `cp`.
-- **Should a write be told how long its piped input is?** It isn't, so if the program that feeds it
-  dies, the part that arrived is written. A `--length` option could refuse that.
-- **Should `remove` work on a full file system?** It fails, since it needs room for a new catalog.
-  Zeroing the whole disk first frees its data, unless the journal is full too.
+- **Should a dry run notice lost data?** It does, from the sizes of the files, and exits with 3 as
+  the command would. It doesn't look at how much room the host has.
+- **Where does `list` put a new checkpoint?** After the other disks on its parent, since they're
+  listed in the order that they were made. So a snapshot can move its disk down the list.
 
 ## Rules that must always hold
 1. A disk reads back what was last written to it. Anything else comes from the nearest layer
@@ -29,11 +23,18 @@ SPEC.md is a brief, so these were decided here. Each could go another way.
 2. A cluster that was zeroed hides everything beneath it.
 3. Merging or changing a base never alters what any surviving disk reads.
 4. A layer is never merged downward into a parent that other layers still depend on.
-5. Of the safe directions, a merge takes the one that copies least.
-6. A command happens completely or not at all, even if it's killed, the power fails or another
-   command runs at the same time.
+5. Of the safe directions, a merge takes the one that copies least, and a drop those that copy least
+   in total.
+6. A command happens completely or not at all, however many layers it changes, even if it's killed,
+   the power fails or another command runs at the same time.
 7. Reads stay quick through deep chains.
 8. No two clusters share a slot of a file, and new data never goes over a slot that's in use.
+9. A checkpoint always reads as it did when it was taken, until it's removed or dropped by name. So
+   it's never written, zeroed or reverted, and a merge never goes down into it or removes it.
+10. A snapshot or a drop never alters what any surviving disk reads, and a revert alters only its
+    own disk.
+11. A dry run prints what the command would, and is refused when it would be. It reads no cluster
+    data and changes no file.
 
 ## Other rules
 - A disk is whole sectors, up to 1E. A cluster is whole sectors, up to 64M, and needn't divide the
@@ -44,8 +45,15 @@ SPEC.md is a brief, so these were decided here. Each could go another way.
 - A cluster that's written as all zeros counts as zeroed, and takes no room.
 - A merge's cost is the stored clusters that it copies. Hidden and zeroed ones are free. In a tie, the
   higher layer's file is kept.
-- A merge fails, and removes nothing, if data that shows through the folded layers has been lost
-  with a missing or short file.
+- A drop's costs count as a merge's do. Each disk on the layer merges upward, except that the one
+  that saves most, if any saves, goes down into the layer after the others. In a tie that's the
+  first by name, and names sort by bytes.
+- A merge or a drop fails, and changes nothing, if data that shows through the folded layers has
+  been lost with a missing or short file, or if a file that it has to add to is short.
+- A checkpoint stays one when it's merged, rebased or detached, or the layer beneath it is dropped.
+- A merge names the checkpoints that it folds, highest first, on a last line of their own, even if
+  other layers depend on them too.
+- A revert counts both the stored and the zeroed clusters that it discards.
 - A rebase compares bytes, and leaves out clusters that are the same on the new parent. It zeroes
   those that only the new parent has. A disk can't be moved onto itself or onto a layer above it.
 - Overwritten data keeps its room until the change is saved, so a layer's file can reach twice the
@@ -54,11 +62,16 @@ SPEC.md is a brief, so these were decided here. Each could go another way.
 - Piped input of over 256K is first saved in the family's folder, so it needs that much room again.
 - A command stays with the folder that it opened, even if that's renamed or a link to it is changed.
   FOLDER may be a link, but the catalog and the data files may not.
-- Changes wait for each other and for running reads. `list` and `map` never wait.
-- A merge or a rebase prints its summary after it's saved, so it stands even if that output is lost.
+- Changes wait for each other and for running reads. A dry run counts as a read. `list` and `map`
+  never wait.
+- A change prints its summary after it's saved, so it stands even if that output is lost.
 - In a family's folder, files named like `7.clusters` or `.incoming-…` are removed if no layer uses
   them. Other files are left alone.
-- A family that an earlier version saved still opens. Its first change saves the catalog in today's
-  format, which earlier versions report as damaged.
+- A family that an earlier version saved still opens, with no checkpoints. Earlier versions report a
+  family as damaged while it has a checkpoint, and the first version does after any change.
 - A write takes as many bytes as its input file had at first, and fails if they're no longer there.
+  A file that's rewritten in place meanwhile can give a mix of old and new bytes, as with `cp`.
+- If the program that feeds a write's pipe dies, the part that arrived is written.
+- `remove` fails on a full file system, since it needs room for a new catalog. So do `snapshot`,
+  `merge` and `drop`.
 - `init` counts a folder as empty if it has only hidden files.
