@@ -24,7 +24,7 @@ fn is_name(text: Str) -> Bool {
 pub data Piece { start: Size, end: Size }
 
 // A base is a layer with no parent. `own` has the clusters that the layer itself supplies.
-pub data Layer { file: FileId, parent: Size?, name: Piece, own: Piece }
+pub data Layer { file: FileId, parent: Size?, name: Piece, own: Piece, is_checkpoint: Bool }
 
 // What has changed since the catalog was loaded.
 pub type Changed = nothing | one(layer: Size) | more
@@ -42,7 +42,7 @@ pub type Catalog {
 spec fn Piece.fits(self, size: Int) -> Bool { @start <= @end <= size }
 
 // All that the catalog says of one layer, wherever its bytes are kept.
-pub spec data Record { name: [u8], file: FileId, parent: Int?, own: [u8] }
+pub spec data Record { name: [u8], file: FileId, parent: Int?, own: [u8], is_checkpoint: Bool }
 
 pub spec fn Catalog.record(self, position: Int) -> Record {
   require 0 <= position < @layers.size
@@ -53,6 +53,7 @@ pub spec fn Catalog.record(self, position: Int) -> Record {
     file: layer.file,
     parent: layer.parent,
     own: @bytes[layer.own.start..layer.own.end],
+    is_checkpoint: layer.is_checkpoint,
   }
 }
 
@@ -78,6 +79,7 @@ pub spec fn Catalog.differs_only_in(self, before: Catalog, layer: Int) -> Bool {
       if other == layer {
         @record(layer).name == before.record(layer).name
           and @record(layer).file == before.record(layer).file
+          and @record(layer).is_checkpoint == before.record(layer).is_checkpoint
       } else {
         @record(other) == before.record(other)
       }
@@ -162,6 +164,7 @@ pub fn Catalog.create(edit self, name: Name, parent: Name?) {
   claim if succeeds {
     @layers.size == added + 1
       and @record(added).name == name.bytes
+      and not @record(added).is_checkpoint
       and (every layer in 0..added { @record(layer) == (old self).record(layer) })
       and (every cluster: Int { @content(added, cluster) is none })
       and if parent is some(beneath) {
@@ -174,6 +177,38 @@ pub fn Catalog.create(edit self, name: Name, parent: Name?) {
   if @position(name) is not none { fail Refusal.name_taken(name) }
   beneath: Size? = if parent is some(parent_name) { @find(parent_name) } else { none }
   @add(name, @unused_file(), beneath, packed.pack(Table.new(), @clusters))
+}
+
+// Moves the disk's table and file to a new checkpoint, and leaves the disk an empty layer on that.
+pub fn Catalog.add_checkpoint(edit self, disk_name: Name, name: Name) {
+  spec before = old self
+  spec added = old @layers.size
+  claim succeeds == (before.find_changeable(disk_name) returns _ and not before.has_disk(name))
+  claim if fails { identical(self, before) }
+  claim if before.is_consistent() { @is_consistent() }
+  claim if succeeds {
+    before.find(disk_name) returns disk
+      and @layers.size == added + 1
+      and @record(added) == Record { ..before.record(disk), name: name.bytes, is_checkpoint: true }
+      and @record(disk).name == disk_name.bytes
+      and @record(disk).parent == added
+      and not @record(disk).is_checkpoint
+      and (every cluster: Int { @content(disk, cluster) is none })
+      and every other in 0..added { other == disk or @record(other) == before.record(other) }
+  }
+
+  // The disk finds each of its clusters in the same slot of the same file as it did.
+  claim if succeeds {
+    before.find(disk_name) returns disk and every cluster: Int {
+      @supplier([disk, added], cluster) == before.supplier([disk], cluster)
+    }
+  }
+
+  disk = @find_changeable(disk_name)
+  if @position(name) is not none { fail Refusal.name_taken(name) }
+  (layer, new_file) = (@layers[disk], @unused_file())
+  @add(name, layer.file, layer.parent, copy @piece(layer.own), is_checkpoint: true)
+  @update(disk, new_file, @layers.size - 1, packed.pack(Table.new(), @clusters))
 }
 
 fn Catalog.unused_file(self) -> FileId {
@@ -189,12 +224,19 @@ fn Catalog.unused_file(self) -> FileId {
   is_taken.find(false) else panic("there are more numbers than layers")
 }
 
-pub fn Catalog.add(edit self, name: Name, file: FileId, parent: Size?, own: [u8]) {
+pub fn Catalog.add(
+  edit self,
+  name: Name,
+  file: FileId,
+  parent: Size?,
+  own: [u8],
+  is_checkpoint: Bool = false,
+) {
   claim @layers.size == old @layers.size + 1 and @clusters == old @clusters
-  claim @record(old @layers.size) == Record { name: name.bytes, file, parent, own }
+  claim @record(old @layers.size) == Record { name: name.bytes, file, parent, own, is_checkpoint }
   claim every other in 0..old @layers.size { @record(other) == (old self).record(other) }
 
-  layer = Layer { file, parent, name: @keep(name), own: @keep(own) }
+  layer = Layer { file, parent, name: @keep(name), own: @keep(own), is_checkpoint }
   @layers.push(layer)
   @note_change(@layers.size - 1)
 }
@@ -203,41 +245,53 @@ fn Catalog.note_change(edit self, layer: Size) {
   @changed = if @changed is :nothing { :one(layer) } else { :more }
 }
 
-// Replaces all of a layer but its name.
+// The layer keeps its name, and stays a checkpoint if it's one.
 pub fn Catalog.update(edit self, layer: Size, file: FileId, parent: Size?, own: [u8]) {
   require layer < @layers.size
   claim @layers.size == old @layers.size and @clusters == old @clusters
-  claim @record(layer) == Record { name: (old self).record(layer).name, file, parent, own }
+  claim @record(layer) == Record { ..(old self).record(layer), file, parent, own }
   claim every other in 0..@layers.size {
     other == layer or @record(other) == (old self).record(other)
   }
 
   kept = @keep(own)
-  @layers[layer] = Layer { file, parent, name: @layers[layer].name, own: kept }
+  @layers[layer] = Layer { ..@layers[layer], file, parent, own: kept }
   @note_change(layer)
 }
 
-// Only a disk that nothing stands on may be written or removed, as that would spoil its layers.
+// Finds a disk that may be given other contents.
 pub fn Catalog.find_changeable(self, name: Str) -> Size {
   claim if succeeds { @find(name) returns disk and result == disk }
-  claim succeeds == (@find(name) returns disk and not @has_dependents(disk))
+  claim succeeds
+    == (@find(name) returns disk and not @layers[disk].is_checkpoint and not @has_dependents(disk))
 
   disk = @find(name)
+  if @layers[disk].is_checkpoint { fail Refusal.is_checkpoint(name) }
+  @check_no_dependents(disk)
+  disk
+}
+
+// Only a disk that nothing stands on may be written or removed, as that would spoil its layers.
+fn Catalog.check_no_dependents(self, disk: Size) {
+  claim succeeds == not @has_dependents(disk)
+
   for child, layer in @layers {
     if layer.parent == disk { fail Refusal.has_dependent(@name(disk), @name(child)) }
   }
-
-  disk
 }
 
 pub fn Catalog.remove(edit self, name: Name) {
   claim if fails { identical(self, old self) }
   claim if (old self).is_consistent() { @is_consistent() }
   claim if succeeds {
-    (old self).find_changeable(name) returns disk and @is_rest_of(old self, [disk])
+    (old self).find(name) returns disk
+      and not (old self).has_dependents(disk)
+      and @is_rest_of(old self, [disk])
   }
 
-  @drop([@find_changeable(name)])
+  disk = @find(name)
+  @check_no_dependents(disk)
+  @drop([disk])
 }
 
 pub spec fn Catalog.is_consistent_without(self, gone: [Size]) -> Bool {
@@ -538,10 +592,16 @@ pub fn Catalog.put_change(self, edit saved: List<u8>, position: Size) {
   @put_record(edit saved, position)
 }
 
+// A checkpoint's record has this byte before the size of its name, which is never zero. So records
+// from before there were checkpoints read as they did, and those versions can't take a checkpoint
+// for a disk that may be written.
+const checkpoint_flag: u8 = 0
+
 fn Catalog.put_record(self, edit saved: List<u8>, position: Size) {
   layer = @layers[position]
   leb128.put(edit saved, u64(layer.file))
   leb128.put(edit saved, u64(layer.parent.map(parent => parent + 1) else 0))
+  if layer.is_checkpoint { saved.push(checkpoint_flag) }
   for piece in [layer.name, layer.own] {
     leb128.put(edit saved, u64(piece.end - piece.start))
     saved.extend(@piece(piece))
@@ -551,9 +611,11 @@ fn Catalog.put_record(self, edit saved: List<u8>, position: Size) {
 inline fn read_record(saved: [u8], edit at: Int) -> Layer {
   file = number(saved, edit at)
   link = Size.of(number(saved, edit at)) else fail Damage.bad_catalog
+  is_checkpoint = saved.get(at) == checkpoint_flag
+  if is_checkpoint { at += 1 }
   name = read_piece(saved, edit at)
   own = read_piece(saved, edit at)
-  Layer { file, parent: if link > 0 { link - 1 } else { none }, name, own }
+  Layer { file, parent: if link > 0 { link - 1 } else { none }, name, own, is_checkpoint }
 }
 
 inline fn read_piece(saved: [u8], edit at: Int) -> Piece {

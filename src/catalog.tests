@@ -9,6 +9,7 @@ fn sample() -> Catalog {
   family.create("right", "base")
   family.create("tip", "left")
   family.update(1, 1, 0, stored(1, 3, shift: -1))
+  family.layers[1].is_checkpoint = true
   family
 }
 
@@ -54,6 +55,7 @@ test "the quick check of a saved name agrees with the full one" {
 test "a snapshot reads back, unless it's cut short or a bit is flipped" {
   saved = sample().snapshot()
   expect decode(saved).snapshot() == saved
+  expect decode(saved).layers.map(layer => layer.is_checkpoint) == [false, true, false, false]
   for at in 0..saved.size {
     expect decode(copy saved[..at]) fails :bad_catalog
     for bit in 0..8 {

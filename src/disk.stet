@@ -28,10 +28,11 @@ spec fn is_touched(family: Catalog, cluster: Int, start: Int, end: Int) -> Bool 
   start < end and start / size <= cluster < end.ceil_div(size)
 }
 
-// Whether only this disk has changed, which nothing stands on. It has every cluster that these
-// bytes touch, and is as it was elsewhere.
+// Whether only this disk has changed, which is no checkpoint and which nothing stands on. It has
+// every cluster that these bytes touch, and is as it was elsewhere.
 spec fn is_written(before: Catalog, after: Catalog, disk: Size, start: Int, end: Int) -> Bool {
   disk < before.layers.size
+    and not before.layers[disk].is_checkpoint
     and not before.has_dependents(disk)
     and after.is_consistent()
     and after.differs_only_in(before, disk)

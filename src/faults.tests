@@ -27,6 +27,7 @@ table Change | arguments: Str {
   zero       | "lab zero top --at 300 --length 1K"
   merge      | "lab merge top --through base"
   detach     | "lab detach top"
+  snapshot   | "lab snapshot top saved"
 }
 
 test "whatever fails, a change happens completely or not at all" with scenarios {

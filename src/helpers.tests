@@ -26,6 +26,22 @@ pub fn mapped(arguments: Str) -> List<Text> {
 
 fn squeezed(row: Str) -> Text { row.words().list().join(" ") }
 
+pub fn file_size(name: Str) -> Size? { scenarios.read_file_bytes("lab/{name}")?.size }
+
+// Makes a disk, and fills some of its clusters with the first letter of its name.
+pub fn add_disk(name: Str, parent: Str?, first: Int, count: Size) {
+  _ = vdisk(if parent is some(beneath) { "create {name} --on {beneath}" } else { "create {name}" })
+  _ = vdisk("write {name} --at {first}K", name[..1].repeat(count * 1024))
+}
+
+// Runs a command, checks that these disks read as they did, and returns what it printed.
+pub fn leaving_alone(disks: [Text], arguments: Str) -> Text {
+  before = disks.map(name => vdisk("read {name}"))
+  printed = vdisk(arguments)
+  expect disks.map(name => vdisk("read {name}")) == before
+  printed
+}
+
 // Makes a family as the first version of this program saved it. `base` has two clusters of 1,024
 // b's, and `top` has zeroed the first of them.
 pub fn write_old_family() {

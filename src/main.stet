@@ -39,6 +39,7 @@ type Command =
   | read(disk: Name, Part)                        // print a disk's bytes
   | zero(disk: Name, Range)                       // zero a range, which hides what's beneath it
   | map(disk: Name, Part)                         // show which layer supplies each range
+  | snapshot(disk: Name, name: Name)              // save a disk's state as a checkpoint
   | merge(disk: Name, Merge)                      // fold the layers beneath a disk into it
   | rebase(disk: Name, Rebase)                    // move a disk onto another parent
   | detach(disk: Name)                            // make a disk a base of its own
@@ -120,6 +121,8 @@ fn run(options: Options) {
       span = family.geometry.span(part.at.bytes, part.length?.bytes)
       io.with_stdout(add => reports.map(family, name, span, add))
     }
+    :snapshot(name, checkpoint) =>
+      store.change(folder, (edit family) => { family.add_checkpoint(name, checkpoint) })
     :merge(name, reach) => {
       merged = store.change(folder, (edit family) => {
         merge.merge(folder, edit family, name, reach.through)

@@ -1,7 +1,7 @@
 // These tests run the real main on a simulated machine.
 import file_details
 import server/scenarios { CommandResult, run_command, write_file }
-import ./helpers { expect_refusal, listed, mapped, vdisk }
+import ./helpers { add_disk, expect_refusal, file_size, leaving_alone, listed, mapped, vdisk }
 
 // Runs a test's commands in a family whose disks have eight clusters of 1,024 bytes.
 fn in_lab(scene: fn()) {
@@ -144,8 +144,6 @@ test "the map shows which layer supplies each range" with scenarios {
   })
 }
 
-fn file_size(name: Str) -> Size? { scenarios.read_file_bytes("lab/{name}")?.size }
-
 test "space is reused and given back, and other files are left alone" with scenarios {
   in_lab(() => {
     _ = vdisk("create base")
@@ -163,20 +161,6 @@ test "space is reused and given back, and other files are left alone" with scena
     expect file_size(".incoming-1f") is none
     expect file_size("notes") == 1 and file_size("07.clusters") == 1
   })
-}
-
-// Makes a disk, and fills some of its clusters with the first letter of its name.
-fn add_disk(name: Str, parent: Str?, first: Int, count: Size) {
-  _ = vdisk(if parent is some(beneath) { "create {name} --on {beneath}" } else { "create {name}" })
-  _ = vdisk("write {name} --at {first}K", name[..1].repeat(count * 1024))
-}
-
-// Runs a command, checks that these disks read as they did, and returns what it printed.
-fn leaving_alone(disks: [Text], arguments: Str) -> Text {
-  before = disks.map(name => vdisk("read {name}"))
-  printed = vdisk(arguments)
-  expect disks.map(name => vdisk("read {name}")) == before
-  printed
 }
 
 test "a small layer is merged down into a large parent" with scenarios {

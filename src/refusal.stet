@@ -6,6 +6,7 @@ pub type Refusal =
   | no_such_disk(Text)
   | name_taken(Text)
   | has_dependent(disk: Text, dependent: Text)
+  | is_checkpoint(Text)
   | past_end(disk_size: Int)
   | changes_input(file: Text)
   | is_base(Text)
@@ -21,6 +22,7 @@ pub Refusal is Shown {
       :name_taken(name) => "there's already a disk named {name}"
       :has_dependent(disk, dependent) =>
         "the disk {disk} has to stay as it is, since {dependent} depends on it"
+      :is_checkpoint(disk) => "the disk {disk} has to stay as it is, since it's a checkpoint"
       :past_end(disk_size) => "that goes past the end of the disk, which has {disk_size} bytes"
       :changes_input(file) => "the input is the file {file}, which this write changes. Use a copy"
       :is_base(disk) => "the disk {disk} is a base, so there's nothing to merge it with"

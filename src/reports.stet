@@ -17,7 +17,9 @@ pub fn listing(family: Catalog) -> Text {
       "-"
     }
 
-    rows.push([family.name(layer), parent, "{totals.stored}", "{totals.zeroed}"])
+    var row: List<Text> = [family.name(layer), parent, "{totals.stored}", "{totals.zeroed}"]
+    if family.layers[layer].is_checkpoint { row.push("checkpoint") }
+    rows.push(row)
   }
 
   geometry = family.geometry

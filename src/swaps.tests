@@ -72,6 +72,7 @@ const commands: List<Text> = [
   "rebase top --onto side",
   "detach top",
   "remove top",
+  "snapshot top saved",
 ]
 
 // The command acts on the family that was there before the swap, or on the one that's there after.

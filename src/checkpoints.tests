@@ -1,0 +1,99 @@
+// These tests run snapshot, revert and drop, and the other commands on checkpoints.
+import codec
+import server/scenarios { read_file_bytes, write_file }
+import ./helpers { add_disk, expect_refusal, file_size, leaving_alone, listed, vdisk }
+import ./main
+
+fn in_lab(scene: fn()) {
+  scenarios.run(main.main, autostart: false, () => {
+    _ = vdisk("init --size 16K --cluster 1K")
+    scene()
+  })
+}
+
+test "a snapshot moves a disk's clusters to a checkpoint, and copies none" with scenarios {
+  in_lab(() => {
+    add_disk("base", none, 0, 12)
+    add_disk("vm", "base", 2, 2)
+    _ = vdisk("zero vm --length 1K")
+    (image, file) = (vdisk("read vm"), read_file_bytes("lab/1.clusters"))
+    expect leaving_alone(["base", "vm"], "snapshot vm clean") == ""
+    expect read_file_bytes("lab/1.clusters") == file and file_size("2.clusters") is none
+    expect vdisk("list").lines()[1..] == [
+      "DISK   PARENT  STORED  ZEROED",
+      "base   -           12       0",
+      "clean  base         2       1  checkpoint",
+      "vm     clean        0       0",
+    ]
+
+    _ = vdisk("write vm", "x".repeat(5000))
+    expect vdisk("read clean") == image
+  })
+}
+
+test "a snapshot needs a free name, and a disk that can be written" with scenarios {
+  in_lab(() => {
+    add_disk("base", none, 0, 1)
+    add_disk("vm", "base", 1, 1)
+    expect_refusal("snapshot vm base", "there's already a disk named base")
+    expect_refusal("snapshot vm vm", "there's already a disk named vm")
+    expect_refusal("snapshot other new", "there's no disk named other")
+    expect_refusal(
+      "snapshot base new",
+      "the disk base has to stay as it is, since vm depends on it",
+    )
+  })
+}
+
+test "a checkpoint can't be changed, even with nothing on it, but can be removed" with scenarios {
+  in_lab(() => {
+    add_disk("vm", none, 0, 2)
+    _ = vdisk("snapshot vm clean")
+    expect_refusal("remove clean", "the disk clean has to stay as it is, since vm depends on it")
+    _ = vdisk("remove vm")
+    write_file("patch", "p")
+    refusal = "the disk clean has to stay as it is, since it's a checkpoint"
+    for command in [
+      "write clean",
+      "write clean patch",
+      "zero clean --length 1K",
+      "snapshot clean new",
+    ] {
+      expect_refusal(command, refusal, "piped")
+    }
+
+    _ = vdisk("remove clean")
+    expect listed().is_empty() and file_size("0.clusters") is none
+  })
+}
+
+test "a checkpoint can be built on, rebased and detached, and stays one" with scenarios {
+  in_lab(() => {
+    add_disk("base", none, 0, 4)
+    add_disk("other", none, 3, 2)
+    add_disk("vm", "base", 0, 1)
+    _ = vdisk("snapshot vm clean")
+    add_disk("twin", "clean", 1, 1)
+    _ = leaving_alone(["clean", "vm", "twin"], "rebase clean --onto other")
+    expect listed()[2..] == ["clean other 4 1 checkpoint", "vm clean 0 0", "twin clean 1 0"]
+    _ = leaving_alone(["clean", "vm", "twin"], "detach clean")
+    expect listed()[2] == "clean - 4 1 checkpoint"
+    expect helpers.mapped("clean --length 4K") == ["0 4096 data clean"]
+  })
+}
+
+// The version before checkpoints saved this, with `base` in the snapshot and `top` in the journal.
+test "a family from before checkpoints opens, and has none" with scenarios {
+  in_lab(() => {
+    hex = "766469736b20320a482b2e0a0f0000000000000080408008010000046261736502000aa5a5a5a5a5"
+      + "5a1100b5a20d0d924e9141c06ff81801010103746f7001005a120049ec4b0a924e9141c06ff81801"
+      + "010103746f70020005"
+    var saved = codec.from_hex(hex) else panic("it's hex")
+    saved.grow_to(8232, 0xa5)
+    write_file("lab/catalog", saved)
+    write_file("lab/0.clusters", "b".repeat(2048))
+    expect listed() == ["base - 2 0", "top base 0 1"]
+    _ = leaving_alone(["base", "top"], "snapshot top saved")
+    expect listed() == ["base - 2 0", "saved base 0 1 checkpoint", "top saved 0 0"]
+  })
+}
