@@ -97,3 +97,43 @@ test "a family from before checkpoints opens, and has none" with scenarios {
     expect listed() == ["base - 2 0", "saved base 0 1 checkpoint", "top saved 0 0"]
   })
 }
+
+test "a merge never goes down into a checkpoint, or removes one" with scenarios {
+  in_lab(() => {
+    add_disk("vm", none, 0, 8)
+    _ = vdisk("snapshot vm clean")
+    _ = vdisk("write vm", "changed")
+    file = read_file_bytes("lab/0.clusters")
+    expect leaving_alone(["clean", "vm"], "merge vm")
+      == "merged up into vm, and copied 7 clusters\nkept as checkpoints: clean\n"
+    expect listed() == ["vm - 8 0", "clean - 8 0 checkpoint"]
+    expect read_file_bytes("lab/0.clusters") == file
+  })
+}
+
+test "a merge names the checkpoints that it folds last, highest first" with scenarios {
+  in_lab(() => {
+    add_disk("base", none, 0, 16)
+    add_disk("vm", "base", 0, 1)
+    _ = vdisk("snapshot vm old")
+    _ = vdisk("snapshot vm new")
+    _ = vdisk("create side --on new")
+    _ = vdisk("write vm", "m".repeat(10 << 10))
+    add_disk("top", "vm", 15, 1)
+    expect leaving_alone(["base", "old", "new", "side", "top"], "merge top --through base")
+      == "merged top down into vm, and copied 6 clusters instead of 15\nthe result is named top\n"
+        + "removed: vm\nkept for other layers: base\nkept as checkpoints: new old\n"
+  })
+}
+
+test "a checkpoint can be merged with what's beneath it, and stays one" with scenarios {
+  in_lab(() => {
+    add_disk("base", none, 0, 8)
+    add_disk("vm", "base", 0, 1)
+    _ = vdisk("snapshot vm clean")
+    expect leaving_alone(["clean", "vm"], "merge clean")
+      == "merged clean down into base, and copied 1 cluster instead of 7\n"
+        + "the result is named clean\nremoved: base\n"
+    expect listed() == ["clean - 8 0 checkpoint", "vm clean 0 0"]
+  })
+}

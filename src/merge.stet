@@ -15,8 +15,11 @@ pub data Merged {
   copied: Int,
   upward_cost: Int,
   removed: List<Text>,
-  kept: List<Text>,
+  kept: List<Kept>,
 }
+
+// A layer that was folded in, and stays.
+pub data Kept { name: Text, is_checkpoint: Bool }
 
 // Whether `after` is `before` with these layers folded into the first, and those in `gone` removed.
 spec fn is_folded(before: Catalog, after: Catalog, folded: [Size], gone: [Size]) -> Bool {
@@ -42,6 +45,7 @@ spec fn has_merged_disk(before: Catalog, after: Catalog, folded: [Size], gone: [
     and not gone.has(folded[0])
     and (if before.layers[lowest].parent is some(parent) { not gone.has(parent) })
     and after.record(disk).name == before.record(folded[0]).name
+    and after.record(disk).is_checkpoint == before.record(folded[0]).is_checkpoint
     and after.record(disk).parent == before.record(lowest).renumbered(gone).parent
     and (every layer in 0..before.layers.size {
       before.layers[layer].file != after.layers[disk].file or layer == folded[0] or gone.has(layer)
@@ -85,6 +89,7 @@ pub fn merge(folder: io.Folder, edit family: Catalog, name: Name, through: Name?
           count == 2
         })
         and is_folded(before, family, chain[..count], gone)
+        and (every layer in gone { not before.layers[layer].is_checkpoint })
         and copies_least(before, chain[..count], family.layers[renumbered(disk, gone)].file)
     }
   }
@@ -101,7 +106,9 @@ pub fn merge(folder: io.Folder, edit family: Catalog, name: Name, through: Name?
     copied,
     upward_cost: plan.supplied[1..].sum(),
     removed: plan.folded[1..plan.unshared].map(layer => Text(family.name(layer))),
-    kept: plan.folded[plan.unshared..].map(layer => Text(family.name(layer))),
+    kept: plan.folded[plan.unshared..].map(layer => {
+      Kept { name: family.name(layer), is_checkpoint: family.layers[layer].is_checkpoint }
+    }),
   }
 
   prove if family.layers[bottom].parent is some(parent) {

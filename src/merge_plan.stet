@@ -8,7 +8,7 @@ import ./extents { Cluster, FileId, Source, Table, cluster_limit, source_at }
 
 pub data Plan {
   folded: List<Size>,   // from the top down
-  unshared: Size,       // how many of those, from the top, no other layer depends on
+  unshared: Size,       // how many of those, from the top, come before a shared one or a checkpoint
   keeper: Size,         // a position in `folded`
   supplied: List<Int>,  // how many stored clusters show from each of the folded layers
 }
@@ -52,6 +52,11 @@ pub fn plan(family: Catalog, take folded: List<Size>) -> Plan {
     }
   }
 
+  // No checkpoint beneath the disk is written to or removed.
+  claim if succeeds {
+    every layer in result.folded[1..result.unshared] { not family.layers[layer].is_checkpoint }
+  }
+
   supplied = count_supplied(family, folded)
   unshared = count_unshared(family, folded)
   keeper = fullest(supplied[..unshared])
@@ -59,10 +64,12 @@ pub fn plan(family: Catalog, take folded: List<Size>) -> Plan {
   Plan { folded, unshared, keeper, supplied }
 }
 
-// Whether nothing branches off the chain between its top and this depth.
+// Whether the chain has no branch and no checkpoint beneath its top, down to this depth.
 pub spec fn is_safe(family: Catalog, folded: [Size], depth: Int) -> Bool {
+  require family.is_descent(folded)
+
   every i in 1..min(depth + 1, folded.size) {
-    every child in 0..family.layers.size {
+    not family.layers[folded[i]].is_checkpoint and every child in 0..family.layers.size {
       if family.layers[child].parent == folded[i] { child == folded[i - 1] }
     }
   }
@@ -159,6 +166,7 @@ fn count_unshared(family: Catalog, folded: [Size]) -> Size {
 
   children = children_by_parent(family)
   for depth in 1..folded.size {
+    if family.layers[folded[depth]].is_checkpoint { return depth }
     if children[folded[depth]].any(child => child != folded[depth - 1]) { return depth }
   }
 

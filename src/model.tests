@@ -8,7 +8,7 @@ import ./journal
 import ./main
 
 type Mark = absent | zeroed | data
-data Disk { parent: Text?, image: List<u8>, marks: List<Mark> }
+data Disk { parent: Text?, image: List<u8>, marks: List<Mark>, is_checkpoint: Bool = false }
 
 // Striped writes leave every second, third or fourth cluster as zeros, which makes many extents.
 data Model { size: Size, cluster: Size, is_striped: Bool = false, disks: Map<Text, Disk> = Map() }
@@ -34,6 +34,10 @@ fn Model.chain(self, name: Text?) -> List<Text> {
 }
 
 fn Model.dependents(self, name: Text) -> Int { @disks.count((_, disk) => disk.parent == name) }
+
+fn Model.is_writable(self, name: Text) -> Bool {
+  @dependents(name) == 0 and not @disks[name].is_checkpoint
+}
 
 fn Model.supplier(self, chain: [Text], index: Int) -> Text? {
   chain.first_where(name => @disks[name].marks[index] is not :absent)
@@ -65,7 +69,7 @@ fn Model.write(edit self, name: Text, start: Int, length: Size, fill: u8?) {
     run_command("lab write {name} --at {start}", bytes)
   }
 
-  is_allowed = @dependents(name) == 0 and start + length <= @size
+  is_allowed = @is_writable(name) and start + length <= @size
   expect outcome.exit_code == if is_allowed { 0 } else { 1 }
   if not is_allowed or length == 0 { return }
 
@@ -76,10 +80,24 @@ fn Model.write(edit self, name: Text, start: Int, length: Size, fill: u8?) {
   }
 }
 
+fn Model.snapshot(edit self, name: Text, checkpoint: Text) {
+  is_allowed = @is_writable(name)
+  expect run_command("lab snapshot {name} {checkpoint}").exit_code == if is_allowed { 0 } else { 1 }
+  if not is_allowed { return }
+
+  @disks[checkpoint] = Disk { ..@disks[name], is_checkpoint: true }
+  @disks[name].parent = checkpoint
+  @disks[name].marks.fill(:absent)
+}
+
 fn Model.merge(edit self, folded: [Text]) {
   name = folded[0]
   var safe = 1
-  while safe < folded.size and @dependents(folded[safe]) == 1 { safe += 1 }
+  while safe < folded.size
+      and @dependents(folded[safe]) == 1
+      and not @disks[folded[safe]].is_checkpoint {
+    safe += 1
+  }
 
   var marks = List.filled(@clusters(), Mark.absent), holders = List<Text>()
   for index in 0..@clusters() {
@@ -144,7 +162,9 @@ fn Model.check(self) {
   for name, disk in @disks {
     expect vdisk("read {name}").bytes == disk.image
     counts = "{disk.marks.count(m => m is :data)} {disk.marks.count(m => m is :zeroed)}"
-    rows.push("{name} {disk.parent else "-"} {counts}")
+    rows.push(
+      "{name} {disk.parent else "-"} {counts}{if disk.is_checkpoint { " checkpoint" } else { "" }}"
+    )
   }
 
   expect listed().sorted() == rows.sorted()
@@ -178,7 +198,7 @@ fn Model.take_step(edit self, edit rng: random.Rng, step: Int) {
   chain = @chain(name)
   start = near_edge(edit rng, @size / 512 - 1)
   length = near_edge(edit rng, @size / 512 - start / 512)
-  match rng.below(12) {
+  match rng.below(14) {
     0..=3 => {
       @create("d{step}", other)
       @write("d{step}", start, length, u8(1 + rng.below(3)))
@@ -187,6 +207,7 @@ fn Model.take_step(edit self, edit rng: random.Rng, step: Int) {
     6 => @write(name, start, length, none)
     7..=9 => if chain.size > 1 { @merge(chain[..2 + rng.below(chain.size - 1)]) }
     10 => @rebase(name, other)
+    11..=12 => @snapshot(name, "c{step}")
     else => @remove(name)
   }
 

@@ -118,12 +118,16 @@ pub fn merge_summary(name: Name, merged: Merged) -> Text {
     "merged up into {name}, and copied {clusters(merged.copied)}\n"
   }
 
-  if not merged.removed.is_empty() { summary.add("removed: {merged.removed.join(" ")}\n") }
-  if not merged.kept.is_empty() {
-    summary.add("kept for other layers: {merged.kept.join(" ")}\n")
-  }
-
+  shared = merged.kept.filter(layer => not layer.is_checkpoint)
+  checkpoints = merged.kept.filter(layer => layer.is_checkpoint)
+  summary.add(name_line("removed", merged.removed))
+  summary.add(name_line("kept for other layers", shared.map(layer => layer.name)))
+  summary.add(name_line("kept as checkpoints", checkpoints.map(layer => layer.name)))
   summary
+}
+
+fn name_line(label: Str, names: [Text]) -> Text {
+  if names.is_empty() { "" } else { "{label}: {names.join(" ")}\n" }
 }
 
 pub fn rebase_summary(name: Name, parent: Name?, rebased: Rebased) -> Text {
