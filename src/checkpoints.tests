@@ -137,3 +137,53 @@ test "a checkpoint can be merged with what's beneath it, and stays one" with sce
     expect listed() == ["clean - 8 0 checkpoint", "vm clean 0 0"]
   })
 }
+
+test "a revert discards stored and zeroed clusters, and gives their room back" with scenarios {
+  in_lab(() => {
+    add_disk("vm", none, 0, 4)
+    _ = vdisk("snapshot vm clean")
+    _ = vdisk("write vm", "x".repeat(2048))
+    _ = vdisk("zero vm --at 3K --length 1K")
+    expect file_size("1.clusters") == 2048
+    expect leaving_alone(["clean"], "revert vm")
+      == "reverted vm to clean, and discarded 3 clusters\n"
+    expect vdisk("read vm") == vdisk("read clean") and file_size("1.clusters") is none
+    expect vdisk("revert vm") == "reverted vm to clean, and discarded 0 clusters\n"
+  })
+}
+
+test "a disk can go back, forward again, or onto any other disk" with scenarios {
+  in_lab(() => {
+    add_disk("vm", none, 0, 4)
+    _ = vdisk("snapshot vm old")
+    _ = vdisk("write vm", "later")
+    _ = vdisk("snapshot vm new")
+    add_disk("other", none, 5, 1)
+    for (disk, layer) in [("vm", "old"), ("vm", "new"), ("other", "vm")] {
+      _ = vdisk("write {disk} --at 9K", "scratch")
+      expect leaving_alone(["old", "new", layer], "revert {disk} --to {layer}")
+        .starts_with("reverted {disk} to {layer}, and discarded ")
+      expect vdisk("read {disk}") == vdisk("read {layer}") and listed().has("{disk} {layer} 0 0")
+    }
+  })
+}
+
+test "a revert needs a disk that can be written, and another to stand on" with scenarios {
+  in_lab(() => {
+    add_disk("base", none, 0, 1)
+    add_disk("vm", "base", 1, 1)
+    _ = vdisk("snapshot vm clean")
+    _ = vdisk("revert vm --to base")
+    add_disk("alone", none, 0, 1)
+    for (command, reason) in [
+      ("revert clean", "the disk clean has to stay as it is, since it's a checkpoint"),
+      ("revert base --to alone", "the disk base has to stay as it is, since vm depends on it"),
+      ("revert vm --to vm", "on vm, the disk vm would stand on itself"),
+      ("revert alone", "the disk alone is a base, so name a layer with --to"),
+      ("revert vm --to other", "there's no disk named other"),
+      ("revert other", "there's no disk named other"),
+    ] {
+      expect_refusal(command, reason)
+    }
+  })
+}

@@ -28,6 +28,7 @@ table Change | arguments: Str {
   merge      | "lab merge top --through base"
   detach     | "lab detach top"
   snapshot   | "lab snapshot top saved"
+  revert     | "lab revert top --to side"
 }
 
 test "whatever fails, a change happens completely or not at all" with scenarios {

@@ -104,3 +104,13 @@ test "a stored cluster that has turned to zeros takes no room when it's moved" w
     expect vdisk("read top") == before and helpers.listed().has("top - 3 0")
   })
 }
+
+test "a disk whose own file is lost can be reverted" with scenarios {
+  in_lab(() => {
+    _ = vdisk("snapshot base clean")
+    _ = vdisk("write base", "changed")
+    scenarios.remove_file("lab/1.clusters")
+    _ = vdisk("revert base")
+    expect vdisk("read base --length 2K") == "b".repeat(2048)
+  })
+}

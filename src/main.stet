@@ -12,6 +12,7 @@ import ./merge
 import ./rebase
 import ./refusal { Refusal }
 import ./reports
+import ./revert
 import ./store
 
 // A command can only write its data through a Draft, and has to leave the rest to the store.
@@ -40,6 +41,7 @@ type Command =
   | zero(disk: Name, Range)                       // zero a range, which hides what's beneath it
   | map(disk: Name, Part)                         // show which layer supplies each range
   | snapshot(disk: Name, name: Name)              // save a disk's state as a checkpoint
+  | revert(disk: Name, Revert)                    // discard a disk's own clusters
   | merge(disk: Name, Merge)                      // fold the layers beneath a disk into it
   | rebase(disk: Name, Rebase)                    // move a disk onto another parent
   | detach(disk: Name)                            // make a disk a base of its own
@@ -68,6 +70,10 @@ data Range {
   length: Amount,                    // how much
 }
 
+data Revert {
+  to: Name?,  // the disk to stand on afterward (default: the parent)
+}
+
 data Merge {
   through: Name?,  // the lowest layer to fold in (default: the parent)
 }
@@ -79,6 +85,7 @@ data Rebase {
 Options is cli.Cli { folder as "FOLDER", command as "COMMAND" }
 Shape is cli.Cli { size as "--size BYTES", cluster as "--cluster BYTES" }
 Create is cli.Cli { on as "--on PARENT" }
+Revert is cli.Cli { to as "--to LAYER" }
 Merge is cli.Cli { through as "--through LAYER" }
 Rebase is cli.Cli { onto as "--onto PARENT" }
 Position is cli.Cli { at as "--at BYTES" }
@@ -123,6 +130,10 @@ fn run(options: Options) {
     }
     :snapshot(name, checkpoint) =>
       store.change(folder, (edit family) => { family.add_checkpoint(name, checkpoint) })
+    :revert(name, target) => {
+      reverted = store.change(folder, (edit family) => revert.revert(edit family, name, target.to))
+      print(reports.revert_summary(name, reverted))
+    }
     :merge(name, reach) => {
       merged = store.change(folder, (edit family) => {
         merge.merge(folder, edit family, name, reach.through)

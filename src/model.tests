@@ -1,5 +1,5 @@
 // Runs random commands on the real program and on a plain model, which keeps a whole image of every
-// disk. Only a write changes an image, so a merge or a rebase that alters a disk is caught.
+// disk. Only a write or a revert changes an image, so any other command that alters one is caught.
 import random
 import server/scenarios { run_command }
 import ./catalog { Catalog }
@@ -21,6 +21,10 @@ fn part(cluster: Size, image: [u8], index: Int) -> [u8] {
 
 fn mark_for(bytes: [u8]) -> Mark {
   if bytes.all(byte => byte == 0) { :zeroed } else { :data }
+}
+
+fn counted(count: Int) -> Text {
+  if count == 1 { "1 cluster" } else { "{count} clusters" }
 }
 
 fn Model.image(self, name: Text?) -> List<u8> {
@@ -88,6 +92,24 @@ fn Model.snapshot(edit self, name: Text, checkpoint: Text) {
   @disks[checkpoint] = Disk { ..@disks[name], is_checkpoint: true }
   @disks[name].parent = checkpoint
   @disks[name].marks.fill(:absent)
+}
+
+fn Model.revert(edit self, name: Text, to: Text?) {
+  command = if to is some(layer) { "revert {name} --to {layer}" } else { "revert {name}" }
+  parent = to else @disks[name].parent
+  if not @is_writable(name) or parent is none or parent == name {
+    expect run_command("lab {command}").exit_code == 1
+    return
+  }
+
+  discarded = @disks[name].marks.count(mark => mark is not :absent)
+  expect vdisk(command)
+    == "reverted {name} to {parent else "-"}, and discarded {counted(discarded)}\n"
+  @disks[name] = Disk {
+    parent,
+    image: @image(parent),
+    marks: List.filled(@clusters(), Mark.absent),
+  }
 }
 
 fn Model.merge(edit self, folded: [Text]) {
@@ -198,7 +220,7 @@ fn Model.take_step(edit self, edit rng: random.Rng, step: Int) {
   chain = @chain(name)
   start = near_edge(edit rng, @size / 512 - 1)
   length = near_edge(edit rng, @size / 512 - start / 512)
-  match rng.below(14) {
+  match rng.below(16) {
     0..=3 => {
       @create("d{step}", other)
       @write("d{step}", start, length, u8(1 + rng.below(3)))
@@ -208,6 +230,7 @@ fn Model.take_step(edit self, edit rng: random.Rng, step: Int) {
     7..=9 => if chain.size > 1 { @merge(chain[..2 + rng.below(chain.size - 1)]) }
     10 => @rebase(name, other)
     11..=12 => @snapshot(name, "c{step}")
+    13..=14 => @revert(name, if rng.below(2) == 0 { other } else { none })
     else => @remove(name)
   }
 

@@ -10,6 +10,7 @@ pub type Refusal =
   | past_end(disk_size: Int)
   | changes_input(file: Text)
   | is_base(Text)
+  | nothing_to_revert_to(Text)
   | not_beneath(layer: Text, disk: Text)
   | would_loop(disk: Text, parent: Text)
 
@@ -26,6 +27,7 @@ pub Refusal is Shown {
       :past_end(disk_size) => "that goes past the end of the disk, which has {disk_size} bytes"
       :changes_input(file) => "the input is the file {file}, which this write changes. Use a copy"
       :is_base(disk) => "the disk {disk} is a base, so there's nothing to merge it with"
+      :nothing_to_revert_to(disk) => "the disk {disk} is a base, so name a layer with --to"
       :not_beneath(layer, disk) => "the disk {layer} isn't beneath {disk}"
       :would_loop(disk, parent) => "on {parent}, the disk {disk} would stand on itself"
     }

@@ -5,6 +5,7 @@ import ./extents { FileId }
 import ./geometry { Span }
 import ./merge { Merged }
 import ./rebase { Rebased }
+import ./revert { Reverted }
 
 // A row for each disk, with how many clusters the layer itself stores and has zeroed.
 pub fn listing(family: Catalog) -> Text {
@@ -133,6 +134,10 @@ fn name_line(label: Str, names: [Text]) -> Text {
 pub fn rebase_summary(name: Name, parent: Name?, rebased: Rebased) -> Text {
   outcome = if parent is some(beneath) { "moved {name} onto {beneath}" } else { "detached {name}" }
   "{outcome}, copied {clusters(rebased.copied)} and zeroed {rebased.zeroed}\n"
+}
+
+pub fn revert_summary(name: Name, reverted: Reverted) -> Text {
+  "reverted {name} to {reverted.to}, and discarded {clusters(reverted.discarded)}\n"
 }
 
 fn clusters(count: Int) -> Text { "{count} {if count == 1 { "cluster" } else { "clusters" }}" }

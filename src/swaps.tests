@@ -73,6 +73,7 @@ const commands: List<Text> = [
   "detach top",
   "remove top",
   "snapshot top saved",
+  "revert top",
 ]
 
 // The command acts on the family that was there before the swap, or on the one that's there after.
