@@ -187,3 +187,81 @@ test "a revert needs a disk that can be written, and another to stand on" with s
     }
   })
 }
+
+test "a machine is saved, changed and reverted, and its checkpoint is dropped" with scenarios {
+  scenarios.run(main.main, autostart: false, () => {
+    expect vdisk("init --size 2K --cluster 512") == "" and vdisk("create vm") == ""
+    expect vdisk("write vm --at 508", "installed") == ""
+    expect vdisk("snapshot vm clean") == ""
+    expect vdisk("write vm --at 512", "XX") == ""
+    expect vdisk("revert vm") == "reverted vm to clean, and discarded 1 cluster\n"
+    expect vdisk("list")
+      == "disks of 2048 bytes, in clusters of 512\nDISK   PARENT  STORED  ZEROED\n"
+        + "clean  -            2       0  checkpoint\nvm     clean        0       0\n"
+    expect vdisk("drop clean")
+      == "merged vm down into clean, and copied 0 clusters instead of 2\nremoved: clean\n"
+    expect vdisk("read vm --at 508 --length 9") == "installed"
+  })
+}
+
+test "the disk that saves most goes down into a dropped layer, and the rest go up" with scenarios {
+  in_lab(() => {
+    add_disk("old", none, 0, 6)
+    add_disk("b", "old", 6, 1)
+    add_disk("a", "old", 7, 4)
+    expect leaving_alone(["a", "b"], "drop old")
+      == "merged up into a, and copied 6 clusters\n"
+        + "merged b down into old, and copied 1 cluster instead of 6\nremoved: old\n"
+    expect listed() == ["b - 7 0", "a - 10 0"]
+    expect [0, 1, 2].map(file => file_size("{file}.clusters")) == [7 << 10, none, 10 << 10]
+  })
+}
+
+test "in a tie the first name goes down, and names sort by bytes" with scenarios {
+  in_lab(() => {
+    add_disk("old", none, 0, 2)
+    for name in ["é", "a9", "a10", "Z"] { _ = vdisk("create {name} --on old") }
+    expect vdisk("drop old").lines() == [
+      "merged Z down into old, and copied 0 clusters instead of 2",
+      "merged up into a10, and copied 2 clusters",
+      "merged up into a9, and copied 2 clusters",
+      "merged up into é, and copied 2 clusters",
+      "removed: old",
+    ]
+  })
+}
+
+test "if no disk saves anything, a drop merges them all upward" with scenarios {
+  in_lab(() => {
+    add_disk("old", none, 0, 2)
+    add_disk("a", "old", 2, 2)
+    add_disk("b", "old", 1, 1)
+    expect leaving_alone(["a", "b"], "drop old")
+      == "merged up into a, and copied 2 clusters\nmerged up into b, and copied 1 cluster\n"
+        + "removed: old\n"
+    expect file_size("0.clusters") is none
+  })
+}
+
+test "a drop hands on zeroed clusters, and a checkpoint on the layer stays one" with scenarios {
+  in_lab(() => {
+    add_disk("base", none, 0, 8)
+    add_disk("vm", "base", 0, 2)
+    _ = vdisk("zero vm --at 4K --length 2K")
+    _ = vdisk("snapshot vm old")
+    add_disk("side", "old", 4, 1)
+    _ = vdisk("snapshot vm new")
+    _ = leaving_alone(["base", "new", "vm", "side"], "drop old")
+    expect listed() == ["base - 8 0", "side base 3 1", "new base 2 2 checkpoint", "vm new 0 0"]
+  })
+}
+
+test "with nothing on the layer, a drop only removes it" with scenarios {
+  in_lab(() => {
+    add_disk("base", none, 0, 2)
+    add_disk("vm", "base", 0, 1)
+    expect leaving_alone(["base"], "drop vm") == "removed: vm\n"
+    expect listed() == ["base - 2 0"] and file_size("1.clusters") is none
+    expect_refusal("drop vm", "there's no disk named vm")
+  })
+}

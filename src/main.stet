@@ -6,6 +6,7 @@ import ./catalog { Name }
 import ./damage { Damage }
 import ./disk
 import ./draft
+import ./drop
 import ./geometry { ClusterSize, DiskSize, Geometry }
 import ./input
 import ./merge
@@ -46,6 +47,7 @@ type Command =
   | rebase(disk: Name, Rebase)                    // move a disk onto another parent
   | detach(disk: Name)                            // make a disk a base of its own
   | remove(disk: Name)                            // delete a disk that nothing stands on
+  | drop(layer: Name)                             // delete any layer, and keep the disks on it
 
 data Shape {
   size: Amount,      // the size of every disk
@@ -144,6 +146,10 @@ fn run(options: Options) {
     :rebase(name, target) => move_onto(folder, name, target.onto)
     :detach(name) => move_onto(folder, name, none)
     :remove(name) => store.change(folder, (edit family) => family.remove(name))
+    :drop(name) => {
+      takeovers = store.change(folder, (edit family) => drop.drop(folder, edit family, name))
+      print(reports.drop_summary(name, takeovers))
+    }
   }
 }
 

@@ -124,7 +124,7 @@ pub fn merge(folder: io.Folder, edit family: Catalog, name: Name, through: Name?
 }
 
 // Whether the table has just the clusters that show through these layers, for the keeper's file.
-spec fn is_gathered(family: Catalog, folded: [Size], keeper: Size, own: [u8]) -> Bool {
+pub spec fn is_gathered(family: Catalog, folded: [Size], keeper: Size, own: [u8]) -> Bool {
   keeper < family.layers.size
     and packed.is_consistent(own, family.clusters)
     and every cluster: Int {
@@ -139,7 +139,7 @@ spec fn is_gathered(family: Catalog, folded: [Size], keeper: Size, own: [u8]) ->
 }
 
 // Copies what shows into the keeper's file. Returns the new table, and how many clusters it copied.
-fn gather(folder: io.Folder, family: Catalog, folded: [Size], keeper: Size) -> (List<u8>, Int) {
+pub fn gather(folder: io.Folder, family: Catalog, folded: [Size], keeper: Size) -> (List<u8>, Int) {
   claim if succeeds and family.is_consistent() { is_gathered(family, folded, keeper, result.0) }
 
   file = family.layers[keeper].file

@@ -83,7 +83,7 @@ pub spec fn copies(family: Catalog, folded: [Size], kept: FileId) -> Int {
 }
 
 // How many stored clusters before `end` show from this file.
-spec fn shown(family: Catalog, folded: [Size], file: FileId, end: Int) -> Int {
+pub spec fn shown(family: Catalog, folded: [Size], file: FileId, end: Int) -> Int {
   range_list(0, end).count(cluster => data_file(family.supplier(folded, cluster)) == file)
 }
 
@@ -91,7 +91,7 @@ pub spec fn data_file(source: Source?) -> FileId? {
   if source is some(found) and found.content is :stored(_) { found.file } else { none }
 }
 
-fn count_supplied(family: Catalog, folded: [Size]) -> List<Int> {
+pub fn count_supplied(family: Catalog, folded: [Size]) -> List<Int> {
   proved require family.is_descent(folded)
   claim if succeeds { result.size == folded.size }
   claim if family.is_intact() {

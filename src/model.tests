@@ -140,6 +140,48 @@ fn Model.merge(edit self, folded: [Text]) {
   for gone in folded[1..safe] { @disks.swap_remove(gone) }
 }
 
+// The stored clusters that show through a disk and its parent, other than the keeper's.
+fn Model.cost(self, disk: Text, parent: Text, keeper: Text) -> Int {
+  var copied = 0
+  for index in 0..@clusters() {
+    holder = @supplier([disk, parent], index) else continue
+    if holder != keeper and @disks[holder].marks[index] is :data { copied += 1 }
+  }
+
+  copied
+}
+
+// Adds up the cost of every choice of a disk to go down, and takes the first of the cheapest.
+fn Model.drop(edit self, layer: Text) {
+  heirs = @disks.keys().filter(name => @disks[name].parent == layer).sorted()
+  var choices: List<Text?> = [none]
+  for heir in heirs { choices.push(heir) }
+  chosen = choices.find_min_by(down => heirs.sum(heir => {
+    @cost(heir, layer, if heir == down { layer } else { heir })
+  }))
+
+  var summary = ""
+  dropped = @disks[layer]
+  for heir in heirs {
+    (upward, downward) = (@cost(heir, layer, heir), @cost(heir, layer, layer))
+    summary.add(
+      if heir == choices[chosen else panic("all can go upward")] {
+        "merged {heir} down into {layer}, and copied {counted(downward)} instead of {upward}\n"
+      } else {
+        "merged up into {heir}, and copied {counted(upward)}\n"
+      }
+    )
+
+    @disks[heir].parent = dropped.parent
+    for index, edit mark in @disks[heir].marks {
+      if mark is :absent { mark = dropped.marks[index] }
+    }
+  }
+
+  expect vdisk("drop {layer}") == "{summary}removed: {layer}\n"
+  @disks.swap_remove(layer)
+}
+
 fn Model.rebase(edit self, name: Text, parent: Text?) {
   command = if parent is some(onto) { "rebase {name} --onto {onto}" } else { "detach {name}" }
   would_loop = @chain(parent).has(name)
@@ -220,7 +262,7 @@ fn Model.take_step(edit self, edit rng: random.Rng, step: Int) {
   chain = @chain(name)
   start = near_edge(edit rng, @size / 512 - 1)
   length = near_edge(edit rng, @size / 512 - start / 512)
-  match rng.below(16) {
+  match rng.below(17) {
     0..=3 => {
       @create("d{step}", other)
       @write("d{step}", start, length, u8(1 + rng.below(3)))
@@ -231,6 +273,7 @@ fn Model.take_step(edit self, edit rng: random.Rng, step: Int) {
     10 => @rebase(name, other)
     11..=12 => @snapshot(name, "c{step}")
     13..=14 => @revert(name, if rng.below(2) == 0 { other } else { none })
+    15 => @drop(chain[rng.below(chain.size)])
     else => @remove(name)
   }
 
@@ -263,6 +306,25 @@ test "random commands agree with a model of whole images" with scenarios {
   in_model(Model { size: 5632, cluster: 1024 }, (edit model) => model.take_steps(seed, 60))
 }
 
+// Random commands seldom put several disks on the layer that they drop.
+test "they agree on a drop with many disks on the layer" with scenarios {
+  seed = each(0..24)
+  in_model(Model { size: 5632, cluster: 1024 }, (edit model) => {
+    var rng = random.new(seed)
+    model.create("base", none)
+    model.write("base", 0, model.size, 1)
+    for fill, name in ["old", "c", "a", "d", "b"] {
+      model.create(name, if name == "old" { "base" } else { "old" })
+      start = near_edge(edit rng, 10)
+      model.write(name, start, rng.below(model.size - start), u8(2 + fill))
+      model.write(name, rng.below(5) * 1024, 1024, none)
+    }
+
+    model.drop("old")
+    model.check()
+  })
+}
+
 // One size of cluster doesn't divide a batch, and the other is larger than one.
 test "they agree on a disk of several batches" with scenarios {
   run_as_written()
@@ -273,7 +335,7 @@ test "they agree on a disk of several batches" with scenarios {
 test "they agree on a disk of several windows" with scenarios {
   run_as_written()
   set_time_limit(120s)
-  opening = each(0..3)
+  opening = each(0..4)
   in_model(Model { size: 5 << 20, cluster: 512, is_striped: true }, (edit model) => {
     model.create("base", none)
     model.write("base", 0, model.size, 1)
@@ -286,7 +348,11 @@ test "they agree on a disk of several windows" with scenarios {
     match opening {
       0 => model.merge(["top", "base"])
       1 => model.rebase("top", "other")
-      else => model.rebase("top", none)
+      2 => model.rebase("top", none)
+      else => {
+        model.create("side", "base")
+        model.drop("base")
+      }
     }
 
     model.check()

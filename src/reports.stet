@@ -1,6 +1,7 @@
 // The tables that commands print.
 import unicode
 import ./catalog { Catalog, Name }
+import ./drop { Takeover }
 import ./extents { FileId }
 import ./geometry { Span }
 import ./merge { Merged }
@@ -112,12 +113,8 @@ fn each_range<E>(family: Catalog, chain: [Size], span: Span, visit: fn(Range) fa
 }
 
 pub fn merge_summary(name: Name, merged: Merged) -> Text {
-  var summary = if merged.down_into is some(keeper) {
-    "merged {name} down into {keeper}, and copied {clusters(merged.copied)}"
-      + " instead of {merged.upward_cost}\nthe result is named {name}\n"
-  } else {
-    "merged up into {name}, and copied {clusters(merged.copied)}\n"
-  }
+  var summary = merge_line(name, merged.down_into, merged.copied, merged.upward_cost)
+  if merged.down_into is not none { summary.add("the result is named {name}\n") }
 
   shared = merged.kept.filter(layer => not layer.is_checkpoint)
   checkpoints = merged.kept.filter(layer => layer.is_checkpoint)
@@ -125,6 +122,21 @@ pub fn merge_summary(name: Name, merged: Merged) -> Text {
   summary.add(name_line("kept for other layers", shared.map(layer => layer.name)))
   summary.add(name_line("kept as checkpoints", checkpoints.map(layer => layer.name)))
   summary
+}
+
+pub fn drop_summary(name: Name, takeovers: [Takeover]) -> Text {
+  var summary = ""
+  for takeover in takeovers.sorted_by(each => each.disk[..]) {
+    down_into: Str? = if takeover.is_downward { name } else { none }
+    summary.add(merge_line(takeover.disk, down_into, takeover.copied, takeover.upward_cost))
+  }
+
+  summary + name_line("removed", [name])
+}
+
+fn merge_line(disk: Str, down_into: Str?, copied: Int, upward_cost: Int) -> Text {
+  keeper = down_into else return "merged up into {disk}, and copied {clusters(copied)}\n"
+  "merged {disk} down into {keeper}, and copied {clusters(copied)} instead of {upward_cost}\n"
 }
 
 fn name_line(label: Str, names: [Text]) -> Text {
