@@ -265,3 +265,32 @@ test "with nothing on the layer, a drop only removes it" with scenarios {
     expect_refusal("drop vm", "there's no disk named vm")
   })
 }
+
+fn leave_room(bytes: Size) {
+  scenarios.main_host().edit_disk((edit disk) => { disk.free_bytes = bytes })
+}
+
+test "a drop that fills the host changes nothing, and gives back what it took" with scenarios {
+  in_lab(() => {
+    add_disk("base", none, 0, 15)
+    for name in ["a", "b", "c"] { add_disk(name, "base", 15, 1) }
+    (rows, image) = (listed(), vdisk("read c"))
+    leave_room(each(20 << 10, 31 << 10))  // It runs out in a data file, or in the new catalog.
+    expect scenarios.run_command("lab drop base").exit_code == 3
+    expect listed() == rows and vdisk("read c") == image
+    expect [0, 1, 2, 3].map(file => file_size("{file}.clusters")) == [15 << 10, 1024, 1024, 1024]
+  })
+}
+
+test "on a full host, a zero or a revert frees the room that remove needs" with scenarios {
+  in_lab(() => {
+    add_disk("vm", none, 0, 1)
+    _ = vdisk("snapshot vm clean")
+    _ = vdisk("write vm", "x".repeat(16 << 10))
+    leave_room(0)
+    expect scenarios.run_command("lab remove vm").exit_code == 3
+    _ = vdisk(each("zero vm --length 16K", "revert vm"))
+    _ = vdisk("remove vm")
+    expect listed() == ["clean - 1 0 checkpoint"]
+  })
+}

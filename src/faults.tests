@@ -29,6 +29,7 @@ table Change | arguments: Str {
   detach     | "lab detach top"
   snapshot   | "lab snapshot top saved"
   revert     | "lab revert top --to side"
+  drop       | "lab drop base"
 }
 
 test "whatever fails, a change happens completely or not at all" with scenarios {
@@ -72,10 +73,34 @@ test "whatever fails, a disk moves onto another parent completely or not at all"
   })
 }
 
-test "a merge or a rebase stands even if its summary is lost" with scenarios {
+// `top` copies into its own file, `side` into that of the checkpoint, and `twin` into a new one.
+test "whatever fails, a drop changes all of the disks on the layer or none" with scenarios {
+  in_family(() => {
+    _ = vdisk("write side --at 1s", "s".repeat(2048))
+    _ = vdisk("snapshot side saved")
+    _ = vdisk("revert top --to saved")
+    _ = vdisk("write top", "t".repeat(1024))
+    _ = vdisk("create twin --on saved")
+    _ = vdisk("write side --at 1s", "changed")
+    _ = vdisk("zero twin --at 1s --length 3s")
+    check_whole("drop saved", [], reads + ["lab read twin"], () => {
+      expect helpers.listed() == ["base - 5 0", "side base 4 0", "top base 5 0", "twin base 1 3"]
+      expect [1, 2, 3, 4].map(file => helpers.file_size("{file}.clusters"))
+        == [5 * 512, 5 * 512, none, 512]
+    })
+  })
+}
+
+test "a change stands even if its summary is lost" with scenarios {
   in_family(() => {
     before_rebase()
-    (command, row) = each(("rebase top --onto side", "top side 3 1"), ("merge top", "top - 5 0"))
+    (command, row) = each(
+      ("rebase top --onto side", "top side 3 1"),
+      ("merge top", "top - 5 0"),
+      ("revert top", "top base 0 0"),
+      ("drop base", "top - 5 0"),
+    )
+
     var exit_code = 0
     simulate(replay: "error(Stdout.flush, 1, failed(other))", () => {
       exit_code = run_command("lab {command}").exit_code

@@ -67,7 +67,7 @@ fn data_files() -> List<List<u8>?> {
   List.filled_by(3, file => read_file_bytes("lab/{file}.clusters"))
 }
 
-test "whatever file is lost, a merge or a rebase loses nothing more" with scenarios {
+test "whatever file is lost, a merge, a rebase or a drop loses nothing more" with scenarios {
   run_as_written()
   in_lab(() => {
     _ = vdisk("create top --on base")
@@ -79,7 +79,8 @@ test "whatever file is lost, a merge or a rebase loses nothing more" with scenar
 
     disks: List<Text> = ["base", "top", "near"]
     (images, files, rows) = (disks.map(disk => image(disk)), data_files(), helpers.listed())
-    outcome = run_command("lab {each("merge top", "rebase top --onto near", "detach top")}")
+    command = each("merge top", "rebase top --onto near", "detach top", "drop base")
+    outcome = run_command("lab {command}")
     if outcome.exit_code != 0 {
       expect outcome.exit_code == 3 and images.has(none)
       expect data_files() == files and helpers.listed() == rows
