@@ -294,3 +294,27 @@ test "on a full host, a zero or a revert frees the room that remove needs" with 
     expect listed() == ["clean - 1 0 checkpoint"]
   })
 }
+
+test "a dry run prints what the command would, or is refused as it would be" with scenarios {
+  in_lab(() => {
+    add_disk("vm", none, 0, 4)
+    _ = vdisk("snapshot vm clean")
+    _ = vdisk("write vm", "changed")
+    write_file("lab/9.clusters", "left by a killed command")
+    expect vdisk("revert vm --dry-run")
+      == "reverted vm to clean, and discarded 1 cluster\ndry run: nothing changed\n"
+    (command, exit_code) = each(
+      ("revert vm", 0),
+      ("merge vm", 0),
+      ("drop clean", 0),
+      ("drop vm", 0),
+      ("revert clean", 1),
+      ("revert vm --to vm", 1),
+      ("merge clean", 1),
+      ("merge vm --through vm", 1),
+      ("drop other", 1),
+    )
+
+    expect helpers.run_after_dry_run(command).exit_code == exit_code
+  })
+}

@@ -2,7 +2,6 @@
 import io
 import ./extents { FileId, Table }
 import ./geometry { Geometry }
-import ./packed { Packed }
 import ./store
 
 // A chain can have more layers than a process may have open files.
@@ -35,11 +34,12 @@ pub fn DataFiles.read(edit self, view: Table, offset: Int, edit into: [u8]) {
   into[filled..].fill(0)
 }
 
-// Fails as a read would if the layer's file is missing, or ends before the last slot in use.
-pub fn DataFiles.check_whole(edit self, own: Packed) {
-  size = own.totals().slots * @geometry.cluster_size
-  var last = [u8(0)]
-  if size > 0 { @read_stored(own.file, size - 1, edit last) }
+// Fails as a read of those slots would if the file is missing or too short, but reads nothing.
+pub fn DataFiles.check_slots(self, file: FileId, count: Int) {
+  if count == 0 { return }
+  if @folder.open(store.data_name(file)).size() < count * @geometry.cluster_size {
+    fail store.short_file(file)
+  }
 }
 
 fn DataFiles.read_stored(edit self, file: FileId, at: Int, edit into: [u8]) {

@@ -11,7 +11,7 @@ pub data Takeover { disk: Text, is_downward: Bool, copied: Int, upward_cost: Int
 // All the copying goes to free slots, and comes before any change to the catalog.
 pub fn drop(folder: io.Folder, edit family: Catalog, name: Name) -> List<Takeover> {
   plan = drop_plan.plan(family, family.find(name))
-  takeovers = describe(family, plan)
+  takeovers = foresee(folder, family, plan)
   var tables = List<List<u8>>()
   for turn, heir in plan.heirs {
     (own, _) = merge.gather(folder, family, [heir.disk, plan.layer], plan.keeper(turn))
@@ -22,7 +22,17 @@ pub fn drop(folder: io.Folder, edit family: Catalog, name: Name) -> List<Takeove
   takeovers
 }
 
-fn describe(family: Catalog, plan: Plan) -> List<Takeover> {
+// Returns what `drop` would, or fails as it would, and reads no cluster.
+pub fn preview(folder: io.Folder, family: Catalog, name: Name) -> List<Takeover> {
+  foresee(folder, family, drop_plan.plan(family, family.find(name)))
+}
+
+// Lost data is found here, and not after hundreds of copies have been made.
+fn foresee(folder: io.Folder, family: Catalog, plan: Plan) -> List<Takeover> {
+  for turn, heir in plan.heirs {
+    merge.check_files(folder, family, [heir.disk, plan.layer], plan.keeper(turn))
+  }
+
   List.filled_by(plan.heirs.size, turn => {
     (heir, is_downward) = (plan.heirs[turn], plan.goes_down(turn))
     Takeover {

@@ -189,6 +189,10 @@ test "a read sees all of a change or none of it" with scenarios {
   })
 }
 
+test "a dry run sees all of a change or none of it" with scenarios {
+  in_family(() => check_concurrent("lab drop base --dry-run", each(Change.all).arguments, reads))
+}
+
 test "a data file isn't removed under a read" with scenarios {
   in_family(() => check_concurrent("lab read top", "lab zero top --length 3K", reads))
 }

@@ -1,5 +1,6 @@
 // Helpers for tests that run the command on a simulated machine, in the folder `lab`.
 import codec
+import io
 import server/scenarios { CommandResult, run_command }
 
 // Runs a command that has to succeed, and returns what it prints.
@@ -50,4 +51,22 @@ pub fn write_old_family() {
     + "4462617365018260b726c8190004190020"
   scenarios.write_file("lab/catalog", codec.from_hex(hex) else panic("it's hex"))
   scenarios.write_file("lab/0.clusters", "b".repeat(2048))
+}
+
+// Every file in the folder, with its bytes and its time of change.
+fn lab_files() -> List<(Text, List<u8>, Text)> {
+  scenarios.main_host().run_function(() => io.list("lab").map(entry => {
+    (Text(entry.name), io.read("lab/{entry.name}"), "{entry.stat.modified}")
+  }))
+}
+
+// Runs a command, after a dry run that has to foretell its outcome and change no file.
+pub fn run_after_dry_run(arguments: Str) -> CommandResult {
+  before = lab_files()
+  foretold = run_command("lab {arguments} --dry-run")
+  expect lab_files() == before
+  outcome = run_command("lab {arguments}")
+  last_line = if outcome.exit_code == 0 { "dry run: nothing changed\n" } else { "" }
+  expect foretold == CommandResult { ..outcome, stdout: outcome.stdout + last_line }
+  outcome
 }

@@ -115,3 +115,17 @@ test "a disk whose own file is lost can be reverted" with scenarios {
     expect vdisk("read base --length 2K") == "b".repeat(2048)
   })
 }
+
+// With `top` over the end of `base`, the clusters that are cut from the base's file are hidden.
+test "whatever file is lost, a dry run fails just when the command does" with scenarios {
+  run_as_written()
+  in_lab(() => {
+    _ = vdisk("create top --on base")
+    _ = vdisk("write top --at {each(0, 3)}s", each(own_clusters[..3]))
+    if each(true, false) { _ = vdisk("create side --on base") }
+    lose("lab/{each(0..2)}.clusters", each(none, some(1), some(512)))
+    files = data_files()
+    outcome = helpers.run_after_dry_run(each("merge top", "drop base"))
+    expect outcome.exit_code == 0 or (outcome.exit_code == 3 and data_files() == files)
+  })
+}

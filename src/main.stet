@@ -2,7 +2,7 @@
 import cli
 import io
 import ./amount { Amount }
-import ./catalog { Name }
+import ./catalog { Catalog, Name }
 import ./damage { Damage }
 import ./disk
 import ./draft
@@ -47,7 +47,7 @@ type Command =
   | rebase(disk: Name, Rebase)                    // move a disk onto another parent
   | detach(disk: Name)                            // make a disk a base of its own
   | remove(disk: Name)                            // delete a disk that nothing stands on
-  | drop(layer: Name)                             // delete any layer, and keep the disks on it
+  | drop(layer: Name, Drop)                       // delete any layer, and keep the disks on it
 
 data Shape {
   size: Amount,      // the size of every disk
@@ -73,15 +73,21 @@ data Range {
 }
 
 data Revert {
-  to: Name?,  // the disk to stand on afterward (default: the parent)
+  to: Name?,      // the disk to stand on afterward (default: the parent)
+  dry_run: Bool,  // print what would happen, and change nothing
 }
 
 data Merge {
   through: Name?,  // the lowest layer to fold in (default: the parent)
+  dry_run: Bool,   // print what would happen, and change nothing
 }
 
 data Rebase {
   onto: Name,  // the new parent
+}
+
+data Drop {
+  dry_run: Bool,  // print what would happen, and change nothing
 }
 
 Options is cli.Cli { folder as "FOLDER", command as "COMMAND" }
@@ -132,24 +138,44 @@ fn run(options: Options) {
     }
     :snapshot(name, checkpoint) =>
       store.change(folder, (edit family) => { family.add_checkpoint(name, checkpoint) })
-    :revert(name, target) => {
-      reverted = store.change(folder, (edit family) => revert.revert(edit family, name, target.to))
-      print(reports.revert_summary(name, reverted))
-    }
-    :merge(name, reach) => {
-      merged = store.change(folder, (edit family) => {
-        merge.merge(folder, edit family, name, reach.through)
-      })
-
-      print(reports.merge_summary(name, merged))
-    }
+    :revert(name, asked) => change_or_preview(
+      folder,
+      asked.dry_run,
+      (edit family) => reports.revert_summary(name, revert.revert(edit family, name, asked.to)),
+      family => reports.revert_summary(name, revert.preview(family, name, asked.to)),
+    )
+    :merge(name, asked) => change_or_preview(
+      folder,
+      asked.dry_run,
+      (edit family) => reports.merge_summary(
+        name,
+        merge.merge(folder, edit family, name, asked.through),
+      ),
+      family => reports.merge_summary(name, merge.preview(folder, family, name, asked.through)),
+    )
     :rebase(name, target) => move_onto(folder, name, target.onto)
     :detach(name) => move_onto(folder, name, none)
     :remove(name) => store.change(folder, (edit family) => family.remove(name))
-    :drop(name) => {
-      takeovers = store.change(folder, (edit family) => drop.drop(folder, edit family, name))
-      print(reports.drop_summary(name, takeovers))
-    }
+    :drop(name, asked) => change_or_preview(
+      folder,
+      asked.dry_run,
+      (edit family) => reports.drop_summary(name, drop.drop(folder, edit family, name)),
+      family => reports.drop_summary(name, drop.preview(folder, family, name)),
+    )
+  }
+}
+
+// Both functions return the change's summary.
+fn change_or_preview<E>(
+  folder: io.Folder,
+  is_dry_run: Bool,
+  change: fn(edit Catalog) -> Text fails E,
+  preview: fn(Catalog) -> Text fails E,
+) {
+  if is_dry_run {
+    print(store.inspect(folder, preview) + "dry run: nothing changed\n")
+  } else {
+    print(store.change(folder, change))
   }
 }
 

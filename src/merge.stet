@@ -94,14 +94,38 @@ pub fn merge(folder: io.Folder, edit family: Catalog, name: Name, through: Name?
     }
   }
 
+  plan = plan_for(family, name, through)
+  (own, copied) = gather(folder, family, plan.folded, plan.folded[plan.keeper])
+  merged = describe(family, plan, copied)
+  prove if family.is_consistent() {
+    copies_least(family, plan.folded, family.layers[plan.folded[plan.keeper]].file)
+  }
+
+  fold(edit family, plan, own)
+  merged
+}
+
+// Returns what `merge` would, or fails as it would, and reads no cluster.
+pub fn preview(folder: io.Folder, family: Catalog, name: Name, through: Name?) -> Merged {
+  plan = plan_for(family, name, through)
+  check_files(folder, family, plan.folded, plan.folded[plan.keeper])
+  describe(family, plan, plan.supplied.sum() - plan.supplied[plan.keeper])
+}
+
+inline fn plan_for(family: Catalog, name: Name, through: Name?) -> Plan {
   chain = family.chain(family.find(name))
   if chain.size == 1 { fail Refusal.is_base(name) }
   bottom = if through is some(lowest) { family.find(lowest) } else { chain[1] }
   depth = chain[1..].find(bottom) else fail Refusal.not_beneath(family.name(bottom), name)
-  plan = merge_plan.plan(family, copy chain[..depth + 2])
+  prove if family.layers[bottom].parent is some(parent) {
+    depth + 2 < chain.size and parent == chain[depth + 2]
+  }
 
-  (own, copied) = gather(folder, family, plan.folded, plan.folded[plan.keeper])
-  merged = Merged {
+  merge_plan.plan(family, copy chain[..depth + 2])
+}
+
+fn describe(family: Catalog, plan: Plan, copied: Int) -> Merged {
+  Merged {
     down_into: if plan.keeper > 0 { family.name(plan.folded[plan.keeper]) } else { none },
     copied,
     upward_cost: plan.supplied[1..].sum(),
@@ -110,17 +134,24 @@ pub fn merge(folder: io.Folder, edit family: Catalog, name: Name, through: Name?
       Kept { name: family.name(layer), is_checkpoint: family.layers[layer].is_checkpoint }
     }),
   }
+}
 
-  prove if family.layers[bottom].parent is some(parent) {
-    depth + 2 < chain.size and parent == chain[depth + 2]
+// Fails if `gather` would find a file missing or too short.
+pub fn check_files(folder: io.Folder, family: Catalog, folded: [Size], keeper: Size) {
+  var needed = Map<FileId, Int>()
+  for (start, end) in family.windows(folded, 0, family.clusters) {
+    for extent in family.view(folded, start, end).extents {
+      :stored(shift) = extent.source.content else continue
+      edit slots = needed.get_or_insert(extent.source.file, 0)
+      slots = max(slots, extent.end + shift)
+    }
   }
 
-  prove if family.is_consistent() {
-    copies_least(family, plan.folded, family.layers[plan.folded[plan.keeper]].file)
-  }
-
-  fold(edit family, plan, own)
-  merged
+  // A draft only adds to a file that's whole, even where its clusters are hidden.
+  own = family.own(keeper)
+  if needed.any((file, _) => file != own.file) { needed[own.file] = own.totals().slots }
+  files = DataFiles(folder, family.geometry)
+  for file, slots in needed { files.check_slots(file, slots) }
 }
 
 // Whether the table has just the clusters that show through these layers, for the keeper's file.
@@ -173,7 +204,7 @@ pub fn gather(folder: io.Folder, family: Catalog, folded: [Size], keeper: Size) 
   own = (take changes).finish()
 
   // The clusters that stay in place weren't read, and the other layers are about to be removed.
-  files.check_whole(Packed { bytes: own, file, clusters: family.clusters })
+  files.check_slots(file, Packed { bytes: own, file, clusters: family.clusters }.totals().slots)
   (own, copied)
 }
 

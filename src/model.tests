@@ -3,7 +3,7 @@
 import random
 import server/scenarios { run_command }
 import ./catalog { Catalog }
-import ./helpers { listed, mapped, vdisk }
+import ./helpers { listed, mapped, run_after_dry_run, vdisk }
 import ./journal
 import ./main
 
@@ -25,6 +25,13 @@ fn mark_for(bytes: [u8]) -> Mark {
 
 fn counted(count: Int) -> Text {
   if count == 1 { "1 cluster" } else { "{count} clusters" }
+}
+
+// Like `vdisk`, with a dry run first.
+fn foretold(arguments: Str) -> Text {
+  outcome = run_after_dry_run(arguments)
+  expect outcome.exit_code == 0 and outcome.stderr == ""
+  outcome.stdout
 }
 
 fn Model.image(self, name: Text?) -> List<u8> {
@@ -98,12 +105,12 @@ fn Model.revert(edit self, name: Text, to: Text?) {
   command = if to is some(layer) { "revert {name} --to {layer}" } else { "revert {name}" }
   parent = to else @disks[name].parent
   if not @is_writable(name) or parent is none or parent == name {
-    expect run_command("lab {command}").exit_code == 1
+    expect run_after_dry_run(command).exit_code == 1
     return
   }
 
   discarded = @disks[name].marks.count(mark => mark is not :absent)
-  expect vdisk(command)
+  expect foretold(command)
     == "reverted {name} to {parent else "-"}, and discarded {counted(discarded)}\n"
   @disks[name] = Disk {
     parent,
@@ -132,7 +139,7 @@ fn Model.merge(edit self, folded: [Text]) {
   least = costs.min() else panic("a merge can always go upward")
   keeper = folded[costs.find(least) else panic("it's one of them")]
   direction = if keeper == name { "up into {name}" } else { "{name} down into {keeper}" }
-  expect vdisk("merge {name} --through {folded[folded.size - 1]}")
+  expect foretold("merge {name} --through {folded[folded.size - 1]}")
     .starts_with("merged {direction}, and copied {least} cluster")
 
   @disks[name].parent = @disks[folded[folded.size - 1]].parent
@@ -178,7 +185,7 @@ fn Model.drop(edit self, layer: Text) {
     }
   }
 
-  expect vdisk("drop {layer}") == "{summary}removed: {layer}\n"
+  expect foretold("drop {layer}") == "{summary}removed: {layer}\n"
   @disks.swap_remove(layer)
 }
 

@@ -44,3 +44,9 @@ pub fn revert(edit family: Catalog, name: Name, to: Name?) -> Reverted {
   family.update(disk, layer.file, parent, packed.pack(Table.new(), family.clusters))
   Reverted { to: family.name(parent), discarded: totals.stored + totals.zeroed }
 }
+
+// Returns what `revert` would, or fails as it would.
+pub fn preview(family: Catalog, name: Name, to: Name?) -> Reverted {
+  var trial = copy family
+  revert(edit trial, name, to)
+}

@@ -114,7 +114,7 @@ fn check_sound(family: Catalog) {
 }
 
 // Keeps changes out while `work` reads the data files, since a change may reuse their slots.
-pub fn inspect<E>(folder: io.Folder, work: fn(Catalog) fails E) {
+pub fn inspect<T: Owned, E>(folder: io.Folder, work: fn(Catalog) -> T fails E) -> T {
   _lock = folder.lock(shared: true)
   work(load(folder))
 }

@@ -74,6 +74,8 @@ const commands: List<Text> = [
   "remove top",
   "snapshot top saved",
   "revert top",
+  "drop side",
+  "drop base --dry-run",
 ]
 
 // The command acts on the family that was there before the swap, or on the one that's there after.
