@@ -1,5 +1,6 @@
 #!/bin/sh
-# Tries the built program, $PROGRAM, on data of many batches, a deep chain and the largest disk.
+# Tries the built program, $PROGRAM, on data of many batches, a deep chain, a crowded layer and
+# the largest disk.
 set -eu
 
 vdisk() { "$PROGRAM" "$lab" "$@"; }
@@ -83,6 +84,29 @@ vdisk merge d400 --through d0 | grep -q 'down into d0, and copied 400 clusters'
 check d400
 [ "$(ls deep | wc -l)" -eq 2 ]
 
+# More disks stand on one layer than the program may have open files.
+lab=crowded
+head -c 65536 first > image
+vdisk init --size 64K --cluster 4K
+vdisk create golden
+vdisk write golden image
+vdisk snapshot golden clean
+for number in $(seq 499); do
+  vdisk create "vm$number" --on clean
+  echo "machine $number" | vdisk write "vm$number" --at $((number * 100))
+done
+vdisk drop clean --dry-run > foretold
+vdisk drop clean > printed
+echo 'dry run: nothing changed' | cat printed - | cmp - foretold
+[ "$(head -n 1 printed)" = 'merged golden down into clean, and copied 0 clusters instead of 16' ]
+[ "$(grep -c '^merged up into' printed)" -eq 499 ]
+vdisk read golden | cmp - image
+for number in $(seq 499); do
+  cp image expected
+  echo "machine $number" | dd of=expected bs=100 seek="$number" conv=notrunc status=none
+  check "vm$number"
+done
+
 # The work depends on the data, and not on the size of the disk.
 lab=huge
 end=$(((1 << 60) - 5))
@@ -94,3 +118,8 @@ vdisk zero top --at 1 --length 1023P
 vdisk detach top > /dev/null
 [ "$(vdisk read top --at $end)" = hello ]
 [ "$(vdisk map top | wc -l)" -eq 4 ]
+vdisk snapshot top saved
+vdisk zero top --length 1E
+vdisk revert top | grep -q 'discarded 750599937895083 clusters'
+vdisk drop saved | grep -q 'down into saved, and copied 0 clusters instead of 1'
+[ "$(vdisk read top --at $end)" = hello ]
