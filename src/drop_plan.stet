@@ -2,7 +2,7 @@
 //
 // The layer has one file, so at most one of them can go down into it.
 import ./catalog { Catalog }
-import ./merge_plan
+import ./merge_plan { copies }
 
 // A disk that stands directly on the layer, and how many clusters it would copy either way.
 pub data Heir { disk: Size, upward_cost: Int, downward_cost: Int }
@@ -19,7 +19,50 @@ pub fn Plan.keeper(self, turn: Size) -> Size {
   if @goes_down(turn) { @layer } else { @heirs[turn].disk }
 }
 
+// Whether the heirs are just the disks that stand directly on the layer, each once.
+pub spec fn are_heirs_of(family: Catalog, layer: Size, heirs: [Heir]) -> Bool {
+  (every heir in heirs {
+    heir.disk < family.layers.size and family.layers[heir.disk].parent == layer
+  })
+    and (every later in 0..heirs.size {
+      every earlier in 0..later { heirs[earlier].disk != heirs[later].disk }
+    })
+    and every disk in 0..family.layers.size {
+      if family.layers[disk].parent == layer {
+        any heir in heirs { heir.disk == disk }
+      }
+    }
+}
+
+// How many fewer clusters the disk copies if it keeps the layer's file instead of its own.
+pub spec fn saved_by(family: Catalog, layer: Size, disk: Size) -> Int {
+  require layer < family.layers.size, disk < family.layers.size
+
+  copies(family, [disk, layer], family.layers[disk].file)
+    - copies(family, [disk, layer], family.layers[layer].file)
+}
+
 pub fn plan(family: Catalog, layer: Size) -> Plan {
+  proved require layer < family.layers.size
+  claim if succeeds {
+    result.layer == layer and are_heirs_of(family, layer, result.heirs)
+  }
+
+  // One goes down only if that saves something, and no other would save more. So the total is the
+  // least possible.
+  claim if family.is_intact() {
+    succeeds
+      and if result.last_goes_down {
+        result.heirs.last() is some(last)
+          and saved_by(family, layer, last.disk) > 0
+          and every heir in result.heirs {
+            saved_by(family, layer, heir.disk) <= saved_by(family, layer, last.disk)
+          }
+      } else {
+        every heir in result.heirs { saved_by(family, layer, heir.disk) <= 0 }
+      }
+  }
+
   var heirs = find_heirs(family, layer)
   best = heirs.find_min_by(heir => (-heir.saving(), family.name(heir.disk)))
   if best is some(turn) and heirs[turn].saving() > 0 {
@@ -31,10 +74,39 @@ pub fn plan(family: Catalog, layer: Size) -> Plan {
 }
 
 fn find_heirs(family: Catalog, layer: Size) -> List<Heir> {
+  proved require layer < family.layers.size
+  claim if succeeds { are_heirs_of(family, layer, result) }
+  claim if family.is_intact() {
+    succeeds and every heir in result {
+      heir.upward_cost - heir.downward_cost == saved_by(family, layer, heir.disk)
+    }
+  }
+
   var heirs = List<Heir>()
   for disk in 0..family.layers.size {
+    invariant every heir in heirs {
+      heir.disk < disk and family.layers[heir.disk].parent == layer
+    }
+
+    invariant every later in 0..heirs.size {
+      every earlier in 0..later { heirs[earlier].disk != heirs[later].disk }
+    }
+
+    invariant every done in 0..disk {
+      if family.layers[done].parent == layer {
+        any heir in heirs { heir.disk == done }
+      }
+    }
+
+    invariant if family.is_intact() {
+      every heir in heirs {
+        heir.upward_cost - heir.downward_cost == saved_by(family, layer, heir.disk)
+      }
+    }
+
     if family.layers[disk].parent != layer { continue }
     supplied = merge_plan.count_supplied(family, [disk, layer])
+    proof merge_plan.fuller_copies_less(family, [disk, layer], family.layers[disk].file)
     heirs.push(Heir { disk, upward_cost: supplied[1], downward_cost: supplied[0] })
   }
 

@@ -172,6 +172,8 @@ fn change_or_preview<E>(
   change: fn(edit Catalog) -> Text fails E,
   preview: fn(Catalog) -> Text fails E,
 ) {
+  claim if is_dry_run { store.change never called }
+
   if is_dry_run {
     print(store.inspect(folder, preview) + "dry run: nothing changed\n")
   } else {

@@ -37,7 +37,7 @@ spec fn is_folded(before: Catalog, after: Catalog, folded: [Size], gone: [Size])
 
 // Whether the disk has its own name, stands where the lowest layer stood, and has just the clusters
 // that showed through the folded layers. Its file can't be that of a layer that stays.
-spec fn has_merged_disk(before: Catalog, after: Catalog, folded: [Size], gone: [Size]) -> Bool {
+pub spec fn has_merged_disk(before: Catalog, after: Catalog, folded: [Size], gone: [Size]) -> Bool {
   require before.is_descent(folded)
 
   (disk, lowest) = (renumbered(folded[0], gone), folded[folded.size - 1])
@@ -107,6 +107,8 @@ pub fn merge(folder: io.Folder, edit family: Catalog, name: Name, through: Name?
 
 // Returns what `merge` would, or fails as it would, and reads no cluster.
 pub fn preview(folder: io.Folder, family: Catalog, name: Name, through: Name?) -> Merged {
+  claim never uses files except [io.Folder.open, io.File.size]
+
   plan = plan_for(family, name, through)
   check_files(folder, family, plan.folded, plan.folded[plan.keeper])
   describe(family, plan, plan.supplied.sum() - plan.supplied[plan.keeper])
@@ -117,10 +119,6 @@ inline fn plan_for(family: Catalog, name: Name, through: Name?) -> Plan {
   if chain.size == 1 { fail Refusal.is_base(name) }
   bottom = if through is some(lowest) { family.find(lowest) } else { chain[1] }
   depth = chain[1..].find(bottom) else fail Refusal.not_beneath(family.name(bottom), name)
-  prove if family.layers[bottom].parent is some(parent) {
-    depth + 2 < chain.size and parent == chain[depth + 2]
-  }
-
   merge_plan.plan(family, copy chain[..depth + 2])
 }
 

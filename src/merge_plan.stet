@@ -152,7 +152,7 @@ proof fn shown_along(family: Catalog, folded: [Size], start: Int, end: Int, sour
 }
 
 // Each stored cluster that shows is either kept or copied.
-proof fn fuller_copies_less(family: Catalog, folded: [Size], kept: FileId) {
+pub proof fn fuller_copies_less(family: Catalog, folded: [Size], kept: FileId) {
   claim every other: FileId {
     copies(family, folded, kept) + shown(family, folded, kept, family.clusters)
       == copies(family, folded, other) + shown(family, folded, other, family.clusters)
