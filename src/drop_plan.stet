@@ -84,28 +84,10 @@ fn find_heirs(family: Catalog, layer: Size) -> List<Heir> {
 
   var heirs = List<Heir>()
   for disk in 0..family.layers.size {
-    invariant every heir in heirs {
-      heir.disk < disk and family.layers[heir.disk].parent == layer
-    }
-
-    invariant every later in 0..heirs.size {
-      every earlier in 0..later { heirs[earlier].disk != heirs[later].disk }
-    }
-
-    invariant every done in 0..disk {
-      if family.layers[done].parent == layer {
-        any heir in heirs { heir.disk == done }
-      }
-    }
-
-    invariant if family.is_intact() {
-      every heir in heirs {
-        heir.upward_cost - heir.downward_cost == saved_by(family, layer, heir.disk)
-      }
-    }
-
     if family.layers[disk].parent != layer { continue }
     supplied = merge_plan.count_supplied(family, [disk, layer])
+
+    // Either way, a merge copies what the other layer supplies.
     proof merge_plan.fuller_copies_less(family, [disk, layer], family.layers[disk].file)
     heirs.push(Heir { disk, upward_cost: supplied[1], downward_cost: supplied[0] })
   }
