@@ -12,10 +12,8 @@ SPEC.md and the tickets leave these open, so they were decided here. Each could 
   the others.
 - **May a different base have a different size?** No. All disks in a folder have one size and one
   cluster size.
-- **Should a dry run notice lost data?** It does, from the sizes of the files, and exits with 3 as
-  the command would. It doesn't look at how much room the host has.
-- **Where does `list` put a new checkpoint?** After the other disks on its parent, since they're
-  listed in the order that they were made. So a snapshot can move its disk down the list.
+- **If one layer of a list can't be dropped, are the others?** No. Unlike `rm`, the whole command
+  fails and changes nothing, as rule 6 asks. An unknown name is refused before lost data is noticed.
 
 ## Rules that must always hold
 1. A disk reads back what was last written to it. Anything else comes from the nearest layer
@@ -23,12 +21,13 @@ SPEC.md and the tickets leave these open, so they were decided here. Each could 
 2. A cluster that was zeroed hides everything beneath it.
 3. Merging or changing a base never alters what any surviving disk reads.
 4. A layer is never merged downward into a parent that other layers still depend on.
-5. Of the safe directions, a merge takes the one that copies least, and a drop those that copy least
-   in total.
+5. Of the safe directions, a merge takes the one that copies least. A drop takes those that copy
+   least in total for each layer alone, at its turn.
 6. A command happens completely or not at all, however many layers it changes, even if it's killed,
    the power fails or another command runs at the same time.
 7. Reads stay quick through deep chains.
-8. No two clusters share a slot of a file, and new data never goes over a slot that's in use.
+8. No two clusters share a slot of a file, and new data never goes over a slot that's in use. A slot
+   is in use until the command that frees it has been saved.
 9. A checkpoint always reads as it did when it was taken, until it's removed or dropped by name. So
    it's never written, zeroed or reverted, and a merge never goes down into it or removes it.
 10. A snapshot or a drop never alters what any surviving disk reads, and a revert alters only its
@@ -48,8 +47,15 @@ SPEC.md and the tickets leave these open, so they were decided here. Each could 
 - A drop's costs count as a merge's do. Each disk on the layer merges upward, except that the one
   that saves most, if any saves, goes down into the layer after the others. In a tie that's the
   first by name, and names sort by bytes.
+- A drop of several layers prints the counts of dropping them one by one, but copies each cluster
+  straight to the disks that are left, so it may copy fewer. It frees no room until it's done.
 - A merge or a drop fails, and changes nothing, if data that shows through the folded layers has
-  been lost with a missing or short file, or if a file that it has to add to is short.
+  been lost with a missing or short file, or if a file that it has to add to is short. In a list,
+  that goes for each layer at its turn, and a file is short even if an earlier turn hid what it lost.
+- A dry run notices lost data from the sizes of the files, and exits with 3 as the command would. It
+  doesn't look at how much room the host has.
+- `list` shows the disks on a parent in the order that they were made, so a new checkpoint comes
+  after the others, and a snapshot can move its disk down the list.
 - A checkpoint stays one when it's merged, rebased or detached, or the layer beneath it is dropped.
 - A merge names the checkpoints that it folds, highest first, on a last line of their own, even if
   other layers depend on them too.
