@@ -153,6 +153,28 @@ pub fn Catalog.find(self, name: Str) -> Size {
   @position(name) else fail Refusal.no_such_disk(name)
 }
 
+// Whether these are layers of the family, with none repeated.
+pub spec fn Catalog.are_apart(self, layers: [Size]) -> Bool {
+  every later in 0..layers.size {
+    layers[later] < @layers.size and every earlier in 0..later { layers[earlier] != layers[later] }
+  }
+}
+
+// Finds the layers in the order given. A name that's repeated counts only where it first appears.
+pub fn Catalog.find_all(self, names: [Name]) -> List<Size> {
+  claim succeeds == every name in names { @has_disk(name) }
+  claim if succeeds { @are_apart(result) }
+  claim if succeeds {
+    every layer in 0..@layers.size {
+      result.has(layer) == any name in names { @position(name) == layer }
+    }
+  }
+
+  var found = List<Size>()
+  for name in names { found.push_unique(@find(name)) }
+  found
+}
+
 // Adds a layer that has no clusters yet, so it reads the same as its parent.
 pub fn Catalog.create(edit self, name: Name, parent: Name?) {
   spec added = old @layers.size

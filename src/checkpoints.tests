@@ -266,6 +266,61 @@ test "with nothing on the layer, a drop only removes it" with scenarios {
   })
 }
 
+test "two nightly checkpoints are dropped with one command" with scenarios {
+  scenarios.run(main.main, autostart: false, () => {
+    expect vdisk("init --size 2K --cluster 512") == "" and vdisk("create vm") == ""
+    expect vdisk("write vm --at 508", "installed") == "" and vdisk("snapshot vm mon") == ""
+    expect vdisk("write vm --at 1024", "patched") == "" and vdisk("snapshot vm tue") == ""
+    expect leaving_alone(["vm"], "drop mon tue")
+      == "merged tue down into mon, and copied 1 cluster instead of 2\nremoved: mon\n"
+        + "merged vm down into tue, and copied 0 clusters instead of 3\nremoved: tue\n"
+    expect vdisk("list")
+      == "disks of 2048 bytes, in clusters of 512\nDISK  PARENT  STORED  ZEROED\n"
+        + "vm    -            3       0\n"
+  })
+}
+
+// `mon` stores two clusters, `tue` one elsewhere, and `vm` none.
+fn add_two_nights() {
+  add_disk("vm", none, 0, 2)
+  _ = vdisk("snapshot vm mon")
+  _ = vdisk("write vm --at 2K", "patched")
+  _ = vdisk("snapshot vm tue")
+}
+
+test "layers are dropped in the order given, and a repeated name counts once" with scenarios {
+  in_lab(() => {
+    add_two_nights()
+    expect leaving_alone(["vm"], each("drop tue mon", "drop tue tue mon tue")).lines() == [
+      "merged vm down into tue, and copied 0 clusters instead of 1",
+      "removed: tue",
+      "merged vm down into mon, and copied 1 cluster instead of 2",
+      "removed: mon",
+    ]
+
+    expect listed() == ["vm - 3 0"]
+    expect [0, 1, 2].map(file => file_size("{file}.clusters")) == [3 << 10, none, none]
+  })
+}
+
+test "a list with an unknown name drops nothing" with scenarios {
+  in_lab(() => {
+    add_two_nights()
+    expect_refusal("drop mon wed tue thu", "there's no disk named wed")
+    expect file_size("0.clusters") == 2048
+  })
+}
+
+test "a list can name every disk" with scenarios {
+  in_lab(() => {
+    add_two_nights()
+    expect vdisk("drop tue vm mon")
+      == "merged vm down into tue, and copied 0 clusters instead of 1\n"
+        + "removed: tue\nremoved: vm\nremoved: mon\n"
+    expect listed().is_empty() and [0, 1, 2].all(file => file_size("{file}.clusters") is none)
+  })
+}
+
 fn leave_room(bytes: Size) {
   scenarios.main_host().edit_disk((edit disk) => { disk.free_bytes = bytes })
 }
@@ -308,11 +363,13 @@ test "a dry run prints what the command would, or is refused as it would be" wit
       ("merge vm", 0),
       ("drop clean", 0),
       ("drop vm", 0),
+      ("drop clean vm clean", 0),
       ("revert clean", 1),
       ("revert vm --to vm", 1),
       ("merge clean", 1),
       ("merge vm --through vm", 1),
       ("drop other", 1),
+      ("drop clean other", 1),
     )
 
     expect helpers.run_after_dry_run(command).exit_code == exit_code

@@ -1,32 +1,64 @@
-// Deletes a layer, after merging it with each disk that stands directly on it, as drop_plan
-// decides.
+// Deletes layers, and leaves the disks that stood on them as dropping them one by one would.
+//
+// Only the rehearsal goes one by one. The data goes straight to the disks that are left, and into
+// slots that are free in the saved catalog. Copying at each turn would reuse slots that an earlier
+// turn had freed, which the saved catalog still points to.
 import io
 import ./catalog { Catalog, Name, renumbered }
-import ./drop_plan { Plan, are_heirs_of, saved_by }
+import ./drop_plan { saved_by }
 import ./extents { FileId }
 import ./merge
+import ./rehearsal { Dropped, Rehearsal, are_keepers }
 
-// How one disk took over the layer's clusters. The counts are in clusters.
-pub data Takeover { disk: Text, is_downward: Bool, copied: Int, upward_cost: Int }
-
-// Whether `after` is `before` without the layer. Each disk that stood on it is as a merge with it
-// would leave it, and every other keeps its name, its table, its file and its parent.
-spec fn is_dropped(before: Catalog, after: Catalog, layer: Size) -> Bool {
-  layer < before.layers.size
-    and after.layers.size == renumbered(before.layers.size, [layer])
+// Whether `after` is `before` without the layers in `gone`. Each disk that stood on one is as a
+// merge with those beneath it would leave it, and every other keeps its name, its table, its file
+// and its parent.
+spec fn is_dropped(before: Catalog, after: Catalog, gone: [Size]) -> Bool {
+  after.layers.size == renumbered(before.layers.size, gone)
     and every disk in 0..before.layers.size {
-      if before.layers[disk].parent == layer {
-        merge.has_merged_disk(before, after, [disk, layer], [layer])
+      if is_heir(before, gone, disk) {
+        any folded: List<Size> {
+          is_fold(before, gone, folded)
+            and folded[0] == disk
+            and merge.has_merged_disk(before, after, folded, gone)
+        }
       } else {
-        disk == layer
-          or after.has_at(renumbered(disk, [layer]), before.record(disk).renumbered([layer]))
+        gone.has(disk) or after.has_at(renumbered(disk, gone), before.record(disk).renumbered(gone))
       }
     }
 }
 
-// The file that a disk has once the layer is gone.
-spec fn file_left(after: Catalog, layer: Size, disk: Size) -> FileId? {
-  after.layers.get(renumbered(disk, [layer]))?.file
+// Whether the disk is left, and its parent is gone.
+spec fn is_heir(family: Catalog, gone: [Size], disk: Size) -> Bool {
+  require disk < family.layers.size
+
+  not gone.has(disk) and family.layers[disk].parent is some(parent) and gone.has(parent)
+}
+
+// Whether these are an heir and all the layers between it and the next one that's left.
+spec fn is_fold(family: Catalog, gone: [Size], folded: [Size]) -> Bool {
+  family.is_descent(folded)
+    and is_heir(family, gone, folded[0])
+    and (every depth in 1..folded.size { gone.has(folded[depth]) })
+    and if family.layers[folded[folded.size - 1]].parent is some(parent) { not gone.has(parent) }
+}
+
+// Whether there's one fold for each heir, in order, and no other.
+spec fn are_folds(family: Catalog, gone: [Size], folds: [List<Size>]) -> Bool {
+  (every folded in folds { is_fold(family, gone, folded) })
+    and (every later in 0..folds.size {
+      every earlier in 0..later { folds[earlier][0] < folds[later][0] }
+    })
+    and every disk in 0..family.layers.size {
+      if is_heir(family, gone, disk) {
+        any folded in folds { folded[0] == disk }
+      }
+    }
+}
+
+// The file that a disk has once the layers are gone.
+spec fn file_left(after: Catalog, gone: [Size], disk: Size) -> FileId? {
+  after.layers.get(renumbered(disk, gone))?.file
 }
 
 // Whether each disk on the layer keeps its own file, apart from one that saves the most by taking
@@ -37,107 +69,122 @@ spec fn copies_least(before: Catalog, after: Catalog, layer: Size) -> Bool {
   every disk in 0..before.layers.size {
     if before.layers[disk].parent == layer {
       saving = saved_by(before, layer, disk)
-      (saving <= 0 and file_left(after, layer, disk) == before.layers[disk].file)
+      (saving <= 0 and file_left(after, [layer], disk) == before.layers[disk].file)
         or (saving > 0 and any best in 0..before.layers.size {
           before.layers[best].parent == layer
-            and file_left(after, layer, best) == before.layers[layer].file
+            and file_left(after, [layer], best) == before.layers[layer].file
             and saving <= saved_by(before, layer, best)
-            and (disk == best or file_left(after, layer, disk) == before.layers[disk].file)
+            and (disk == best or file_left(after, [layer], disk) == before.layers[disk].file)
         })
     }
   }
 }
 
-// Whether there's a table for each of the first heirs, with just the clusters that it has to have.
-spec fn are_gathered(family: Catalog, plan: Plan, tables: [List<u8>]) -> Bool {
-  tables.size <= plan.heirs.size and every turn in 0..tables.size {
-    merge.is_gathered(family, [plan.heirs[turn].disk, plan.layer], plan.keeper(turn), tables[turn])
+// Whether there's a table for each of the first folds, with just the clusters that it has to have.
+spec fn are_gathered(
+  family: Catalog,
+  folds: [List<Size>],
+  keepers: [Size],
+  tables: [List<u8>],
+) -> Bool {
+  tables.size <= folds.size and every done in 0..tables.size {
+    folds[done].first() is some(disk)
+      and keepers.get(disk) is some(keeper)
+      and merge.is_gathered(family, folds[done], keeper, tables[done])
   }
 }
 
 // All the copying goes to free slots, and comes before any change to the catalog.
-pub fn drop(folder: io.Folder, edit family: Catalog, name: Name) -> List<Takeover> {
+pub fn drop(folder: io.Folder, edit family: Catalog, names: [Name]) -> List<Dropped> {
   spec before = old family
   claim if fails { identical(family, before) }
   claim if succeeds and before.is_consistent() {
     family.is_consistent()
-      and before.find(name) returns layer
-      and is_dropped(before, family, layer)
-      and copies_least(before, family, layer)
+      and before.find_all(names) returns gone
+      and is_dropped(before, family, gone)
+      and if gone.size == 1 { copies_least(before, family, gone[0]) }
   }
 
-  plan = drop_plan.plan(family, family.find(name))
-  takeovers = foresee(folder, family, plan)
+  gone = family.find_all(names)
+  folds = find_folds(family, gone)
+  Rehearsal { turns, keepers } = foresee(folder, family, gone, folds)
   var tables = List<List<u8>>()
-  for turn, heir in plan.heirs {
-    invariant tables.size == turn
-    invariant if family.is_consistent() { are_gathered(family, plan, tables) }
+  for done, folded in folds {
+    invariant tables.size == done
+    invariant if family.is_consistent() { are_gathered(family, folds, keepers, tables) }
 
-    (own, _) = merge.gather(folder, family, [heir.disk, plan.layer], plan.keeper(turn))
+    (own, _) = merge.gather(folder, family, folded, keepers[folded[0]])
     tables.push(own)
   }
 
-  hand_over(edit family, plan, tables)
-  takeovers
+  hand_over(edit family, gone, folds, keepers, tables)
+  turns
 }
 
 // Returns what `drop` would, or fails as it would, and reads no cluster.
-pub fn preview(folder: io.Folder, family: Catalog, name: Name) -> List<Takeover> {
+pub fn preview(folder: io.Folder, family: Catalog, names: [Name]) -> List<Dropped> {
   claim never uses files except [io.Folder.open, io.File.size]
 
-  foresee(folder, family, drop_plan.plan(family, family.find(name)))
+  gone = family.find_all(names)
+  foresee(folder, family, gone, find_folds(family, gone)).turns
 }
 
 // Lost data is found here, and not after hundreds of copies have been made.
-fn foresee(folder: io.Folder, family: Catalog, plan: Plan) -> List<Takeover> {
-  for turn, heir in plan.heirs {
-    merge.check_files(folder, family, [heir.disk, plan.layer], plan.keeper(turn))
+fn foresee(folder: io.Folder, family: Catalog, gone: [Size], folds: [List<Size>]) -> Rehearsal {
+  proved require family.are_apart(gone)
+
+  rehearsed = rehearsal.rehearse(folder, family, gone)
+  for folded in folds {
+    // A longer fold took several turns, and none of them checked it as a whole.
+    if folded.size > 2 {
+      merge.check_files(folder, family, folded, rehearsed.keepers[folded[0]])
+    }
   }
 
-  List.filled_by(plan.heirs.size, turn => {
-    (heir, is_downward) = (plan.heirs[turn], plan.goes_down(turn))
-    Takeover {
-      disk: family.name(heir.disk),
-      is_downward,
-      copied: if is_downward { heir.downward_cost } else { heir.upward_cost },
-      upward_cost: heir.upward_cost,
-    }
-  })
+  rehearsed
 }
 
-// Gives each heir its new table and the layer's parent, and takes out the layer.
-fn hand_over(edit family: Catalog, plan: Plan, tables: [List<u8>]) {
-  proved require plan.layer < family.layers.size and are_heirs_of(family, plan.layer, plan.heirs)
-  proved require tables.size == plan.heirs.size
+fn find_folds(family: Catalog, gone: [Size]) -> List<List<Size>> {
+  claim are_folds(family, gone, result)
+
+  var folds = List<List<Size>>()
+  for disk in 0..family.layers.size {
+    if gone.has(disk) { continue }
+    var folded: List<Size> = [disk]
+    while family.layers[folded[folded.size - 1]].parent is some(parent) and gone.has(parent) {
+      folded.push(parent)
+    }
+
+    if folded.size > 1 { folds.push(folded) }
+  }
+
+  folds
+}
+
+// Gives each heir its new table, file and parent, and takes out the layers.
+fn hand_over(
+  edit family: Catalog,
+  gone: [Size],
+  folds: [List<Size>],
+  keepers: [Size],
+  tables: [List<u8>],
+) {
+  proved require are_folds(family, gone, folds) and tables.size == folds.size
+  proved require keepers.size == family.layers.size and are_keepers(keepers, gone)
   spec before = old family
-  claim if before.is_consistent() and are_gathered(before, plan, tables) {
-    family.is_consistent() and is_dropped(before, family, plan.layer)
+  claim if before.is_consistent() and are_gathered(before, folds, keepers, tables) {
+    family.is_consistent() and is_dropped(before, family, gone)
   }
 
-  claim every turn, heir in plan.heirs {
-    file_left(family, plan.layer, heir.disk) == before.layers[plan.keeper(turn)].file
+  claim every folded in folds {
+    file_left(family, gone, folded[0]) == before.layers[keepers[folded[0]]].file
   }
 
-  beneath = family.layers[plan.layer].parent
-  if beneath == plan.layer { panic("the parents were checked as they were loaded") }
-  for turn, heir in plan.heirs {
-    invariant family.layers.size == before.layers.size and family.clusters == before.clusters
-    invariant every disk in 0..before.layers.size {
-      family.record(disk) == before.record(disk)
-        or any done in 0..turn { plan.heirs[done].disk == disk }
-    }
-
-    invariant every done in 0..turn {
-      family.record(plan.heirs[done].disk) == catalog.Record {
-        ..before.record(plan.heirs[done].disk),
-        file: before.layers[plan.keeper(done)].file,
-        parent: beneath,
-        own: tables[done],
-      }
-    }
-
-    family.update(heir.disk, family.layers[plan.keeper(turn)].file, beneath, tables[turn])
+  for done, folded in folds {
+    (disk, lowest) = (folded[0], folded[folded.size - 1])
+    file = family.layers[keepers[disk]].file
+    family.update(disk, file, family.layers[lowest].parent, tables[done])
   }
 
-  family.drop([plan.layer])
+  family.drop(gone)
 }

@@ -47,7 +47,9 @@ type Command =
   | rebase(disk: Name, Rebase)                    // move a disk onto another parent
   | detach(disk: Name)                            // make a disk a base of its own
   | remove(disk: Name)                            // delete a disk that nothing stands on
-  | drop(layer: Name, Drop)                       // delete any layer, and keep the disks on it
+  | drop(layer: Names, Drop)                      // delete any layers, and keep the disks on them
+
+type Names = List<Name> where it.size > 0
 
 data Shape {
   size: Amount,      // the size of every disk
@@ -156,11 +158,11 @@ fn run(options: Options) {
     :rebase(name, target) => move_onto(folder, name, target.onto)
     :detach(name) => move_onto(folder, name, none)
     :remove(name) => store.change(folder, (edit family) => family.remove(name))
-    :drop(name, asked) => change_or_preview(
+    :drop(names, asked) => change_or_preview(
       folder,
       asked.dry_run,
-      (edit family) => reports.drop_summary(name, drop.drop(folder, edit family, name)),
-      family => reports.drop_summary(name, drop.preview(folder, family, name)),
+      (edit family) => reports.drop_summary(drop.drop(folder, edit family, names)),
+      family => reports.drop_summary(drop.preview(folder, family, names)),
     )
   }
 }

@@ -44,6 +44,11 @@ test "a mistake in the command line exits with 2" with scenarios {
     expect run_command("lab init --size 1M --cluster 100").exit_code == 2
     expect run_command("lab create 'a b'").exit_code == 2
     expect run_command("--help").stdout.contains("usage")
+    for command in ["drop", "drop --dry-run", "drop a 'b c'", "remove a b"] {
+      expect run_command("lab {command}").exit_code == 2
+    }
+
+    expect run_command("--help").stdout.contains("drop LAYER...")
   })
 }
 

@@ -134,8 +134,14 @@ fn describe(family: Catalog, plan: Plan, copied: Int) -> Merged {
   }
 }
 
-// Fails if `gather` would find a file missing or too short.
-pub fn check_files(folder: io.Folder, family: Catalog, folded: [Size], keeper: Size) {
+// Fails if `gather` would find a file missing or too short, other than those in `except`.
+pub fn check_files(
+  folder: io.Folder,
+  family: Catalog,
+  folded: [Size],
+  keeper: Size,
+  except: Set<FileId> = Set(),
+) {
   var needed = Map<FileId, Int>()
   for (start, end) in family.windows(folded, 0, family.clusters) {
     for extent in family.view(folded, start, end).extents {
@@ -149,7 +155,9 @@ pub fn check_files(folder: io.Folder, family: Catalog, folded: [Size], keeper: S
   own = family.own(keeper)
   if needed.any((file, _) => file != own.file) { needed[own.file] = own.totals().slots }
   files = DataFiles(folder, family.geometry)
-  for file, slots in needed { files.check_slots(file, slots) }
+  for file, slots in needed {
+    if not except.has(file) { files.check_slots(file, slots) }
+  }
 }
 
 // Whether the table has just the clusters that show through these layers, for the keeper's file.

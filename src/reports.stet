@@ -1,11 +1,11 @@
 // The tables that commands print.
 import unicode
 import ./catalog { Catalog, Name }
-import ./drop { Takeover }
 import ./extents { FileId }
 import ./geometry { Span }
 import ./merge { Merged }
 import ./rebase { Rebased }
+import ./rehearsal { Dropped }
 import ./revert { Reverted }
 
 // A row for each disk, with how many clusters the layer itself stores and has zeroed.
@@ -124,14 +124,18 @@ pub fn merge_summary(name: Name, merged: Merged) -> Text {
   summary
 }
 
-pub fn drop_summary(name: Name, takeovers: [Takeover]) -> Text {
+pub fn drop_summary(turns: [Dropped]) -> Text {
   var summary = ""
-  for takeover in takeovers.sorted_by(each => each.disk[..]) {
-    down_into: Str? = if takeover.is_downward { name } else { none }
-    summary.add(merge_line(takeover.disk, down_into, takeover.copied, takeover.upward_cost))
+  for turn in turns {
+    for takeover in turn.takeovers.sorted_by(each => each.disk[..]) {
+      down_into: Str? = if takeover.is_downward { turn.layer } else { none }
+      summary.add(merge_line(takeover.disk, down_into, takeover.copied, takeover.upward_cost))
+    }
+
+    summary.add(name_line("removed", [turn.layer]))
   }
 
-  summary + name_line("removed", [name])
+  summary
 }
 
 fn merge_line(disk: Str, down_into: Str?, copied: Int, upward_cost: Int) -> Text {
