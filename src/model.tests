@@ -158,8 +158,19 @@ fn Model.cost(self, disk: Text, parent: Text, keeper: Text) -> Int {
   copied
 }
 
+// A name counts only where it first appears.
+fn Model.drop(edit self, layers: [Text]) {
+  var summary = ""
+  for layer in layers {
+    if @disks.has(layer) { summary.add(@drop_one(layer)) }
+  }
+
+  expect foretold("drop {layers.join(" ")}") == summary
+}
+
 // Adds up the cost of every choice of a disk to go down, and takes the first of the cheapest.
-fn Model.drop(edit self, layer: Text) {
+// Returns the lines for the layer.
+fn Model.drop_one(edit self, layer: Text) -> Text {
   heirs = @disks.keys().filter(name => @disks[name].parent == layer).sorted()
   var choices: List<Text?> = [none]
   for heir in heirs { choices.push(heir) }
@@ -185,8 +196,8 @@ fn Model.drop(edit self, layer: Text) {
     }
   }
 
-  expect foretold("drop {layer}") == "{summary}removed: {layer}\n"
   @disks.swap_remove(layer)
+  "{summary}removed: {layer}\n"
 }
 
 fn Model.rebase(edit self, name: Text, parent: Text?) {
@@ -280,7 +291,7 @@ fn Model.take_step(edit self, edit rng: random.Rng, step: Int) {
     10 => @rebase(name, other)
     11..=12 => @snapshot(name, "c{step}")
     13..=14 => @revert(name, if rng.below(2) == 0 { other } else { none })
-    15 => @drop(chain[rng.below(chain.size)])
+    15 => @drop([chain[rng.below(chain.size)]])
     else => @remove(name)
   }
 
@@ -327,8 +338,48 @@ test "they agree on a drop with many disks on the layer" with scenarios {
       model.write(name, rng.below(5) * 1024, 1024, none)
     }
 
-    model.drop("old")
+    model.drop(["old"])
     model.check()
+  })
+}
+
+// The families run from one chain to a bush. The names come in any order, and some are repeated.
+test "they agree on a drop of several layers" with scenarios {
+  (reach, seed) = (each(1, 2, 8), each(0..24))
+  in_model(Model { size: 5632, cluster: 512 }, (edit model) => {
+    var rng = random.new(seed)
+    for step in 0..8 {
+      name = "n{step}"
+      model.create(name, if step > 0 { "n{step - 1 - rng.below(min(reach, step))}" } else { none })
+      for fill in [some(u8(1 + step)), some(u8(9 + step)), none] {
+        start = rng.below(11)
+        model.write(name, start * 512, rng.below(min(12 - start, 7)) * 512, fill)
+      }
+
+      if rng.below(4) == 0 { model.snapshot(name, "saved{step}") }
+    }
+
+    names = model.disks.keys()
+    model.drop(List.filled_by(2 + rng.below(names.size), _ => names[rng.below(names.size)]))
+    model.check()
+    model.take_steps(seed, 4)
+  })
+}
+
+// Every night goes down into the first one's file, which may only have two slots for each cluster.
+test "they agree on a drop of nights that overwrite the whole disk twice" with scenarios {
+  in_model(Model { size: 4096, cluster: 512 }, (edit model) => {
+    model.create("vm", none)
+    model.write("vm", 0, model.size, 1)
+    nights = List.filled_by(9, night => "n{night}")
+    for night, name in nights {
+      model.snapshot("vm", name)
+      model.write("vm", night % 4 * 1024, 1024, u8(2 + night))
+    }
+
+    model.drop(nights)
+    model.check()
+    expect helpers.file_size("0.clusters") == 2 * model.size
   })
 }
 
@@ -342,7 +393,7 @@ test "they agree on a disk of several batches" with scenarios {
 test "they agree on a disk of several windows" with scenarios {
   run_as_written()
   set_time_limit(120s)
-  opening = each(0..4)
+  opening = each(0..5)
   in_model(Model { size: 5 << 20, cluster: 512, is_striped: true }, (edit model) => {
     model.create("base", none)
     model.write("base", 0, model.size, 1)
@@ -356,9 +407,15 @@ test "they agree on a disk of several windows" with scenarios {
       0 => model.merge(["top", "base"])
       1 => model.rebase("top", "other")
       2 => model.rebase("top", none)
+      3 => {
+        model.create("side", "base")
+        model.drop(["base"])
+      }
       else => {
         model.create("side", "base")
-        model.drop("base")
+        model.create("tip", "top")
+        model.write("tip", 1 << 20, 1 << 20, 2)
+        model.drop(["base", "top"])
       }
     }
 
