@@ -337,6 +337,19 @@ test "a drop that fills the host changes nothing, and gives back what it took" w
   })
 }
 
+test "a list that fills the host drops nothing, though its first layer would fit" with scenarios {
+  in_lab(() => {
+    add_disk("base", none, 0, 15)
+    for name in ["spare", "a", "b", "c"] { add_disk(name, "base", 15, 1) }
+    rows = listed()
+    leave_room(20 << 10)
+    expect scenarios.run_command("lab drop spare base").exit_code == 3 and listed() == rows
+    expect [0, 1, 2, 3, 4].map(file => file_size("{file}.clusters"))
+      == [15 << 10, 1024, 1024, 1024, 1024]
+    expect vdisk("drop spare") == "removed: spare\n"
+  })
+}
+
 test "on a full host, a zero or a revert frees the room that remove needs" with scenarios {
   in_lab(() => {
     add_disk("vm", none, 0, 1)

@@ -91,6 +91,20 @@ test "whatever fails, a drop changes all of the disks on the layer or none" with
   })
 }
 
+// The first turn frees two slots of the base's file, and the second has a cluster to put there.
+// `side` copies from those slots.
+test "whatever fails, a drop of several layers drops all of them or none" with scenarios {
+  in_family(() => {
+    _ = vdisk("write side --at 3s", "s".repeat(1536))
+    _ = vdisk("snapshot top saved")
+    _ = vdisk("write top --at 5s", "the end")
+    check_whole("drop base saved", [], reads + ["lab read base", "lab read saved"], () => {
+      expect helpers.listed() == ["side - 6 0", "top - 6 0"]
+      expect helpers.file_size("0.clusters") == 8 * 512
+    })
+  })
+}
+
 test "a change stands even if its summary is lost" with scenarios {
   in_family(() => {
     before_rebase()
@@ -186,6 +200,13 @@ test "a read sees all of a change or none of it" with scenarios {
     } else {
       check_concurrent(change, "lab read top", reads)
     }
+  })
+}
+
+test "nothing comes between the turns of a drop" with scenarios {
+  in_family(() => {
+    other = each("lab list", "lab read side", "lab write top patch", "lab drop top base")
+    check_concurrent("lab drop base top", other, reads)
   })
 }
 

@@ -1,5 +1,5 @@
 // These tests run commands on a family that has lost a data file, or the end of one.
-import server/scenarios { read_file_bytes, run_command, write_file }
+import server/scenarios { CommandResult, read_file_bytes, run_command, write_file }
 import ./helpers { vdisk }
 import ./main
 
@@ -127,5 +127,59 @@ test "whatever file is lost, a dry run fails just when the command does" with sc
     files = data_files()
     outcome = helpers.run_after_dry_run(each("merge top", "drop base"))
     expect outcome.exit_code == 0 or (outcome.exit_code == 3 and data_files() == files)
+  })
+}
+
+// Runs a command on a copy of `lab`, and names its files as those of `lab`.
+fn in_twin(command: Str) -> CommandResult {
+  outcome = run_command("twin {command}")
+  CommandResult { ..outcome, stderr: outcome.stderr.replace("twin/", "lab/") }
+}
+
+fn make_twin() {
+  for name in ["catalog", "0.clusters", "1.clusters", "2.clusters"] {
+    if read_file_bytes("lab/{name}") is some(bytes) { write_file("twin/{name}", bytes) }
+  }
+}
+
+test "whatever file is lost, a list fails whole if one of its drops would" with scenarios {
+  run_as_written()
+  in_lab(() => {
+    _ = vdisk("create mid --on base")
+    _ = vdisk("write mid --at {each(0, 3)}s", "m".repeat(each(512, 1536)))
+    _ = vdisk("create top --on mid")
+    _ = vdisk("write top", "t".repeat(each(0, 512, 2560)))
+    lose("lab/{each(0..3)}.clusters", each(none, some(1)))
+    make_twin()
+    (first, second) = each(("base", "mid"), ("mid", "base"), ("mid", "top"), ("top", "base"))
+    turns = [first, second].map(layer => in_twin("drop {layer}"))
+
+    (files, rows) = (data_files(), helpers.listed())
+    outcome = helpers.run_after_dry_run("drop {first} {second}")
+    if turns.all(turn => turn.exit_code == 0) {
+      expect outcome == CommandResult { stdout: turns[0].stdout + turns[1].stdout }
+      for command in ["list", "read base", "read mid", "read top"] {
+        expect run_command("lab {command}") == in_twin(command)
+      }
+    } else {
+      expect outcome.exit_code == 3 and data_files() == files and helpers.listed() == rows
+    }
+  })
+}
+
+// Until the drop is saved, `base` still has that slot, and mustn't find other bytes there.
+test "a list doesn't add to a short file, though an earlier turn hid what it lost" with scenarios {
+  in_lab(() => {
+    _ = vdisk("create mid --on base")
+    _ = vdisk("zero mid --at 3s --length 1s")
+    _ = vdisk("create top --on mid")
+    _ = vdisk("write top", "t")
+    lose("lab/0.clusters", 512)
+    (whole, files) = (vdisk("read top"), data_files())
+    expect helpers.run_after_dry_run("drop base mid")
+      == CommandResult { exit_code: 3, stderr: "vdisk: the data file 0.clusters is too short\n" }
+    expect data_files() == files
+    for layer in ["base", "mid"] { _ = vdisk("drop {layer}") }
+    expect vdisk("read top") == whole
   })
 }
