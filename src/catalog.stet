@@ -281,6 +281,20 @@ pub fn Catalog.update(edit self, layer: Size, file: FileId, parent: Size?, own: 
   @note_change(layer)
 }
 
+// Returns the same catalog without the bytes of the tables that `update` has replaced.
+pub fn Catalog.compacted(self) -> Catalog {
+  claim result.layers.size == @layers.size and result.clusters == @clusters
+  claim every layer in 0..@layers.size { result.record(layer) == @record(layer) }
+
+  var compact = Catalog { geometry: @geometry, clusters: @clusters, changed: @changed }
+  for layer in @layers {
+    (name, own) = (compact.keep(@piece(layer.name)), compact.keep(@piece(layer.own)))
+    compact.layers.push(Layer { ..layer, name, own })
+  }
+
+  compact
+}
+
 // Finds a disk that may be given other contents.
 pub fn Catalog.find_changeable(self, name: Str) -> Size {
   claim if succeeds { @find(name) returns disk and result == disk }

@@ -40,6 +40,14 @@ test "a new disk needs a free name, and a parent that exists" {
   expect family == sample()
 }
 
+test "compacting frees the tables that were replaced, and changes no layer" {
+  var family = sample()
+  size = family.compacted().bytes.size
+  for _ in 0..10 { family.update(1, 1, 0, stored(1, 3, shift: -1)) }
+  expect family.compacted().bytes.size == size and family.bytes.size > size
+  expect family.compacted().snapshot() == family.snapshot()
+}
+
 test "a name is one printable word" {
   expect is_name("débian-12.4") and not is_name(each("", "-", "-a", "a b", "a\n", "\u{1b}"))
 }

@@ -87,4 +87,7 @@ fn merge_tables(edit trial: Catalog, plan: Plan) {
   }
 
   trial.update(plan.layer, layer.file, none, packed.pack(Table.new(), trial.clusters))
+
+  // Otherwise a long list would keep a whole table for each of its turns.
+  trial = trial.compacted()
 }

@@ -1,6 +1,6 @@
 #!/bin/sh
-# Tries the built program, $PROGRAM, on data of many batches, a deep chain, a crowded layer and
-# the largest disk.
+# Tries the built program, $PROGRAM, on data of many batches, a deep chain, a crowded layer, a
+# year of checkpoints and the largest disk.
 set -eu
 
 vdisk() { "$PROGRAM" "$lab" "$@"; }
@@ -105,6 +105,35 @@ for number in $(seq 499); do
   cp image expected
   echo "machine $number" | dd of=expected bs=100 seek="$number" conv=notrunc status=none
   check "vm$number"
+done
+
+# A year of checkpoints goes in one command, oldest or newest first, as it would one by one.
+lab=year
+head -c 4194304 first > expected
+vdisk init --size 4M --cluster 1s
+vdisk create vm
+vdisk write vm expected
+for night in $(seq 365); do
+  vdisk snapshot vm "n$night"
+  if [ "$night" -eq 200 ]; then vdisk create side --on n200 && cp expected side; fi
+  dd if=second of=note bs=20000 skip="$night" count=1 status=none
+  write_both vm note $((night * 7919 % 4000 * 1000))
+done
+for nights in "$(seq -f n%g 365)" "$(seq -f n%g 365 -1 1)"; do
+  cp -r year singly
+  cp -r year together
+  lab=singly
+  for night in $nights; do vdisk drop "$night"; done > printed
+  vdisk list > listed
+  lab=together
+  vdisk drop $nights --dry-run > foretold
+  echo 'dry run: nothing changed' | cat printed - | cmp - foretold
+  vdisk drop $nights | cmp - printed
+  vdisk list | cmp - listed
+  check vm
+  vdisk read side | cmp - side
+  [ "$(ls together | wc -l)" -eq 3 ]
+  rm -r singly together
 done
 
 # The work depends on the data, and not on the size of the disk.
