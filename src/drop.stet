@@ -80,6 +80,32 @@ spec fn copies_least(before: Catalog, after: Catalog, layer: Size) -> Bool {
   }
 }
 
+proof fn best_copy_least(
+  before: Catalog,
+  after: Catalog,
+  gone: [Size],
+  folds: [List<Size>],
+  keepers: [Size],
+) {
+  require gone.size == 1, gone[0] < before.layers.size, keepers.size == before.layers.size
+  require are_folds(before, gone, folds), are_keepers(keepers, gone)
+  require before.layers[gone[0]].parent != gone[0]
+  require rehearsal.are_best(before, gone[0], range_list(0, keepers.size), keepers)
+  require every folded in folds {
+    file_left(after, gone, folded[0]) == before.layers[keepers[folded[0]]].file
+  }
+
+  claim copies_least(before, after, gone[0])
+
+  prove gone == [gone[0]]
+  prove every disk in 0..before.layers.size {
+    if before.layers[disk].parent == gone[0] {
+      is_heir(before, gone, disk)
+        and file_left(after, [gone[0]], disk) == before.layers[keepers[disk]].file
+    }
+  }
+}
+
 // Whether there's a table for each of the first folds, with just the clusters that it has to have.
 spec fn are_gathered(
   family: Catalog,
@@ -118,6 +144,10 @@ pub fn drop(folder: io.Folder, edit family: Catalog, names: [Name]) -> List<Drop
   }
 
   hand_over(edit family, gone, folds, keepers, tables)
+  proof if before.is_consistent() and gone.size == 1 {
+    best_copy_least(before, family, gone, folds, keepers)
+  }
+
   turns
 }
 
@@ -145,20 +175,44 @@ fn foresee(folder: io.Folder, family: Catalog, gone: [Size], folds: [List<Size>]
 }
 
 fn find_folds(family: Catalog, gone: [Size]) -> List<List<Size>> {
+  proved require family.are_apart(gone)
   claim are_folds(family, gone, result)
 
   var folds = List<List<Size>>()
   for disk in 0..family.layers.size {
-    if gone.has(disk) { continue }
-    var folded: List<Size> = [disk]
-    while family.layers[folded[folded.size - 1]].parent is some(parent) and gone.has(parent) {
-      folded.push(parent)
+    invariant every folded in folds { is_fold(family, gone, folded) and folded[0] < disk }
+    invariant every later in 0..folds.size {
+      every earlier in 0..later { folds[earlier][0] < folds[later][0] }
     }
 
-    if folded.size > 1 { folds.push(folded) }
+    invariant every done in 0..disk {
+      if is_heir(family, gone, done) {
+        any folded in folds { folded[0] == done }
+      }
+    }
+
+    if fold_of(family, gone, disk) is some(folded) { folds.push(folded) }
   }
 
   folds
+}
+
+// It's none unless the disk is an heir.
+fn fold_of(family: Catalog, gone: [Size], disk: Size) -> List<Size>? {
+  proved require disk < family.layers.size and family.are_apart(gone)
+  claim (result is not none) == is_heir(family, gone, disk)
+  claim if result is some(folded) { is_fold(family, gone, folded) and folded[0] == disk }
+
+  if gone.has(disk) { return none }
+  var folded: List<Size> = [disk]
+  while family.layers[folded[folded.size - 1]].parent is some(parent) and gone.has(parent) {
+    invariant family.is_descent(folded) and folded[0] == disk
+    invariant every depth in 1..folded.size { gone.has(folded[depth]) }
+
+    folded.push(parent)
+  }
+
+  if folded.size > 1 { folded } else { none }
 }
 
 // Gives each heir its new table, file and parent, and takes out the layers.
@@ -181,6 +235,21 @@ fn hand_over(
   }
 
   for done, folded in folds {
+    invariant family.layers.size == before.layers.size and family.clusters == before.clusters
+    invariant every disk in 0..before.layers.size {
+      family.record(disk) == before.record(disk)
+        or any earlier in 0..done { folds[earlier][0] == disk }
+    }
+
+    invariant every earlier in 0..done {
+      family.record(folds[earlier][0]) == catalog.Record {
+        ..before.record(folds[earlier][0]),
+        file: before.layers[keepers[folds[earlier][0]]].file,
+        parent: before.layers[folds[earlier][folds[earlier].size - 1]].parent,
+        own: tables[earlier],
+      }
+    }
+
     (disk, lowest) = (folded[0], folded[folded.size - 1])
     file = family.layers[keepers[disk]].file
     family.update(disk, file, family.layers[lowest].parent, tables[done])

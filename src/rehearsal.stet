@@ -29,11 +29,36 @@ pub spec fn are_keepers(keepers: [Size], gone: [Size]) -> Bool {
   }
 }
 
+// Whether each disk on the layer has the keeper that it `had`, apart from one that saves the most
+// by taking the layer's, if any saves.
+pub spec fn are_best(family: Catalog, layer: Size, had: [Int], keepers: [Size]) -> Bool {
+  require layer < family.layers.size
+  require had.size == family.layers.size, keepers.size == family.layers.size
+
+  every disk in 0..family.layers.size {
+    if family.layers[disk].parent == layer {
+      saving = saved_by(family, layer, disk)
+      (saving <= 0 and keepers[disk] == had[disk])
+        or (saving > 0 and any best in 0..family.layers.size {
+          family.layers[best].parent == layer
+            and keepers[best] == had[layer]
+            and saving <= saved_by(family, layer, best)
+            and (disk == best or keepers[disk] == had[disk])
+        })
+    }
+  }
+}
+
 // Drops the layers in `gone`, in that order. Fails if one of those drops would find data lost.
 pub fn rehearse(folder: io.Folder, family: Catalog, gone: [Size]) -> Rehearsal {
   proved require family.are_apart(gone)
+  spec own = range_list(0, family.layers.size)
   claim if succeeds {
     result.keepers.size == family.layers.size and are_keepers(result.keepers, gone)
+  }
+
+  claim if succeeds and family.is_intact() and gone.size == 1 {
+    family.layers[gone[0]].parent != gone[0] and are_best(family, gone[0], own, result.keepers)
   }
 
   var trial = copy family, turns = List<Dropped>()
@@ -42,15 +67,21 @@ pub fn rehearse(folder: io.Folder, family: Catalog, gone: [Size]) -> Rehearsal {
   // The data of these has been checked, and their trial tables no longer say where it is.
   var merged = Set<FileId>()
   for turn, layer in gone {
-    plan = drop_plan.plan(trial, layer)
+    invariant trial.layers.size == family.layers.size and keepers.size == family.layers.size
+    invariant are_keepers(keepers, gone[..turn])
+    invariant if family.is_intact() { trial.is_intact() }
+    invariant if turn == 0 { identical(trial, family) and keepers == own }
+    invariant if family.is_intact() and gone.size == 1 and turn == 1 {
+      family.layers[gone[0]].parent != gone[0] and are_best(family, gone[0], own, keepers)
+    }
+
+    if trial.layers[layer].parent == layer { panic("the parents were checked as they were loaded") }
+    plan = choose(trial, layer, edit keepers)
     for order, heir in plan.heirs {
       merge.check_files(folder, trial, [heir.disk, layer], plan.keeper(order), except: merged)
     }
 
     turns.push(describe(trial, plan))
-    if plan.last_goes_down {
-      keepers[plan.heirs[plan.heirs.size - 1].disk] = keepers[layer]
-    }
 
     // Only a later turn would look at the new tables.
     if turn + 1 < gone.size {
@@ -60,6 +91,24 @@ pub fn rehearse(folder: io.Folder, family: Catalog, gone: [Size]) -> Rehearsal {
   }
 
   Rehearsal { turns, keepers }
+}
+
+// Plans the layer's turn, and passes its file to the heir that goes down, if one does.
+fn choose(trial: Catalog, layer: Size, edit keepers: List<Size>) -> Plan {
+  proved require layer < trial.layers.size and keepers.size == trial.layers.size
+  claim keepers.size == old keepers.size
+  claim if succeeds {
+    result.layer == layer and are_heirs_of(trial, layer, result.heirs)
+  }
+
+  claim if trial.is_intact() { succeeds and are_best(trial, layer, old keepers, keepers) }
+
+  plan = drop_plan.plan(trial, layer)
+  if plan.last_goes_down {
+    keepers[plan.heirs[plan.heirs.size - 1].disk] = keepers[layer]
+  }
+
+  plan
 }
 
 fn describe(trial: Catalog, plan: Plan) -> Dropped {
@@ -76,12 +125,51 @@ fn describe(trial: Catalog, plan: Plan) -> Dropped {
   Dropped { layer: trial.name(plan.layer), takeovers }
 }
 
+// Whether the disk now stands where the layer stood, and has the clusters that showed from it.
+spec fn has_taken_over(before: Catalog, after: Catalog, layer: Size, disk: Size) -> Bool {
+  require layer < before.layers.size, disk < after.layers.size
+
+  after.layers[disk].parent == before.layers[layer].parent and every cluster: Int {
+    after.content(disk, cluster)
+      == (before.content(disk, cluster) else before.content(layer, cluster))
+  }
+}
+
 // Gives each heir the clusters that showed from the layer, and the layer's parent. Its table then
 // has the slots of two files, so it's only good for counting. The layer is left as a blank base,
 // so that no position changes.
 fn merge_tables(edit trial: Catalog, plan: Plan) {
+  proved require plan.layer < trial.layers.size and are_heirs_of(trial, plan.layer, plan.heirs)
+  proved require trial.layers[plan.layer].parent != plan.layer
+  spec before = old trial
+  claim trial.layers.size == before.layers.size
+  claim if before.is_intact() {
+    succeeds
+      and trial.is_intact()
+      and trial.layers[plan.layer].parent is none
+      and every disk in 0..before.layers.size {
+        if before.layers[disk].parent == plan.layer {
+          has_taken_over(before, trial, plan.layer, disk)
+        } else {
+          disk == plan.layer or trial.record(disk) == before.record(disk)
+        }
+      }
+  }
+
   layer = trial.layers[plan.layer]
-  for heir in plan.heirs {
+  for done, heir in plan.heirs {
+    invariant trial.layers.size == before.layers.size and trial.clusters == before.clusters
+    invariant every disk in 0..before.layers.size {
+      trial.record(disk) == before.record(disk)
+        or any earlier in 0..done { plan.heirs[earlier].disk == disk }
+    }
+
+    invariant if before.is_intact() {
+      trial.is_intact() and every earlier in 0..done {
+        has_taken_over(before, trial, plan.layer, plan.heirs[earlier].disk)
+      }
+    }
+
     both = packed.overlay(trial.own(heir.disk), trial.own(plan.layer))
     trial.update(heir.disk, trial.layers[heir.disk].file, layer.parent, both)
   }
