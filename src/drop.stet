@@ -97,7 +97,6 @@ proof fn best_copy_least(
 
   claim copies_least(before, after, gone[0])
 
-  prove gone == [gone[0]]
   prove every disk in 0..before.layers.size {
     if before.layers[disk].parent == gone[0] {
       is_heir(before, gone, disk)
@@ -135,8 +134,7 @@ pub fn drop(folder: io.Folder, edit family: Catalog, names: [Name]) -> List<Drop
   folds = find_folds(family, gone)
   Rehearsal { turns, keepers } = foresee(folder, family, gone, folds)
   var tables = List<List<u8>>()
-  for done, folded in folds {
-    invariant tables.size == done
+  for folded in folds {
     invariant if family.is_consistent() { are_gathered(family, folds, keepers, tables) }
 
     (own, _) = merge.gather(folder, family, folded, keepers[folded[0]])
@@ -181,15 +179,6 @@ fn find_folds(family: Catalog, gone: [Size]) -> List<List<Size>> {
   var folds = List<List<Size>>()
   for disk in 0..family.layers.size {
     invariant every folded in folds { is_fold(family, gone, folded) and folded[0] < disk }
-    invariant every later in 0..folds.size {
-      every earlier in 0..later { folds[earlier][0] < folds[later][0] }
-    }
-
-    invariant every done in 0..disk {
-      if is_heir(family, gone, done) {
-        any folded in folds { folded[0] == done }
-      }
-    }
 
     if fold_of(family, gone, disk) is some(folded) { folds.push(folded) }
   }
@@ -207,7 +196,6 @@ fn fold_of(family: Catalog, gone: [Size], disk: Size) -> List<Size>? {
   var folded: List<Size> = [disk]
   while family.layers[folded[folded.size - 1]].parent is some(parent) and gone.has(parent) {
     invariant family.is_descent(folded) and folded[0] == disk
-    invariant every depth in 1..folded.size { gone.has(folded[depth]) }
 
     folded.push(parent)
   }

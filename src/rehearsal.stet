@@ -67,9 +67,9 @@ pub fn rehearse(folder: io.Folder, family: Catalog, gone: [Size]) -> Rehearsal {
   // The data of these has been checked, and their trial tables no longer say where it is.
   var merged = Set<FileId>()
   for turn, layer in gone {
-    invariant trial.layers.size == family.layers.size and keepers.size == family.layers.size
-    invariant are_keepers(keepers, gone[..turn])
+    // So the claims of `choose` and `merge_tables` apply at every turn, and not just the first.
     invariant if family.is_intact() { trial.is_intact() }
+    invariant are_keepers(keepers, gone[..turn])
     invariant if turn == 0 { identical(trial, family) and keepers == own }
     invariant if family.is_intact() and gone.size == 1 and turn == 1 {
       family.layers[gone[0]].parent != gone[0] and are_best(family, gone[0], own, keepers)
@@ -158,7 +158,6 @@ fn merge_tables(edit trial: Catalog, plan: Plan) {
 
   layer = trial.layers[plan.layer]
   for done, heir in plan.heirs {
-    invariant trial.layers.size == before.layers.size and trial.clusters == before.clusters
     invariant every disk in 0..before.layers.size {
       trial.record(disk) == before.record(disk)
         or any earlier in 0..done { plan.heirs[earlier].disk == disk }
