@@ -70,3 +70,10 @@ pub fn run_after_dry_run(arguments: Str) -> CommandResult {
   expect foretold == CommandResult { ..outcome, stdout: outcome.stdout + last_line }
   outcome
 }
+
+// Every file in a folder, with its bytes.
+pub fn files_in(folder: Str) -> Map<Text, List<u8>> {
+  scenarios.main_host().run_function(() => {
+    Map.of(io.list_names("./{folder}"), name => (name, io.read("./{folder}/{name}")))
+  })
+}
