@@ -1,6 +1,7 @@
 // Helpers for tests that run the command on a simulated machine, in the folder `lab`.
 import codec
 import io
+import random
 import server/scenarios { CommandResult, run_command }
 
 // Runs a command that has to succeed, and returns what it prints.
@@ -76,4 +77,28 @@ pub fn files_in(folder: Str) -> Map<Text, List<u8>> {
   scenarios.main_host().run_function(() => {
     Map.of(io.list_names("./{folder}"), name => (name, io.read("./{folder}/{name}")))
   })
+}
+
+// Any change to the disks in `lab`, which have six clusters of one sector. It may be one that's
+// refused. Returns its arguments and its input.
+pub fn random_change(edit rng: random.Rng, step: Int) -> (Text, Text) {
+  names = listed().map(row => Text(row.cut(' ').0))
+  name = rng.choice(names) else return ("create d{step}", "")
+  (other, newest) = (names[rng.below(names.size)], names[names.size - 1])
+  (at, length) = (rng.below(4) * 512 + rng.below(2) * 100, rng.below(4) * 256)
+  arguments = match rng.below(18) {
+    0..=5 => return ("write {newest} --at {at}", "{step % 10}".repeat(length))
+    6..=7 => "zero {newest} --at {at} --length {2 * length}"
+    8 => "create d{step} --on {name}"
+    9..=10 => "snapshot {newest} c{step}"
+    11 => "revert {name}"
+    12 => "merge {name}"
+    13 => "rebase {name} --onto {other}"
+    14 => "detach {name}"
+    15 => "remove {name}"
+    16 => "drop {name}"
+    else => "drop {name} {other}"
+  }
+
+  (arguments, "")
 }

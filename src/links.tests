@@ -1,6 +1,8 @@
 // These tests run commands on a family whose files have second names, as after `cp -al`.
 import file_details
 import io
+import random
+import sim
 import server/scenarios { CommandResult, main_host, run_command }
 import ./helpers { files_in, vdisk }
 import ./main
@@ -42,5 +44,122 @@ test "changing a hard-linked copy doesn't spoil the original" with scenarios {
     expect outcomes.all(outcome => outcome == refusal("catalog"))
     expect helpers.listed() == ["cp - 1 0 checkpoint", "vm cp 0 0"]
     expect helpers.mapped("vm") == ["0 512 data cp", "512 2560 empty -"]
+  })
+}
+
+// Makes `twin` a copy of `lab` that shares no file with it.
+fn make_twin() {
+  main_host().run_function(() => io.remove_tree("twin"))
+  for name, bytes in files_in("lab") { scenarios.write_file("twin/{name}", bytes) }
+}
+
+// The command's outcome in `twin`, and the files there that it wrote bytes into.
+fn try_in_twin(command: Str, input: Str) -> (CommandResult, List<Text>) {
+  make_twin()
+  before = files_in("twin")
+  outcome = run_command("twin {command}", input)
+  written = files_in("twin").filter_map((name, bytes) => {
+    if before.get(name) is some(had) and not had.starts_with(bytes) { Text(name) } else { none }
+  })
+
+  (outcome, written)
+}
+
+fn run_in_lab(command: Str, input: Str) -> CommandResult {
+  has_dry_run = ["merge", "drop", "revert"].any(word => command.starts_with(word))
+  if has_dry_run { helpers.run_after_dry_run(command) } else { run_command("lab {command}", input) }
+}
+
+// Checks one command, while these files have a second name.
+fn check_with_links(command: Str, input: Str, linked: [Text]) {
+  (unlinked, written) = try_in_twin(command, input)
+  link_into_bak(linked)
+  (before, shared_files) = (files_in("lab"), files_in("bak"))
+  var outcome = run_in_lab(command, input)
+  expect files_in("bak") == shared_files
+  main_host().run_function(() => io.remove_tree("bak"))
+
+  in_the_way = if linked.has("catalog") { ["catalog"] } else { linked.filter(f => written.has(f)) }
+  if not in_the_way.is_empty() {
+    expect in_the_way.any(file => outcome == refusal(file))
+    expect files_in("lab").all((name, bytes) => before.get(name)?.starts_with(bytes) == true)
+    outcome = run_in_lab(command, input)
+  }
+
+  expect outcome == unlinked and vdisk("list") == run_command("twin list").stdout
+  for row in helpers.listed() {
+    expect vdisk("read {row.cut(' ').0}") == run_command("twin read {row.cut(' ').0}").stdout
+  }
+}
+
+test "no change alters a linked file, and only one that would is refused" with scenarios {
+  run_as_written()
+  seed = each(0..24)
+  in_lab(() => {
+    var rng = random.new(seed)
+    for step in 0..40 {
+      (command, input) = helpers.random_change(edit rng, step)
+      var linked = List<Text>()
+      for name in files_in("lab").keys() {
+        if rng.below(if name == "catalog" { 8 } else { 2 }) == 0 { linked.push(name) }
+      }
+
+      check_with_links(command, input, linked)
+    }
+  })
+}
+
+// At its turn `mid` would go down into the base's file, but it's dropped before anything is copied.
+test "a list of drops isn't refused for a file that only one of its turns would fill"
+    with scenarios {
+  in_lab(() => {
+    _ = vdisk("create base")
+    _ = vdisk("write base", "b".repeat(2048))
+    _ = vdisk("create mid --on base")
+    _ = vdisk("write mid", "m")
+    check_with_links("drop base mid", "", files_in("lab").keys().filter(name => name != "catalog"))
+  })
+}
+
+// Links every file before one of a write's operations, and returns what `bak` reads just then. It's
+// none if the write had ended.
+fn link_during_write(operation: Int, is_killed: Bool) -> CommandResult? {
+  sim.pause_at_file_operation(
+    operation,
+    1m,
+    () => run_command("lab write vm", "write {operation}"),
+    writer => {
+      if is_killed { sim.kill(writer) }
+      link_into_bak(files_in("lab").keys())
+      run_command("bak read vm")
+    },
+  ).1
+}
+
+test "what a killed change left isn't repaired in linked files" with scenarios {
+  run_as_written()
+  operation = each(1..=50)
+  in_lab(() => {
+    _ = link_during_write(operation, is_killed: true) else return
+    expect operation < 50  // So no operation was left out.
+    before = files_in("lab")
+    expect run_command("lab write vm", "BBBB") == refusal("catalog")
+    expect files_in("lab") == before
+  })
+}
+
+// No program can see a link that comes between its last look and its write.
+test "a change notices a link that's made at any time before it's saved" with scenarios {
+  run_as_written()
+  in_lab(() => {
+    var missed = List<Int>()
+    for operation in 1..=50 {
+      image = link_during_write(operation, is_killed: false) else break
+      expect operation < 50  // So no operation was left out.
+      if run_command("bak read vm") != image { missed.push(operation) }
+      main_host().run_function(() => io.remove_tree("bak"))
+    }
+
+    expect missed.size <= 1
   })
 }
