@@ -34,6 +34,8 @@ SPEC.md and the tickets leave these open, so they were decided here. Each could 
     own disk.
 11. A dry run prints what the command would, and is refused when it would be. It reads no cluster
     data and changes no file.
+12. No command changes what another folder's disks read. So a file that has a second hard link is
+    never written to or shortened.
 
 ## Other rules
 - A disk is whole sectors, up to 1E. A cluster is whole sectors, up to 64M, and needn't divide the
@@ -68,6 +70,11 @@ SPEC.md and the tickets leave these open, so they were decided here. Each could 
 - Piped input of over 256K is first saved in the family's folder, so it needs that much room again.
 - A command stays with the folder that it opened, even if that's renamed or a link to it is changed.
   FOLDER may be a link, but the catalog and the data files may not.
+- A change and its dry run are refused while the catalog has a second hard link, or if the change
+  would write to a data file that has one. For a list of drops, only the files of the disks that are
+  left count. A linked data file can still be removed, which leaves its other name as it is.
+- The room at the end of a linked data file is given back once the link is gone, at the latest by
+  the next change to that layer.
 - Changes wait for each other and for running reads. A dry run counts as a read. `list` and `map`
   never wait.
 - A change prints its summary after it's saved, so it stands even if that output is lost.

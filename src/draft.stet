@@ -214,8 +214,8 @@ fn Draft.flush(edit self) {
 
 // Writing past the end of a file that was cut short would turn its lost clusters into zeros.
 fn Draft.open(self) -> io.File {
-  name = store.data_name(@file)
-  output = @folder.open_to_write(name, create: @free.used.is_empty(), durable: false)
+  if @free.used.is_empty() { return store.create_data_file(@folder, @file) }
+  output = store.open_in_place(@folder, store.data_name(@file))
   slot_count = output.size() / @cluster_size
   if @free.used.any(used => used.end > slot_count) { fail store.short_file(@file) }
   output

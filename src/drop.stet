@@ -3,6 +3,7 @@
 // Only the rehearsal goes one by one. The data goes straight to the disks that are left, and into
 // slots that are free in the saved catalog. Copying at each turn would reuse slots that an earlier
 // turn had freed, which the saved catalog still points to.
+import file_details
 import io
 import ./catalog { Catalog, Name, renumbered }
 import ./drop_plan { saved_by }
@@ -151,22 +152,23 @@ pub fn drop(folder: io.Folder, edit family: Catalog, names: [Name]) -> List<Drop
 
 // Returns what `drop` would, or fails as it would, and reads no cluster.
 pub fn preview(folder: io.Folder, family: Catalog, names: [Name]) -> List<Dropped> {
-  claim never uses files except [io.Folder.open, io.File.size]
+  claim never uses files except [io.Folder.open, io.File.size, file_details.metadata_in]
 
   gone = family.find_all(names)
   foresee(folder, family, gone, find_folds(family, gone)).turns
 }
 
-// Lost data is found here, and not after hundreds of copies have been made.
+// Lost data and hard links are found here, and not after hundreds of copies have been made.
 fn foresee(folder: io.Folder, family: Catalog, gone: [Size], folds: [List<Size>]) -> Rehearsal {
   proved require family.are_apart(gone)
 
   rehearsed = rehearsal.rehearse(folder, family, gone)
   for folded in folds {
+    keeper = rehearsed.keepers[folded[0]]
+    merge.check_unlinked(folder, family, folded, keeper)
+
     // A longer fold took several turns, and none of them checked it as a whole.
-    if folded.size > 2 {
-      merge.check_files(folder, family, folded, rehearsed.keepers[folded[0]])
-    }
+    if folded.size > 2 { merge.check_files(folder, family, folded, keeper) }
   }
 
   rehearsed

@@ -81,7 +81,8 @@ fn check_with_links(command: Str, input: Str, linked: [Text]) {
 
   in_the_way = if linked.has("catalog") { ["catalog"] } else { linked.filter(f => written.has(f)) }
   if not in_the_way.is_empty() {
-    expect in_the_way.any(file => outcome == refusal(file))
+    is_refused_anyway = unlinked.exit_code == 1 and outcome == unlinked
+    expect is_refused_anyway or in_the_way.any(file => outcome == refusal(file))
     expect files_in("lab").all((name, bytes) => before.get(name)?.starts_with(bytes) == true)
     outcome = run_in_lab(command, input)
   }
@@ -118,6 +119,18 @@ test "a list of drops isn't refused for a file that only one of its turns would 
     _ = vdisk("create mid --on base")
     _ = vdisk("write mid", "m")
     check_with_links("drop base mid", "", files_in("lab").keys().filter(name => name != "catalog"))
+  })
+}
+
+test "a linked file that a killed command left is replaced, and not written to" with scenarios {
+  in_lab(() => {
+    _ = vdisk("create side --on cp")
+    scenarios.write_file("lab/{each(1, 2)}.clusters", "left behind")
+    link_into_bak(files_in("lab").keys().filter(name => name != "catalog"))
+    shared_files = files_in("bak")
+    (command, input) = each(("write vm --at 4", "B"), ("merge vm", ""), ("drop cp", ""))
+    expect run_in_lab(command, input).exit_code == 0 and files_in("bak") == shared_files
+    expect vdisk("read vm --length 4") == "AAAA"
   })
 }
 

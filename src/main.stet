@@ -26,8 +26,12 @@ claim never uses files except [
   store.open,
   store.load,
   store.inspect,
+  store.preview,
   store.change,
 ]
+
+// No code can change a file in place without looking for a second hard link.
+claim never uses io.Folder.open_to_write except [store.open_in_place]
 
 // Keeps a family of layered virtual disks in FOLDER. BYTES is a number such as 4096, 64K or 10G,
 // or 8s for 512-byte sectors.
@@ -177,7 +181,7 @@ fn change_or_preview<E>(
   claim if is_dry_run { store.change never called }
 
   if is_dry_run {
-    print(store.inspect(folder, preview) + "dry run: nothing changed\n")
+    print(store.preview(folder, preview) + "dry run: nothing changed\n")
   } else {
     print(store.change(folder, change))
   }

@@ -1,4 +1,5 @@
 // Folds a disk and the layers beneath it into one, as merge_plan decides.
+import file_details
 import io
 import ./catalog { Catalog, Name, renumbered }
 import ./data_files { DataFiles }
@@ -7,6 +8,7 @@ import ./extents { FileId }
 import ./merge_plan { Plan, copies, is_safe }
 import ./packed { Packed }
 import ./refusal { Refusal }
+import ./store
 import ./transfer
 
 // The counts are in clusters.
@@ -95,6 +97,7 @@ pub fn merge(folder: io.Folder, edit family: Catalog, name: Name, through: Name?
   }
 
   plan = plan_for(family, name, through)
+  check_unlinked(folder, family, plan.folded, plan.folded[plan.keeper])
   (own, copied) = gather(folder, family, plan.folded, plan.folded[plan.keeper])
   merged = describe(family, plan, copied)
   prove if family.is_consistent() {
@@ -107,9 +110,10 @@ pub fn merge(folder: io.Folder, edit family: Catalog, name: Name, through: Name?
 
 // Returns what `merge` would, or fails as it would, and reads no cluster.
 pub fn preview(folder: io.Folder, family: Catalog, name: Name, through: Name?) -> Merged {
-  claim never uses files except [io.Folder.open, io.File.size]
+  claim never uses files except [io.Folder.open, io.File.size, file_details.metadata_in]
 
   plan = plan_for(family, name, through)
+  check_unlinked(folder, family, plan.folded, plan.folded[plan.keeper])
   check_files(folder, family, plan.folded, plan.folded[plan.keeper])
   describe(family, plan, plan.supplied.sum() - plan.supplied[plan.keeper])
 }
@@ -134,14 +138,8 @@ fn describe(family: Catalog, plan: Plan, copied: Int) -> Merged {
   }
 }
 
-// Fails if `gather` would find a file missing or too short, other than those in `except`.
-pub fn check_files(
-  folder: io.Folder,
-  family: Catalog,
-  folded: [Size],
-  keeper: Size,
-  except: Set<FileId> = Set(),
-) {
+// How many slots each file has to have, for the clusters that show through these layers.
+fn slots_needed(family: Catalog, folded: [Size]) -> Map<FileId, Int> {
   var needed = Map<FileId, Int>()
   for (start, end) in family.windows(folded, 0, family.clusters) {
     for extent in family.view(folded, start, end).extents {
@@ -150,6 +148,30 @@ pub fn check_files(
       slots = max(slots, extent.end + shift)
     }
   }
+
+  needed
+}
+
+// Fails if `gather` would be refused for adding to a file that has a second hard link.
+pub fn check_unlinked(folder: io.Folder, family: Catalog, folded: [Size], keeper: Size) {
+  own = family.own(keeper)
+  name = store.data_name(own.file)
+  if store.is_linked(folder, name)
+      and own.totals().slots > 0
+      and slots_needed(family, folded).any((file, _) => file != own.file) {
+    fail Refusal.has_hard_link(name)
+  }
+}
+
+// Fails if `gather` would find a file missing or too short, other than those in `except`.
+pub fn check_files(
+  folder: io.Folder,
+  family: Catalog,
+  folded: [Size],
+  keeper: Size,
+  except: Set<FileId> = Set(),
+) {
+  var needed = slots_needed(family, folded)
 
   // A draft only adds to a file that's whole, even where its clusters are hidden.
   own = family.own(keeper)

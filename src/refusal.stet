@@ -9,6 +9,7 @@ pub type Refusal =
   | is_checkpoint(Text)
   | past_end(disk_size: Int)
   | changes_input(file: Text)
+  | has_hard_link(file: Text)
   | is_base(Text)
   | nothing_to_revert_to(Text)
   | not_beneath(layer: Text, disk: Text)
@@ -26,6 +27,8 @@ pub Refusal is Shown {
       :is_checkpoint(disk) => "the disk {disk} has to stay as it is, since it's a checkpoint"
       :past_end(disk_size) => "that goes past the end of the disk, which has {disk_size} bytes"
       :changes_input(file) => "the input is the file {file}, which this write changes. Use a copy"
+      :has_hard_link(file) =>
+        "the file {file} has a second hard link, so a change would show there too"
       :is_base(disk) => "the disk {disk} is a base, so there's nothing to merge it with"
       :nothing_to_revert_to(disk) => "the disk {disk} is a base, so name a layer with --to"
       :not_beneath(layer, disk) => "the disk {layer} isn't beneath {disk}"

@@ -4,6 +4,7 @@
 // A command opens the folder once, and reaches every file through that. If it went by the folder's
 // path, a rename could take it into another family, whose lock it doesn't hold.
 import codec
+import file_details
 import io
 import system { Disk }
 import ./catalog { Catalog }
@@ -27,6 +28,31 @@ fn data_file(name: Str) -> FileId? {
 
 pub fn open(path: Path) -> io.Folder {
   io.Folder.open_to_edit(path) catch io.Error { reason: :missing, .. } { fail Refusal.no_family }
+}
+
+// A file with a second name may be part of another family, as after `cp -al`. That has a lock of
+// its own, and its catalog may point to slots that are free in this one.
+pub fn is_linked(folder: io.Folder, name: Str) -> Bool {
+  file_details.metadata_in(folder, name) is some(found) and found.kind is :file and found.links > 1
+}
+
+fn check_unlinked(folder: io.Folder, name: Str) {
+  if is_linked(folder, name) { fail Refusal.has_hard_link(name) }
+}
+
+// This is the only way to write to a file that's there already, or to shorten one.
+pub fn open_in_place(folder: io.Folder, name: Str) -> io.File {
+  claim before io.Folder.open_to_write(_, opened, _, _, _) { is_linked(_, opened) returned false }
+
+  check_unlinked(folder, name)
+  folder.open_to_write(name, create: false, durable: false)
+}
+
+// Makes the file of a layer that stores nothing yet. One that a killed command left isn't used
+// again, since it may have a second name.
+pub fn create_data_file(folder: io.Folder, file: FileId) -> io.File {
+  folder.remove(data_name(file), durable: false)
+  folder.create_new(data_name(file), replacing: none)
 }
 
 const scratch_prefix = ".incoming-"
@@ -61,7 +87,7 @@ pub fn sync_data(file: io.File) {
 
 fn open_catalog(folder: io.Folder, to_write: Bool) -> io.File {
   (if to_write {
-    folder.open_to_write(catalog_name, create: false, durable: false)
+    open_in_place(folder, catalog_name)
   } else {
     folder.open(catalog_name)
   }) catch io.Error { reason: :missing, .. } {
@@ -116,6 +142,13 @@ fn check_sound(family: Catalog) {
 // Keeps changes out while `work` reads the data files, since a change may reuse their slots.
 pub fn inspect<T: Owned, E>(folder: io.Folder, work: fn(Catalog) -> T fails E) -> T {
   _lock = folder.lock(shared: true)
+  work(load(folder))
+}
+
+// Like `inspect`, for a dry run, which is refused when `change` would be.
+pub fn preview<T: Owned, E>(folder: io.Folder, work: fn(Catalog) -> T fails E) -> T {
+  _lock = folder.lock(shared: true)
+  check_unlinked(folder, catalog_name)
   work(load(folder))
 }
 
@@ -189,6 +222,9 @@ fn commit(folder: io.Folder, opened: Opened, family: Catalog, is_tidy: Bool) {
       and family.changed is :one(layer)
       and found.entry(family, layer, stamp(folder)) is some(entry) {
     check_sound(family)
+
+    // A link may have been made while the data was being written.
+    check_unlinked(folder, catalog_name)
     opened.file.write_at(found.next, entry)
     sync_data(opened.file)
     {
@@ -232,7 +268,7 @@ fn reclaim(folder: io.Folder, saved: Catalog) {
   }
 }
 
-// Cuts a data file after the last slot in use, or removes it if there's none.
+// Cuts a data file after the last slot in use, unless it's linked, or removes it if there's none.
 fn reclaim_layer(folder: io.Folder, saved: Catalog, layer: Size) {
   claim before io.File.resize(_, kept) { not saved.is_intact() or fits_in(saved, layer, kept) }
   claim before io.Folder.remove(_, _, _) { not saved.is_intact() or fits_in(saved, layer, 0) }
@@ -242,8 +278,8 @@ fn reclaim_layer(folder: io.Folder, saved: Catalog, layer: Size) {
   size = saved.own(layer).totals().slots * saved.geometry.cluster_size
   if size == 0 {
     folder.remove(name, durable: false)
-  } else if found.size > size {
-    folder.open_to_write(name, create: false, durable: false).resize(size)
+  } else if found.size > size and not is_linked(folder, name) {
+    open_in_place(folder, name).resize(size)
   }
 }
 
