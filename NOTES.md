@@ -36,6 +36,8 @@ SPEC.md and the tickets leave these open, so they were decided here. Each could 
     data and changes no file.
 12. No command changes what another folder's disks read. So a file that has a second hard link is
     never written to or shortened.
+13. A copy of the folder that's taken under a shared lock on it (`flock -s FOLDER`) is exact. So
+    every change waits for that lock before it touches the catalog or a data file.
 
 ## Other rules
 - A disk is whole sectors, up to 1E. A cluster is whole sectors, up to 64M, and needn't divide the
