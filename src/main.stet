@@ -33,6 +33,10 @@ claim never uses files except [
 // No code can change a file in place without looking for a second hard link.
 claim never uses io.Folder.open_to_write except [store.open_in_place]
 
+// A file is only ever made with the catalog's permissions.
+claim before io.Folder.create_new(_, _, like, _, _) { like == store.catalog_name }
+claim before io.Folder.open_to_write(_, _, may_create, _, _) { not may_create }
+
 // Keeps a family of layered virtual disks in FOLDER. BYTES is a number such as 4096, 64K or 10G,
 // or 8s for 512-byte sectors.
 data Options { folder: cli.File, command: Command }

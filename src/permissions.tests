@@ -1,6 +1,7 @@
 // These tests check who may open the files that a command makes.
 import file_details
 import io
+import sim
 import server/scenarios { main_host }
 import ./helpers { vdisk }
 import ./main
@@ -32,5 +33,59 @@ test "private files stay private" with scenarios {
     _ = vdisk("write vm --at 100", "x")
     expect modes()
       == Map.of_pairs([("catalog", 0o600), ("0.clusters", 0o600), ("1.clusters", 0o600)])
+  })
+}
+
+// Each of these makes a file. The long write also makes one to keep its input in.
+const commands: List<(Text, Size)> = [
+  ("write vm --at 100", 1),
+  ("write vm", 257 << 10),
+  ("zero vm --length 1", 0),
+  ("merge vm", 0),
+  ("detach vm", 0),
+  ("drop cp", 0),
+]
+
+test "a new data file gets the catalog's permissions, and the others keep theirs" with scenarios {
+  run_as_written()
+  (umask, mode) = (each(0, 0o022, 0o077), each(0o600, 0o640, 0o666))
+  (command, length) = each(commands)
+  in_lab(umask, () => {
+    expect modes()["catalog"] == 0o666 & ~umask
+    _ = vdisk("create twin --on cp")
+    chmod("catalog", mode)
+    chmod("0.clusters", 0o604)
+    if each(true, false) {
+      for left_by_kill in ["1.clusters", "2.clusters"] {
+        scenarios.write_file("lab/{left_by_kill}", "x")
+        chmod(left_by_kill, 0o777)
+      }
+    }
+
+    _ = vdisk(command, "x".repeat(length))
+    expect modes().size == 3
+    for name, found in modes() {
+      expect found == if name == "0.clusters" { 0o604 } else { mode }
+    }
+  })
+}
+
+test "no file is more open than the catalog at any point in a change" with scenarios {
+  run_as_written()
+  (command, length) = each(commands)
+  operation = each(1..=100)
+  in_lab(0, () => {
+    _ = vdisk("create twin --on cp")
+    for name in modes().keys() { chmod(name, 0o640) }
+    (outcome, seen) = sim.pause_at_file_operation(
+      operation,
+      1m,
+      () => scenarios.run_command("lab {command}", "x".repeat(length)),
+      _ => modes(),
+    )
+
+    found = seen else return
+    expect operation < 100  // So no operation was left out.
+    expect outcome.exit_code == 0 and found.all((_, mode) => mode & ~0o640 == 0)
   })
 }
