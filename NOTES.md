@@ -38,6 +38,7 @@ SPEC.md and the tickets leave these open, so they were decided here. Each could 
     never written to or shortened.
 13. A copy of the folder that's taken under a shared lock on it (`flock -s FOLDER`) is exact. So
     every change waits for that lock before it touches the catalog or a data file.
+14. No command makes a file that's more open than the family's catalog, even briefly.
 
 ## Other rules
 - A disk is whole sectors, up to 1E. A cluster is whole sectors, up to 64M, and needn't divide the
@@ -77,6 +78,9 @@ SPEC.md and the tickets leave these open, so they were decided here. Each could 
   left count. A linked data file can still be removed, which leaves its other name as it is.
 - The room at the end of a linked data file is given back once the link is gone, at the latest by
   the next change to that layer.
+- A new data file gets the catalog's mode, group and ACL, whatever the umask, and its owner too if
+  root makes it. If the user can't give it that group, it gets narrower permissions. Existing files
+  keep theirs, and `init` follows the umask.
 - Changes wait for each other and for running reads. A dry run counts as a read. `list` and `map`
   never wait.
 - A change prints its summary after it's saved, so it stands even if that output is lost.

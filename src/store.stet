@@ -48,11 +48,16 @@ pub fn open_in_place(folder: io.Folder, name: Str) -> io.File {
   folder.open_to_write(name, create: false, durable: false)
 }
 
+// The file gets the catalog's mode, group and ACL, whatever the umask, and is private until then.
+fn create_file(folder: io.Folder, name: Str) -> io.File {
+  folder.create_new(name, replacing: catalog_name, mode: 0o600)
+}
+
 // Makes the file of a layer that stores nothing yet. One that a killed command left isn't used
-// again, since it may have a second name.
+// again, since it may have a second name or other permissions.
 pub fn create_data_file(folder: io.Folder, file: FileId) -> io.File {
   folder.remove(data_name(file), durable: false)
-  folder.create_new(data_name(file), replacing: none)
+  create_file(folder, data_name(file))
 }
 
 const scratch_prefix = ".incoming-"
@@ -61,7 +66,7 @@ const scratch_prefix = ".incoming-"
 // it may be as large as a disk.
 pub fn scratch_file(folder: io.Folder) -> io.File {
   name = "{scratch_prefix}{codec.hex(Random.bytes(16))}"
-  file = folder.create_new(name, replacing: none)
+  file = create_file(folder, name)
   folder.remove(name, durable: false)
   file
 }
