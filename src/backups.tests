@@ -3,18 +3,13 @@ import io
 import random
 import sim
 import server/scenarios { main_host, run_command, start_command, write_file }
-import ./helpers { files_in, vdisk }
+import ./helpers { files_in, vdisk, while_locked }
 import ./main
 
 // The list of disks, and what each of them reads.
 fn contents(folder: Str) -> List<Text> {
   listing = run_command("{folder} list").stdout
   [listing] + listing.lines()[2..].map(row => run_command("{folder} read {row.cut(' ').0}").stdout)
-}
-
-fn while_locked(work: fn()) {
-  _lock = main_host().run_function(() => io.Folder.open_to_read("lab").lock(shared: true))
-  work()
 }
 
 fn copy_to_bak() {

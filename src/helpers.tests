@@ -102,3 +102,9 @@ pub fn random_change(edit rng: random.Rng, step: Int) -> (Text, Text) {
 
   (arguments, "")
 }
+
+// Holds a shared lock on the folder, as `flock -s lab` does.
+pub fn while_locked(work: fn()) {
+  _lock = scenarios.main_host().run_function(() => io.Folder.open_to_read("lab").lock(shared: true))
+  work()
+}
