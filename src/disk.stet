@@ -97,6 +97,7 @@ pub fn zero(folder: io.Folder, edit family: Catalog, name: Name, span: Span) {
 fn zeros(count: Size) -> Input { :held(List.filled(count, u8(0))) }
 
 // Adds the clusters that the input covers. The rest of its first and last stays as it reads now.
+// Those that are wholly in a hole are marked as zeroed, just as they would be if they were read.
 fn put(
   edit changes: Draft,
   folder: io.Folder,
@@ -120,17 +121,64 @@ fn put(
   if source.size() == 0 { return }
   size = family.geometry.cluster_size
   end = start + source.size()
-  per_batch = family.geometry.batch_size() / size
-  for first in start / size..end.ceil_div(size) by per_batch {
+  var next = start / size
+  for hole in source.holes() {
+    invariant changes.base() == (old changes).base()
+    invariant if (old changes).is_consistent() { changes.is_consistent() }
+    invariant start / size <= next <= end.ceil_div(size)
+    invariant every cluster in start / size..next { changes.content(cluster) is not none }
     invariant every cluster: Int {
-      if start / size <= cluster < min(first, end.ceil_div(size)) {
+      is_touched(family, cluster, start, end)
+        or changes.content(cluster) == (old changes).content(cluster)
+    }
+
+    // The input's last byte is always read, to notice a file that has shrunk.
+    (first, last) = ((start + hole.start).ceil_div(size), min(start + hole.end, end - 1) / size)
+    if first >= last { continue }
+    put_clusters(edit changes, folder, family, disk, start, source, next, first)
+    changes.mark(first, last, :zeroed)
+    next = last
+  }
+
+  put_clusters(edit changes, folder, family, disk, start, source, next, end.ceil_div(size))
+}
+
+// Adds the clusters from `low` to `high`, by reading their part of the input.
+fn put_clusters(
+  edit changes: Draft,
+  folder: io.Folder,
+  family: Catalog,
+  disk: Size,
+  start: Offset,
+  source: Input,
+  low: Int,
+  high: Int,
+) {
+  claim changes.base() == (old changes).base()
+  claim if (old changes).is_consistent() { changes.is_consistent() }
+  claim if succeeds {
+    every cluster: Int {
+      if low <= cluster < high {
+        changes.content(cluster) is not none
+      } else {
+        changes.content(cluster) == (old changes).content(cluster)
+      }
+    }
+  }
+
+  size = family.geometry.cluster_size
+  end = start + source.size()
+  per_batch = family.geometry.batch_size() / size
+  for first in low..high by per_batch {
+    invariant every cluster: Int {
+      if low <= cluster < min(first, high) {
         changes.content(cluster) is not none
       } else {
         changes.content(cluster) == (old changes).content(cluster)
       }
     }
 
-    last = min(first + per_batch, end.ceil_div(size))
+    last = min(first + per_batch, high)
     (from, to) = (max(start, first * size), min(end, last * size))
     changes.put(
       first,

@@ -1,25 +1,35 @@
 // What a write is given, in a form that can be read at any offset.
 import io
-import ./catalog { Name }
+import ./catalog { Catalog, Name }
 import ./draft
 import ./extents { FileId }
-import ./geometry { Offset }
+import ./geometry { Offset, Span }
+import ./holes
 import ./refusal { Refusal }
 import ./store
 
 const max_held = 256 << 10
 
-pub type Input = held(List<u8>) | file(io.File, size: Size)
+// `holes` are parts of the file, in order, that were all zeros when it was opened.
+pub type Input = held(List<u8>) | file(io.File, size: Size, holes: List<Span>)
 
 // Opens the file, or else standard input, which is to be written to this disk from `start` on.
 pub fn open(path: Path?, folder: io.Folder, name: Name, start: Offset) -> Input {
   file = plain_file(path) else return spooled(io.reader_or_stdin(path), folder, name, start)
   size = file.size()
-  if size > max_held { return :file(file, size) }
+  if size > max_held {
+    if not holes.are_likely(file, size) { return :file(file, size, []) }
+    _ = load_early(folder, name).geometry.span(start, size)
+    found = holes.find(file, size)
+    return :file(file, size, found)
+  }
 
   // A file in /proc has more bytes than its size says.
   var last_and_next = [u8(0); 2]
-  if file.read_at(max(size - 1, 0), edit last_and_next) == min(size, 1) { return :file(file, size) }
+  if file.read_at(max(size - 1, 0), edit last_and_next) == min(size, 1) {
+    return :file(file, size, [])
+  }
+
   spooled((take file).into_reader(), folder, name, start)
 }
 
@@ -28,13 +38,17 @@ fn plain_file(path: Path?) -> io.File? {
   if io.stat(named)?.kind is some(:file) { io.open(named) } else { none }
 }
 
+// The write checks again under the lock. This is so that a mistake is reported before a long wait.
+fn load_early(folder: io.Folder, name: Name) -> Catalog {
+  family = store.load(folder)
+  _ = family.find_changeable(name)
+  family
+}
+
 // Keeps what comes through a pipe, so that a write never waits for it while it has the lock. In
 // `vdisk lab read a | vdisk lab write b`, each command would otherwise wait for the other.
 fn spooled(take source: io.Reader, folder: io.Folder, name: Name, start: Offset) -> Input {
-  // The write checks again under the lock. This is so that a mistake is reported at once.
-  family = store.load(folder)
-  _ = family.find_changeable(name)
-
+  family = load_early(folder, name)
   var held = List<u8>()
   while held.size <= max_held {
     chunk = source.next() else return :held(held)
@@ -44,27 +58,39 @@ fn spooled(take source: io.Reader, folder: io.Folder, name: Name, start: Offset)
 
   spool = store.scratch_file(folder)
   spool.write_at(0, held)
-  var size = held.size
+  var size = held.size, skipped = List<Span>()
   while source.next() is some(chunk) {
     _ = family.geometry.span(start, size + chunk.size)
-    if not draft.is_zeros(chunk) { spool.write_at(size, chunk) }
+    if draft.is_zeros(chunk) {
+      holes.note(edit skipped, size, size + chunk.size)
+    } else {
+      spool.write_at(size, chunk)
+    }
+
     size += chunk.size
   }
 
   spool.resize(size)
-  :file(spool, size)
+  :file(spool, size, skipped)
 }
 
 pub fn Input.size(self) -> Size {
   match self {
     :held(bytes) => bytes.size
-    :file(_, size) => size
+    :file(_, size, _) => size
+  }
+}
+
+pub fn Input.holes(self) -> [Span] {
+  match self {
+    :held(_) => []
+    :file(_, _, found) => found
   }
 }
 
 // A write to this layer changes its data file and the catalog, so it can't read from either.
 pub fn Input.check_apart(self, folder: io.Folder, layer: FileId) {
-  :file(file, _) = self else return
+  :file(file, _, _) = self else return
   source = file.stat()
   for name in [store.data_name(layer), store.catalog_name] {
     if folder.stat(name) is some(changed) and changed.is_same_file(source) {
@@ -76,6 +102,6 @@ pub fn Input.check_apart(self, folder: io.Folder, layer: FileId) {
 pub fn Input.read(self, at: Size, edit into: [u8]) {
   match self {
     :held(bytes) => into.copy_from(bytes[at..][..into.size])
-    :file(file, _) => if file.read_at(at, edit into) < into.size { fail file.error(:changed) }
+    :file(file, _, _) => if file.read_at(at, edit into) < into.size { fail file.error(:changed) }
   }
 }
