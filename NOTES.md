@@ -3,6 +3,11 @@
 ## Open questions
 SPEC.md and the tickets leave these open, so they were decided here. Each could go another way.
 
+- **Is finding a thin image's holes worth a slower start for every command?** It was taken to be.
+  Stet can't ask the system for holes, so a write asks through `perl`, and a Stet program that can
+  start another takes about 0.5 ms longer to start. That's a fifth more on `slow/load.py`, which is
+  mostly small commands. Taking out `holes.ask_system` wins it back, and needs no perl. A thin image
+  of 1T would then take minutes, though it would hold up no other command.
 - **May a disk be written while layers stand on it?** No. The write would show through in those
   layers and spoil them, so it's refused. Make a new layer and write to that.
 - **Which disk survives a merge?** The upper one, under its own name, whichever way the data went.
@@ -39,6 +44,8 @@ SPEC.md and the tickets leave these open, so they were decided here. Each could 
 13. A copy of the folder that's taken under a shared lock on it (`flock -s FOLDER`) is exact. So
     every change waits for that lock before it touches the catalog or a data file.
 14. No command makes a file that's more open than the family's catalog, even briefly.
+15. A write leaves the same bytes, map and counts whether or not its input has holes. A part of the
+    input is only skipped if the system says that it's a hole, or it has been read as zeros.
 
 ## Other rules
 - A disk is whole sectors, up to 1E. A cluster is whole sectors, up to 64M, and needn't divide the
@@ -90,6 +97,8 @@ SPEC.md and the tickets leave these open, so they were decided here. Each could 
   family as damaged while it has a checkpoint, and the first version does after any change.
 - A write takes as many bytes as its input file had at first, and fails if they're no longer there.
   A file that's rewritten in place meanwhile can give a mix of old and new bytes, as with `cp`.
+- A write finds its input's holes before it waits for the lock, so data that's put in one after that
+  is missed.
 - If the program that feeds a write's pipe dies, the part that arrived is written.
 - `remove` fails on a full file system, since it needs room for a new catalog. So do `snapshot`,
   `merge` and `drop`.

@@ -1,5 +1,6 @@
 // Finds the parts of a write's input that are sure to be zeros, so they needn't be read while the
 // family is locked.
+import exec { Exec }
 import file_details
 import io
 import ./draft
@@ -40,6 +41,57 @@ fn samples_are_zeros(file: io.File, size: Size) -> Bool {
 
 // Returns holes in the file's first `size` bytes, in order.
 pub fn find(file: io.File, size: Size) -> List<Span> {
+  // A file system that can't tell says that there are none.
+  if is_thin(file, size) and ask_system(file, size) is some(holes) and not holes.is_empty() {
+    return holes
+  }
+
+  look_through(file, size)
+}
+
+// Prints where each hole of its input starts and ends, and leaves the position at the end, as a
+// redirected file's was. On Linux, 3 is SEEK_DATA, 4 is SEEK_HOLE and the error 6 is ENXIO.
+const list_holes = `
+  $^O eq "linux" or die;
+  $size = shift;
+  for ($at = 0; $at < $size; $at = $end) {
+    $start = sysseek(STDIN, $at, 4) or die;
+    $end = sysseek(STDIN, $start, 3) || ($! == 6 ? $size : die);
+    $end > $at or die;
+    printf "%d %d\n", $start, $end if $start < $size;
+  }
+  END { sysseek(STDIN, $size, 0) }
+  `
+
+// Stet has no lseek, so perl makes those calls. It's given the open file, and no name or other text
+// from outside. Returns none if it's missing or doesn't give a whole answer.
+fn ask_system(file: io.File, size: Size) -> List<Span>? {
+  :ok(shared_file) = Exec.from_file(file.handle, size) else return none
+  options = exec.Start {
+    input: :conn(shared_file.id()),
+    input_permit: exec.any_input(),
+    inherits: false,
+  }
+
+  ran = exec.run("perl -e {exec.any_argument(list_holes)} {size}", options) catch _ { return none }
+  parse(try ran.output_if_ok(), size)
+}
+
+// Returns none unless the holes are in order, and within the size.
+fn parse(printed: [u8], size: Size) -> List<Span>? {
+  var holes = List<Span>(), at = 0
+  for line in (try printed.utf8()).lines() {
+    (first, second) = line.cut(' ')
+    (start, end) = (try first.to_int(), try (try second).to_int())
+    if not (at <= start <= end <= size) { return none }
+    note(edit holes, start, end)
+    at = end
+  }
+
+  holes
+}
+
+fn look_through(file: io.File, size: Size) -> List<Span> {
   var holes = List<Span>(), block = List.filled(min_hole_size, u8(0))
   for start in 0..=size - min_hole_size by min_hole_size {
     if is_blank(file, start, edit block) { note(edit holes, start, start + min_hole_size) }
