@@ -1,6 +1,9 @@
 // These tests check what's left in the folder after a command is killed.
+import io
+import sim
 import server/scenarios { read_file, write_file }
 import ./helpers { files_in, vdisk }
+import ./journal
 import ./main
 
 fn in_lab(scene: fn()) {
@@ -30,5 +33,77 @@ test "the next change removes an unfinished catalog, and none of the user's file
     _ = vdisk(each("write vm", "create new", "zero other --length 1s"), "x")
     expect read_file("lab/{unfinished}") is none
     expect own_files.all(name => read_file("lab/{name}") == "mine")
+  })
+}
+
+// The files that the saved catalog needs, with the sizes that it needs.
+fn needed_files() -> Map<Text, Int> {
+  saved = files_in("lab")["catalog"]
+  var needed = Map<Text, Int>.of_pairs([("catalog", saved.size)])
+  (family, _) = journal.decode(saved)
+  for position, layer in family.layers {
+    slots = family.own(position).totals().slots
+    if slots > 0 { needed["{layer.file}.clusters"] = slots * 512 }
+  }
+
+  needed
+}
+
+const commands: List<(Text, Size)> = [
+  ("write vm", 600),
+  ("write side", 257 << 10),
+  ("zero vm --length 1s", 0),
+  ("create {"x".repeat(8200)}", 0),
+  ("snapshot vm new", 0),
+  ("revert vm", 0),
+  ("merge side", 0),
+  ("detach side", 0),
+  ("remove vm", 0),
+  ("drop cp", 0),
+]
+
+test "wherever a command is killed, the next change leaves only what's needed" with scenarios {
+  run_as_written()
+  ((command, length), operation) = (each(commands), each(1..=100))
+  in_lab(() => {
+    _ = vdisk("snapshot vm cp")
+    _ = vdisk("create side --on cp")
+    _ = vdisk("write vm --at 1s", "more")
+    (_, killed) = sim.pause_at_file_operation(
+      operation,
+      1m,
+      () => scenarios.run_command("lab {command}", "x".repeat(length)),
+      running => sim.kill(running),
+    )
+
+    if killed is none { return }
+    expect operation < 100  // So no operation was left out.
+    _ = vdisk("create next")
+    expect Map.of_pairs(files_in("lab").map((name, bytes) => (Text(name), Int(bytes.size))))
+      == needed_files()
+  })
+}
+
+// Adds a disk as the version before this one did, which stamped the folder as having nothing to
+// clear though an unfinished catalog was there.
+fn create_as_earlier_version() {
+  var saved = files_in("lab")["catalog"]
+  (loaded, found) = journal.decode(saved)
+  var family = take loaded
+  family.create("earlier", none)
+  time = scenarios.main_host().run_function(() => io.stat("lab")?.modified) else panic("it's there")
+  stamp = u64.wrap(time.seconds) *% 1_000_000_000 +% u64(time.subsecond_nanos)
+  var entry = found.entry(family, family.layers.size - 1, stamp) else panic("there's room")
+  entry[0] = journal.Status.confirmed.byte
+  scenarios.main_host()
+    .run_function(() => io.open_to_write("lab/catalog").write_at(found.next, entry))
+}
+
+test "an unfinished catalog that an earlier version passed over is removed too" with scenarios {
+  in_lab(() => {
+    write_file("lab/{unfinished}", "left by a killed command")
+    create_as_earlier_version()
+    _ = vdisk("write earlier", "\0")
+    expect read_file("lab/{unfinished}") is none
   })
 }
