@@ -91,8 +91,8 @@ SPEC.md and the tickets leave these open, so they were decided here. Each could 
 - Changes wait for each other and for running reads. A dry run counts as a read. `list` and `map`
   never wait.
 - A change prints its summary after it's saved, so it stands even if that output is lost.
-- In a family's folder, files named like `7.clusters` or `.incoming-…` are removed if no layer uses
-  them. Other files are left alone.
+- In a family's folder, a change removes files named like `7.clusters` that no layer uses, and those
+  like `.incoming-…` or `.catalog.f9928605e9a2ddd8.saving~`. Other files are left alone.
 - A family that an earlier version saved still opens, with no checkpoints. Earlier versions report a
   family as damaged while it has a checkpoint, and the first version does after any change.
 - A write takes as many bytes as its input file had at first, and fails if they're no longer there.

@@ -5,6 +5,7 @@
 // path, a rename could take it into another family, whose lock it doesn't hold.
 import codec
 import file_details
+import file_trees
 import io
 import system { Disk }
 import ./catalog { Catalog }
@@ -216,10 +217,13 @@ fn open_durable(folder: io.Folder) -> (Opened, Catalog) {
   }
 }
 
+// Goes up when `reclaim` learns to clear more, so that no stamp from before then matches.
+const stamp_version: u64 = 1
+
 // This changes whenever a file in the folder is made or removed.
 fn stamp(folder: io.Folder) -> u64 {
   time = (folder.stat() else fail Refusal.no_family).modified
-  u64.wrap(time.seconds) *% 1_000_000_000 +% u64(time.subsecond_nanos)
+  u64.wrap(time.seconds) *% 1_000_000_000 +% u64(time.subsecond_nanos) +% stamp_version
 }
 
 fn commit(folder: io.Folder, opened: Opened, family: Catalog, is_tidy: Bool) {
@@ -267,10 +271,16 @@ fn reclaim(folder: io.Folder, saved: Catalog) {
     file = data_file(name)
     if file is some(number) and owners.get(number) is some(layer) {
       reclaim_layer(folder, saved, layer)
-    } else if file is not none or name.starts_with(scratch_prefix) {
+    } else if file is not none or name.starts_with(scratch_prefix) or is_unfinished_catalog(name) {
       folder.remove(name, durable: false)
     }
   }
+}
+
+// A save writes `.catalog.HEX.saving~`, and then renames it. None is under way, given the lock.
+fn is_unfinished_catalog(name: Str) -> Bool {
+  rest = name.strip_prefix(".{catalog_name}.") else return false
+  rest.count(".") == 1 and file_trees.is_unfinished(name)
 }
 
 // Cuts a data file after the last slot in use, unless it's linked, or removes it if there's none.
