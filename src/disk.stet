@@ -3,6 +3,7 @@ import io
 import ./catalog { Catalog, Name }
 import ./data_files { DataFiles }
 import ./draft { Base, Draft }
+import ./extents { Cluster }
 import ./geometry { Offset, Span, batch_size }
 import ./input { Input }
 
@@ -151,8 +152,8 @@ fn put_clusters(
   disk: Size,
   start: Offset,
   source: Input,
-  low: Int,
-  high: Int,
+  low: Cluster,
+  high: Cluster,
 ) {
   claim changes.base() == (old changes).base()
   claim if (old changes).is_consistent() { changes.is_consistent() }
@@ -169,9 +170,11 @@ fn put_clusters(
   size = family.geometry.cluster_size
   end = start + source.size()
   per_batch = family.geometry.batch_size() / size
-  for first in low..high by per_batch {
+  var first = low
+  while first < high {
+    invariant low <= first <= max(low, high)
     invariant every cluster: Int {
-      if low <= cluster < min(first, high) {
+      if low <= cluster < first {
         changes.content(cluster) is not none
       } else {
         changes.content(cluster) == (old changes).content(cluster)
@@ -196,6 +199,8 @@ fn put_clusters(
       },
       (_, _) => false,
     )
+
+    first = last
   }
 }
 
