@@ -124,8 +124,6 @@ fn put(
   end = start + source.size()
   var next = start / size
   for hole in source.holes() {
-    invariant changes.base() == (old changes).base()
-    invariant if (old changes).is_consistent() { changes.is_consistent() }
     invariant start / size <= next <= end.ceil_div(size)
     invariant every cluster in start / size..next { changes.content(cluster) is not none }
     invariant every cluster: Int {
