@@ -107,3 +107,20 @@ test "an unfinished catalog that an earlier version passed over is removed too" 
     expect read_file("lab/{unfinished}") is none
   })
 }
+
+test "a write clears up, and the user's hidden file is still there to be written" with scenarios {
+  scenarios.run(main.main, autostart: false, () => {
+    _ = vdisk("init --size 2K --cluster 512")
+    _ = vdisk("create vm")
+    _ = vdisk("write vm", "secret")
+    _ = vdisk("snapshot vm cp")
+    write_file("image.raw", "\0".repeat(512) + "tail")
+    write_file("lab/{unfinished}", "left by a killed command")
+    write_file("lab/.catalog.notes", "mine")
+    _ = vdisk("write vm image.raw")
+    gone = scenarios.run_command("lab write vm lab/{unfinished} --at 1536")
+    expect gone.exit_code == 3 and gone.stderr.contains("saving~")
+    _ = vdisk("write vm lab/.catalog.notes --at 1024")
+    expect helpers.mapped("vm") == ["0 512 zeroed vm", "512 1024 data vm", "1536 512 empty -"]
+  })
+}
