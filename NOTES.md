@@ -17,8 +17,6 @@ SPEC.md and the tickets leave these open, so they were decided here. Each could 
   the others.
 - **May a different base have a different size?** No. All disks in a folder have one size and one
   cluster size.
-- **If one layer of a list can't be dropped, are the others?** No. Unlike `rm`, the whole command
-  fails and changes nothing, as rule 6 asks. An unknown name is refused before lost data is noticed.
 
 ## Rules that must always hold
 1. A disk reads back what was last written to it. Anything else comes from the nearest layer
@@ -61,6 +59,7 @@ SPEC.md and the tickets leave these open, so they were decided here. Each could 
   first by name, and names sort by bytes.
 - A drop of several layers prints the counts of dropping them one by one, but copies each cluster
   straight to the disks that are left, so it may copy fewer. It frees no room until it's done.
+- An unknown name in a list of drops is refused before lost data is noticed.
 - A merge or a drop fails, and changes nothing, if data that shows through the folded layers has
   been lost with a missing or short file, or if a file that it has to add to is short. In a list,
   that goes for each layer at its turn, and a file is short even if an earlier turn hid what it lost.
