@@ -89,3 +89,16 @@ test "no file is more open than the catalog at any point in a change" with scena
     expect outcome.exit_code == 0 and found.all((_, mode) => mode & ~0o640 == 0)
   })
 }
+
+// The input's file is made before the lock is taken, while the other command replaces the catalog
+// and clears up.
+test "a long piped write makes its file safely beside another change" with scenarios {
+  in_lab(0o022, () => {
+    scenarios.check_concurrent(
+      "lab write vm",
+      "lab snapshot vm new",
+      ["lab list"],
+      first_input: "x".repeat(257 << 10),
+    )
+  })
+}
