@@ -222,6 +222,19 @@ test "a chain is folded into its fullest layer, and zeroed clusters stay hidden"
   })
 }
 
+test "a zero ends inside a cluster, a merge would tie, and a detach copies the rest"
+    with scenarios {
+  scenarios.run(main, autostart: false, () => {
+    expect vdisk("init --size 2K --cluster 512") == "" and vdisk("create base") == ""
+    expect vdisk("write base --at 1020", "installed") == ""
+    expect vdisk("create top --on base") == "" and vdisk("zero top --length 1022") == ""
+    expect vdisk("merge top --dry-run")
+      == "merged up into top, and copied 1 cluster\nremoved: base\ndry run: nothing changed\n"
+    expect vdisk("detach top") == "detached top, copied 1 cluster and zeroed 0\n"
+    expect vdisk("read top --at 1020 --length 9") == "\0\0stalled"
+  })
+}
+
 test "a new base changes nothing that the disk or its layers read" with scenarios {
   in_lab(() => {
     add_disk("old", none, 0, 4)
