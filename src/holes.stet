@@ -66,6 +66,9 @@ const list_holes = `
 // Stet has no lseek, so perl makes those calls. It's given the open file, and no name or other text
 // from outside. Returns none if it's missing or doesn't give a whole answer.
 fn ask_system(file: io.File, size: Size) -> List<Span>? {
+  claim never uses programs except [Exec.from_file, exec.run]
+  claim exec.run.calls.size <= 1
+
   :ok(shared_file) = Exec.from_file(file.handle, size) else return none
   options = exec.Start {
     input: :conn(shared_file.id()),

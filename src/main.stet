@@ -8,6 +8,7 @@ import ./disk
 import ./draft
 import ./drop
 import ./geometry { ClusterSize, DiskSize, Geometry }
+import ./holes
 import ./input
 import ./merge
 import ./rebase
@@ -36,6 +37,9 @@ claim never uses io.Folder.open_to_write except [store.open_in_place]
 // A file is only ever made with the catalog's permissions.
 claim before io.Folder.create_new(_, _, like, _, _) { like == store.catalog_name }
 claim before io.Folder.open_to_write(_, _, may_create, _, _) { not may_create }
+
+// The limits would allow perl any script. Only this function may run it, and a test says with what.
+claim never uses programs except [holes.ask_system]
 
 // Keeps a family of layered virtual disks in FOLDER. BYTES is a number such as 4096, 64K or 10G,
 // or 8s for 512-byte sectors.
