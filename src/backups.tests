@@ -3,8 +3,7 @@ import io
 import random
 import sim
 import server/scenarios { main_host, run_command, start_command, write_file }
-import ./helpers { files_in, vdisk, while_locked }
-import ./main
+import ./helpers { files_in, in_lab, vdisk, while_locked }
 
 // The list of disks, and what each of them reads.
 fn contents(folder: Str) -> List<Text> {
@@ -20,8 +19,7 @@ fn copy_to_bak() {
 test "every change waits for a backup's lock, and reads go on" with scenarios {
   run_as_written()
   seed = each(0..6)
-  scenarios.run(main.main, autostart: false, () => {
-    _ = vdisk("init --size 3K --cluster 1s")
+  in_lab("--size 3K --cluster 1s", () => {
     var rng = random.new(seed)
     for step in 0..40 {
       (command, input) = helpers.random_change(edit rng, step)
@@ -43,8 +41,7 @@ test "a backup has all of a running change or none of it" with scenarios {
   run_as_written()
   command = each("write vm --at 100", "snapshot vm new", "drop cp")
   operation = each(1..=70)
-  scenarios.run(main.main, autostart: false, () => {
-    _ = vdisk("init --size 3K --cluster 1s")
+  in_lab("--size 3K --cluster 1s", () => {
     _ = vdisk("create vm")
     _ = vdisk("write vm", "a".repeat(2048))
     _ = vdisk("snapshot vm cp")

@@ -1,18 +1,12 @@
 // These tests run snapshot, revert and drop, and the other commands on checkpoints.
 import codec
 import server/scenarios { read_file_bytes, write_file }
-import ./helpers { add_disk, expect_refusal, file_size, leaving_alone, listed, vdisk }
-import ./main
+import ./helpers { add_disk, expect_refusal, file_size, in_lab, leaving_alone, listed, vdisk }
 
-fn in_lab(scene: fn()) {
-  scenarios.run(main.main, autostart: false, () => {
-    _ = vdisk("init --size 16K --cluster 1K")
-    scene()
-  })
-}
+const sixteen_clusters = "--size 16K --cluster 1K"
 
 test "a snapshot moves a disk's clusters to a checkpoint, and copies none" with scenarios {
-  in_lab(() => {
+  in_lab(sixteen_clusters, () => {
     add_disk("base", none, 0, 12)
     add_disk("vm", "base", 2, 2)
     _ = vdisk("zero vm --length 1K")
@@ -32,7 +26,7 @@ test "a snapshot moves a disk's clusters to a checkpoint, and copies none" with 
 }
 
 test "a snapshot needs a free name, and a disk that can be written" with scenarios {
-  in_lab(() => {
+  in_lab(sixteen_clusters, () => {
     add_disk("base", none, 0, 1)
     add_disk("vm", "base", 1, 1)
     expect_refusal("snapshot vm base", "there's already a disk named base")
@@ -46,7 +40,7 @@ test "a snapshot needs a free name, and a disk that can be written" with scenari
 }
 
 test "a checkpoint can't be changed, even with nothing on it, but can be removed" with scenarios {
-  in_lab(() => {
+  in_lab(sixteen_clusters, () => {
     add_disk("vm", none, 0, 2)
     _ = vdisk("snapshot vm clean")
     expect_refusal("remove clean", "the disk clean has to stay as it is, since vm depends on it")
@@ -68,7 +62,7 @@ test "a checkpoint can't be changed, even with nothing on it, but can be removed
 }
 
 test "a checkpoint can be built on, rebased and detached, and stays one" with scenarios {
-  in_lab(() => {
+  in_lab(sixteen_clusters, () => {
     add_disk("base", none, 0, 4)
     add_disk("other", none, 3, 2)
     add_disk("vm", "base", 0, 1)
@@ -84,7 +78,7 @@ test "a checkpoint can be built on, rebased and detached, and stays one" with sc
 
 // The version before checkpoints saved this, with `base` in the snapshot and `top` in the journal.
 test "a family from before checkpoints opens, and has none" with scenarios {
-  in_lab(() => {
+  in_lab(sixteen_clusters, () => {
     hex = "766469736b20320a482b2e0a0f0000000000000080408008010000046261736502000aa5a5a5a5a5"
       + "5a1100b5a20d0d924e9141c06ff81801010103746f7001005a120049ec4b0a924e9141c06ff81801"
       + "010103746f70020005"
@@ -99,7 +93,7 @@ test "a family from before checkpoints opens, and has none" with scenarios {
 }
 
 test "a merge never goes down into a checkpoint, or removes one" with scenarios {
-  in_lab(() => {
+  in_lab(sixteen_clusters, () => {
     add_disk("vm", none, 0, 8)
     _ = vdisk("snapshot vm clean")
     _ = vdisk("write vm", "changed")
@@ -112,7 +106,7 @@ test "a merge never goes down into a checkpoint, or removes one" with scenarios 
 }
 
 test "a merge names the checkpoints that it folds last, highest first" with scenarios {
-  in_lab(() => {
+  in_lab(sixteen_clusters, () => {
     add_disk("base", none, 0, 16)
     add_disk("vm", "base", 0, 1)
     _ = vdisk("snapshot vm old")
@@ -127,7 +121,7 @@ test "a merge names the checkpoints that it folds last, highest first" with scen
 }
 
 test "a checkpoint can be merged with what's beneath it, and stays one" with scenarios {
-  in_lab(() => {
+  in_lab(sixteen_clusters, () => {
     add_disk("base", none, 0, 8)
     add_disk("vm", "base", 0, 1)
     _ = vdisk("snapshot vm clean")
@@ -139,7 +133,7 @@ test "a checkpoint can be merged with what's beneath it, and stays one" with sce
 }
 
 test "a revert discards stored and zeroed clusters, and gives their room back" with scenarios {
-  in_lab(() => {
+  in_lab(sixteen_clusters, () => {
     add_disk("vm", none, 0, 4)
     _ = vdisk("snapshot vm clean")
     _ = vdisk("write vm", "x".repeat(2048))
@@ -153,7 +147,7 @@ test "a revert discards stored and zeroed clusters, and gives their room back" w
 }
 
 test "a disk can go back, forward again, or onto any other disk" with scenarios {
-  in_lab(() => {
+  in_lab(sixteen_clusters, () => {
     add_disk("vm", none, 0, 4)
     _ = vdisk("snapshot vm old")
     _ = vdisk("write vm", "later")
@@ -169,7 +163,7 @@ test "a disk can go back, forward again, or onto any other disk" with scenarios 
 }
 
 test "a revert needs a disk that can be written, and another to stand on" with scenarios {
-  in_lab(() => {
+  in_lab(sixteen_clusters, () => {
     add_disk("base", none, 0, 1)
     add_disk("vm", "base", 1, 1)
     _ = vdisk("snapshot vm clean")
@@ -189,8 +183,8 @@ test "a revert needs a disk that can be written, and another to stand on" with s
 }
 
 test "a machine is saved, changed and reverted, and its checkpoint is dropped" with scenarios {
-  scenarios.run(main.main, autostart: false, () => {
-    expect vdisk("init --size 2K --cluster 512") == "" and vdisk("create vm") == ""
+  in_lab("--size 2K --cluster 512", () => {
+    expect vdisk("create vm") == ""
     expect vdisk("write vm --at 508", "installed") == ""
     expect vdisk("snapshot vm clean") == ""
     expect vdisk("write vm --at 512", "XX") == ""
@@ -205,7 +199,7 @@ test "a machine is saved, changed and reverted, and its checkpoint is dropped" w
 }
 
 test "the disk that saves most goes down into a dropped layer, and the rest go up" with scenarios {
-  in_lab(() => {
+  in_lab(sixteen_clusters, () => {
     add_disk("old", none, 0, 6)
     add_disk("b", "old", 6, 1)
     add_disk("a", "old", 7, 4)
@@ -218,7 +212,7 @@ test "the disk that saves most goes down into a dropped layer, and the rest go u
 }
 
 test "in a tie the first name goes down, and names sort by bytes" with scenarios {
-  in_lab(() => {
+  in_lab(sixteen_clusters, () => {
     add_disk("old", none, 0, 2)
     for name in ["é", "a9", "a10", "Z"] { _ = vdisk("create {name} --on old") }
     expect vdisk("drop old").lines() == [
@@ -232,7 +226,7 @@ test "in a tie the first name goes down, and names sort by bytes" with scenarios
 }
 
 test "if no disk saves anything, a drop merges them all upward" with scenarios {
-  in_lab(() => {
+  in_lab(sixteen_clusters, () => {
     add_disk("old", none, 0, 2)
     add_disk("a", "old", 2, 2)
     add_disk("b", "old", 1, 1)
@@ -244,7 +238,7 @@ test "if no disk saves anything, a drop merges them all upward" with scenarios {
 }
 
 test "a drop hands on zeroed clusters, and a checkpoint on the layer stays one" with scenarios {
-  in_lab(() => {
+  in_lab(sixteen_clusters, () => {
     add_disk("base", none, 0, 8)
     add_disk("vm", "base", 0, 2)
     _ = vdisk("zero vm --at 4K --length 2K")
@@ -257,7 +251,7 @@ test "a drop hands on zeroed clusters, and a checkpoint on the layer stays one" 
 }
 
 test "with nothing on the layer, a drop only removes it" with scenarios {
-  in_lab(() => {
+  in_lab(sixteen_clusters, () => {
     add_disk("base", none, 0, 2)
     add_disk("vm", "base", 0, 1)
     expect leaving_alone(["base"], "drop vm") == "removed: vm\n"
@@ -267,8 +261,8 @@ test "with nothing on the layer, a drop only removes it" with scenarios {
 }
 
 test "two nightly checkpoints are dropped with one command" with scenarios {
-  scenarios.run(main.main, autostart: false, () => {
-    expect vdisk("init --size 2K --cluster 512") == "" and vdisk("create vm") == ""
+  in_lab("--size 2K --cluster 512", () => {
+    expect vdisk("create vm") == ""
     expect vdisk("write vm --at 508", "installed") == "" and vdisk("snapshot vm mon") == ""
     expect vdisk("write vm --at 1024", "patched") == "" and vdisk("snapshot vm tue") == ""
     expect leaving_alone(["vm"], "drop mon tue")
@@ -289,7 +283,7 @@ fn add_two_nights() {
 }
 
 test "layers are dropped in the order given, and a repeated name counts once" with scenarios {
-  in_lab(() => {
+  in_lab(sixteen_clusters, () => {
     add_two_nights()
     expect leaving_alone(["vm"], each("drop tue mon", "drop tue tue mon tue")).lines() == [
       "merged vm down into tue, and copied 0 clusters instead of 1",
@@ -304,7 +298,7 @@ test "layers are dropped in the order given, and a repeated name counts once" wi
 }
 
 test "a list with an unknown name drops nothing" with scenarios {
-  in_lab(() => {
+  in_lab(sixteen_clusters, () => {
     add_two_nights()
     expect_refusal("drop mon wed tue thu", "there's no disk named wed")
     expect file_size("0.clusters") == 2048
@@ -312,7 +306,7 @@ test "a list with an unknown name drops nothing" with scenarios {
 }
 
 test "a list can name every disk" with scenarios {
-  in_lab(() => {
+  in_lab(sixteen_clusters, () => {
     add_two_nights()
     expect vdisk("drop tue vm mon")
       == "merged vm down into tue, and copied 0 clusters instead of 1\n"
@@ -326,7 +320,7 @@ fn leave_room(bytes: Size) {
 }
 
 test "a drop that fills the host changes nothing, and gives back what it took" with scenarios {
-  in_lab(() => {
+  in_lab(sixteen_clusters, () => {
     add_disk("base", none, 0, 15)
     for name in ["a", "b", "c"] { add_disk(name, "base", 15, 1) }
     (rows, image) = (listed(), vdisk("read c"))
@@ -338,7 +332,7 @@ test "a drop that fills the host changes nothing, and gives back what it took" w
 }
 
 test "a list that fills the host drops nothing, though its first layer would fit" with scenarios {
-  in_lab(() => {
+  in_lab(sixteen_clusters, () => {
     add_disk("base", none, 0, 15)
     for name in ["spare", "a", "b", "c"] { add_disk(name, "base", 15, 1) }
     rows = listed()
@@ -351,7 +345,7 @@ test "a list that fills the host drops nothing, though its first layer would fit
 }
 
 test "on a full host, a zero or a revert frees the room that remove needs" with scenarios {
-  in_lab(() => {
+  in_lab(sixteen_clusters, () => {
     add_disk("vm", none, 0, 1)
     _ = vdisk("snapshot vm clean")
     _ = vdisk("write vm", "x".repeat(16 << 10))
@@ -364,7 +358,7 @@ test "on a full host, a zero or a revert frees the room that remove needs" with 
 }
 
 test "a dry run prints what the command would, or is refused as it would be" with scenarios {
-  in_lab(() => {
+  in_lab(sixteen_clusters, () => {
     add_disk("vm", none, 0, 4)
     _ = vdisk("snapshot vm clean")
     _ = vdisk("write vm", "changed")

@@ -1,13 +1,11 @@
 // These tests kill commands, cut the power, fail the disk and run two commands at once.
 import sim
 import server/scenarios { check_all_or_nothing, check_concurrent, run_command, write_file }
-import ./helpers { vdisk }
-import ./main
+import ./helpers { in_lab, on_machine, vdisk }
 
 // `top` and `side` stand on `base`, and `top` has a free slot in its file.
-fn in_family(scene: fn()) {
-  scenarios.run(main.main, autostart: false, files: [("patch", "p".repeat(1200))], () => {
-    _ = vdisk("init --size 3K --cluster 1s")
+fn with_two_layers(scene: fn()) {
+  in_lab("--size 3K --cluster 1s", files: [("patch", "p".repeat(1200))], () => {
     _ = vdisk("create base")
     _ = vdisk("write base", "b".repeat(2560))
     _ = vdisk("create side --on base")
@@ -33,7 +31,7 @@ table Change | arguments: Str {
 }
 
 test "whatever fails, a change happens completely or not at all" with scenarios {
-  in_family(() => check_all_or_nothing(each(Change.all).arguments, reads: reads))
+  with_two_layers(() => check_all_or_nothing(each(Change.all).arguments, reads: reads))
 }
 
 // Tries every fault. That may leave the files of different runs behind, so a run of its own checks
@@ -48,7 +46,7 @@ fn check_whole(arguments: Str, input: [u8], shown_by: [Text], check_outcome: fn(
 }
 
 test "whatever fails, a merge downward happens completely or not at all" with scenarios {
-  in_family(() => {
+  with_two_layers(() => {
     _ = vdisk("create tip --on top")
     _ = vdisk("write tip --at 1s", "the tip")
     _ = vdisk("write tip --at 5s", "the end")
@@ -65,7 +63,7 @@ fn before_rebase() {
 }
 
 test "whatever fails, a disk moves onto another parent completely or not at all" with scenarios {
-  in_family(() => {
+  with_two_layers(() => {
     before_rebase()
     check_whole("rebase top --onto side", [], reads, () => {
       expect helpers.listed() == ["base - 5 0", "side base 3 0", "top side 3 1"]
@@ -75,7 +73,7 @@ test "whatever fails, a disk moves onto another parent completely or not at all"
 
 // `top` copies into its own file, `side` into that of the checkpoint, and `twin` into a new one.
 test "whatever fails, a drop changes all of the disks on the layer or none" with scenarios {
-  in_family(() => {
+  with_two_layers(() => {
     _ = vdisk("write side --at 1s", "s".repeat(2048))
     _ = vdisk("snapshot side saved")
     _ = vdisk("revert top --to saved")
@@ -94,7 +92,7 @@ test "whatever fails, a drop changes all of the disks on the layer or none" with
 // The first turn frees two slots of the base's file, and the second has a cluster to put there.
 // `side` copies from those slots.
 test "whatever fails, a drop of several layers drops all of them or none" with scenarios {
-  in_family(() => {
+  with_two_layers(() => {
     _ = vdisk("write side --at 3s", "s".repeat(1536))
     _ = vdisk("snapshot top saved")
     _ = vdisk("write top --at 5s", "the end")
@@ -106,7 +104,7 @@ test "whatever fails, a drop of several layers drops all of them or none" with s
 }
 
 test "a change stands even if its summary is lost" with scenarios {
-  in_family(() => {
+  with_two_layers(() => {
     before_rebase()
     (command, row) = each(
       ("rebase top --onto side", "top side 3 1"),
@@ -126,7 +124,7 @@ test "a change stands even if its summary is lost" with scenarios {
 }
 
 test "a parent can't be written or removed while a disk is moving onto it" with scenarios {
-  in_family(() => {
+  with_two_layers(() => {
     before_rebase()
     other = each("lab write side patch", "lab remove side", "lab rebase side --onto top")
     if each(true, false) {
@@ -147,7 +145,7 @@ fn fill_journal() {
 }
 
 test "whatever fails, a change to a full journal happens completely or not at all" with scenarios {
-  in_family(() => {
+  with_two_layers(() => {
     fill_journal()
     size = catalog_size()
     check_whole("write top patch --at 100", [], reads, () => { expect catalog_size() != size })
@@ -155,7 +153,7 @@ test "whatever fails, a change to a full journal happens completely or not at al
 }
 
 test "a command that waits while a full journal is replaced uses the new one" with scenarios {
-  in_family(() => {
+  with_two_layers(() => {
     fill_journal()
     check_concurrent(Change.overwrite.arguments, each("lab write side patch", "lab map top"), reads)
   })
@@ -163,8 +161,7 @@ test "a command that waits while a full journal is replaced uses the new one" wi
 
 // More than 256K goes through a scratch file, and takes two batches. It ends in a hole there.
 test "whatever fails, a long write from a pipe happens completely or not at all" with scenarios {
-  scenarios.run(main.main, autostart: false, () => {
-    _ = vdisk("init --size 448K --cluster 64K")
+  in_lab("--size 448K --cluster 64K", () => {
     _ = vdisk("create top")
     _ = vdisk("write top --at 400000", "before")
     piped = "p".repeat(330_000) + "\0".repeat(70_003)
@@ -175,25 +172,27 @@ test "whatever fails, a long write from a pipe happens completely or not at all"
 }
 
 test "whatever fails, a write from a pipe happens completely or not at all" with scenarios {
-  in_family(() => check_all_or_nothing("lab write top --at 1s", "p".repeat(600), reads))
+  with_two_layers(() => check_all_or_nothing("lab write top --at 1s", "p".repeat(600), reads))
 }
 
 test "whatever fails, a disk is removed completely or not at all" with scenarios {
-  in_family(() => check_all_or_nothing("lab remove top", reads: reads))
+  with_two_layers(() => check_all_or_nothing("lab remove top", reads: reads))
 }
 
 test "whatever fails, init can be run again" with scenarios {
-  scenarios.run(main.main, autostart: false, () => {
+  on_machine(() => {
     check_all_or_nothing("lab init --size 1M", reads: ["lab list"])
   })
 }
 
 test "two changes at once act as if one ran after the other" with scenarios {
-  in_family(() => check_concurrent(each(Change.all).arguments, each(Change.all).arguments, reads))
+  with_two_layers(
+    () => check_concurrent(each(Change.all).arguments, each(Change.all).arguments, reads)
+  )
 }
 
 test "a read sees all of a change or none of it" with scenarios {
-  in_family(() => {
+  with_two_layers(() => {
     change = each(Change.all).arguments
     if each(true, false) {
       check_concurrent("lab read top", change, reads)
@@ -204,23 +203,24 @@ test "a read sees all of a change or none of it" with scenarios {
 }
 
 test "nothing comes between the turns of a drop" with scenarios {
-  in_family(() => {
+  with_two_layers(() => {
     other = each("lab list", "lab read side", "lab write top patch", "lab drop top base")
     check_concurrent("lab drop base top", other, reads)
   })
 }
 
 test "a dry run sees all of a change or none of it" with scenarios {
-  in_family(() => check_concurrent("lab drop base --dry-run", each(Change.all).arguments, reads))
+  with_two_layers(
+    () => check_concurrent("lab drop base --dry-run", each(Change.all).arguments, reads)
+  )
 }
 
 test "a data file isn't removed under a read" with scenarios {
-  in_family(() => check_concurrent("lab read top", "lab zero top --length 3K", reads))
+  with_two_layers(() => check_concurrent("lab read top", "lab zero top --length 3K", reads))
 }
 
 test "whatever fails, an old catalog is upgraded completely or not at all" with scenarios {
-  scenarios.run(main.main, autostart: false, () => {
-    _ = vdisk("init --size 8K --cluster 1K")
+  in_lab("--size 8K --cluster 1K", () => {
     helpers.write_old_family()
     check_all_or_nothing("lab write top --at 2000", "t".repeat(100), ["lab list", "lab read top"])
   })
@@ -228,7 +228,7 @@ test "whatever fails, an old catalog is upgraded completely or not at all" with 
 
 // Wherever the change to the file falls, the disk gets one whole version of it, or none.
 test "a file that shrinks or grows during a write is never padded or torn" with scenarios {
-  in_family(() => {
+  with_two_layers(() => {
     edited = "p".repeat(each(1199, 1201))
     before = vdisk("read top")
     var failed = 0
@@ -257,7 +257,7 @@ test "a file that shrinks or grows during a write is never padded or torn" with 
 }
 
 test "the room that a killed write took is given back by a change to another disk" with scenarios {
-  in_family(() => {
+  with_two_layers(() => {
     operation = each(1..=40)
     (_, killed) = sim.pause_at_file_operation(
       operation,

@@ -3,6 +3,20 @@ import codec
 import io
 import random
 import server/scenarios { CommandResult, run_command }
+import ./main
+
+// Runs the scene on a machine that has the program and these files, and no family yet.
+pub fn on_machine(files: [(Str, [u8])] = [], scene: fn()) {
+  scenarios.run(main.main, autostart: false, files: files, scene)
+}
+
+// Runs the scene once `lab` has a family with no disks. `shape` has the options for `init`.
+pub fn in_lab(shape: Str, files: [(Str, [u8])] = [], scene: fn()) {
+  on_machine(files, () => {
+    expect vdisk("init {shape}") == ""
+    scene()
+  })
+}
 
 // Runs a command that has to succeed, and returns what it prints.
 pub fn vdisk(arguments: Str, input: [u8] = []) -> Text {

@@ -2,13 +2,11 @@
 import io
 import sim
 import server/scenarios { read_file, write_file }
-import ./helpers { files_in, vdisk }
+import ./helpers { files_in, in_lab, vdisk }
 import ./journal
-import ./main
 
-fn in_lab(scene: fn()) {
-  scenarios.run(main.main, autostart: false, () => {
-    _ = vdisk("init --size 1M --cluster 1s")
+fn with_written_vm(scene: fn()) {
+  in_lab("--size 1M --cluster 1s", () => {
     _ = vdisk("create vm")
     _ = vdisk("write vm", "secret")
     scene()
@@ -26,7 +24,7 @@ const own_files: List<Text> = [
 ]
 
 test "the next change removes an unfinished catalog, and none of the user's files" with scenarios {
-  in_lab(() => {
+  with_written_vm(() => {
     _ = vdisk("create other")
     write_file("lab/{unfinished}", "left by a killed command")
     for name in own_files { write_file("lab/{name}", "mine") }
@@ -65,7 +63,7 @@ const commands: List<(Text, Size)> = [
 test "wherever a command is killed, the next change leaves only what's needed" with scenarios {
   run_as_written()
   ((command, length), operation) = (each(commands), each(1..=100))
-  in_lab(() => {
+  with_written_vm(() => {
     _ = vdisk("snapshot vm cp")
     _ = vdisk("create side --on cp")
     _ = vdisk("write vm --at 1s", "more")
@@ -100,7 +98,7 @@ fn create_as_earlier_version() {
 }
 
 test "an unfinished catalog that an earlier version passed over is removed too" with scenarios {
-  in_lab(() => {
+  with_written_vm(() => {
     write_file("lab/{unfinished}", "left by a killed command")
     create_as_earlier_version()
     _ = vdisk("write earlier", "\0")
@@ -109,8 +107,7 @@ test "an unfinished catalog that an earlier version passed over is removed too" 
 }
 
 test "a write clears up, and the user's hidden file is still there to be written" with scenarios {
-  scenarios.run(main.main, autostart: false, () => {
-    _ = vdisk("init --size 2K --cluster 512")
+  in_lab("--size 2K --cluster 512", () => {
     _ = vdisk("create vm")
     _ = vdisk("write vm", "secret")
     _ = vdisk("snapshot vm cp")

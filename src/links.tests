@@ -4,12 +4,10 @@ import io
 import random
 import sim
 import server/scenarios { CommandResult, main_host, run_command }
-import ./helpers { files_in, vdisk }
-import ./main
+import ./helpers { files_in, in_lab, vdisk }
 
-fn in_lab(scene: fn()) {
-  scenarios.run(main.main, autostart: false, () => {
-    _ = vdisk("init --size 3K --cluster 1s")
+fn with_checkpoint(scene: fn()) {
+  in_lab("--size 3K --cluster 1s", () => {
     _ = vdisk("create vm")
     _ = vdisk("write vm", "AAAA")
     _ = vdisk("snapshot vm cp")
@@ -32,7 +30,7 @@ fn refusal(file: Str) -> CommandResult {
 }
 
 test "changing a hard-linked copy doesn't spoil the original" with scenarios {
-  in_lab(() => {
+  with_checkpoint(() => {
     link_into_bak(files_in("lab").keys())
     outcomes = [
       run_command("bak drop cp"),
@@ -96,7 +94,7 @@ fn check_with_links(command: Str, input: Str, linked: [Text]) {
 test "no change alters a linked file, and only one that would is refused" with scenarios {
   run_as_written()
   seed = each(0..24)
-  in_lab(() => {
+  with_checkpoint(() => {
     var rng = random.new(seed)
     for step in 0..40 {
       (command, input) = helpers.random_change(edit rng, step)
@@ -113,7 +111,7 @@ test "no change alters a linked file, and only one that would is refused" with s
 // At its turn `mid` would go down into the base's file, but it's dropped before anything is copied.
 test "a list of drops isn't refused for a file that only one of its turns would fill"
     with scenarios {
-  in_lab(() => {
+  with_checkpoint(() => {
     _ = vdisk("create base")
     _ = vdisk("write base", "b".repeat(2048))
     _ = vdisk("create mid --on base")
@@ -123,7 +121,7 @@ test "a list of drops isn't refused for a file that only one of its turns would 
 }
 
 test "a linked file that a killed command left is replaced, and not written to" with scenarios {
-  in_lab(() => {
+  with_checkpoint(() => {
     _ = vdisk("create side --on cp")
     scenarios.write_file("lab/{each(1, 2)}.clusters", "left behind")
     link_into_bak(files_in("lab").keys().filter(name => name != "catalog"))
@@ -152,7 +150,7 @@ fn link_during_write(operation: Int, is_killed: Bool) -> CommandResult? {
 test "what a killed change left isn't repaired in linked files" with scenarios {
   run_as_written()
   operation = each(1..=50)
-  in_lab(() => {
+  with_checkpoint(() => {
     _ = link_during_write(operation, is_killed: true) else return
     expect operation < 50  // So no operation was left out.
     before = files_in("lab")
@@ -164,7 +162,7 @@ test "what a killed change left isn't repaired in linked files" with scenarios {
 // No program can see a link that comes between its last look and its write.
 test "a change notices a link that's made at any time before it's saved" with scenarios {
   run_as_written()
-  in_lab(() => {
+  with_checkpoint(() => {
     var missed = List<Int>()
     for operation in 1..=50 {
       image = link_during_write(operation, is_killed: false) else break

@@ -1,11 +1,9 @@
 // These tests run commands on a family that has lost a data file, or the end of one.
 import server/scenarios { CommandResult, read_file_bytes, run_command, write_file }
-import ./helpers { vdisk }
-import ./main
+import ./helpers { in_lab, vdisk }
 
-fn in_lab(scene: fn()) {
-  scenarios.run(main.main, autostart: false, () => {
-    _ = vdisk("init --size 3K --cluster 1s")
+fn with_base(scene: fn()) {
+  in_lab("--size 3K --cluster 1s", () => {
     _ = vdisk("create base")
     _ = vdisk("write base", "b".repeat(2048))
     scene()
@@ -13,7 +11,7 @@ fn in_lab(scene: fn()) {
 }
 
 test "a write doesn't leave an empty file in the place of a missing one" with scenarios {
-  in_lab(() => {
+  with_base(() => {
     scenarios.remove_file("lab/0.clusters")
     expect run_command("lab write base", "x".repeat(512)).exit_code == 3
     expect read_file_bytes("lab/0.clusters") is none
@@ -21,7 +19,7 @@ test "a write doesn't leave an empty file in the place of a missing one" with sc
 }
 
 test "a merge doesn't remove a good base when the disk's own file is missing" with scenarios {
-  in_lab(() => {
+  with_base(() => {
     _ = vdisk("create top --on base")
     _ = vdisk("write top", "t".repeat(2048))
     scenarios.remove_file("lab/1.clusters")
@@ -31,7 +29,7 @@ test "a merge doesn't remove a good base when the disk's own file is missing" wi
 }
 
 test "a merge doesn't need a lost file whose clusters are all hidden" with scenarios {
-  in_lab(() => {
+  with_base(() => {
     _ = vdisk("create top --on base")
     _ = vdisk("write top", "t".repeat(2048))
     scenarios.remove_file("lab/0.clusters")
@@ -69,7 +67,7 @@ fn data_files() -> List<List<u8>?> {
 
 test "whatever file is lost, a merge, a rebase or a drop loses nothing more" with scenarios {
   run_as_written()
-  in_lab(() => {
+  with_base(() => {
     _ = vdisk("create top --on base")
     _ = vdisk("write top", each(own_clusters))
     _ = vdisk("create near")
@@ -97,7 +95,7 @@ test "whatever file is lost, a merge, a rebase or a drop loses nothing more" wit
 
 // The program never stores a cluster of zeros, but the data has no checksum.
 test "a stored cluster that has turned to zeros takes no room when it's moved" with scenarios {
-  in_lab(() => {
+  with_base(() => {
     _ = vdisk("create top --on base")
     write_file("lab/0.clusters", "\0".repeat(512) + "b".repeat(1536))
     before = vdisk("read top")
@@ -107,7 +105,7 @@ test "a stored cluster that has turned to zeros takes no room when it's moved" w
 }
 
 test "a disk whose own file is lost can be reverted" with scenarios {
-  in_lab(() => {
+  with_base(() => {
     _ = vdisk("snapshot base clean")
     _ = vdisk("write base", "changed")
     scenarios.remove_file("lab/1.clusters")
@@ -119,7 +117,7 @@ test "a disk whose own file is lost can be reverted" with scenarios {
 // With `top` over the end of `base`, the clusters that are cut from the base's file are hidden.
 test "whatever file is lost, a dry run fails just when the command does" with scenarios {
   run_as_written()
-  in_lab(() => {
+  with_base(() => {
     _ = vdisk("create top --on base")
     _ = vdisk("write top --at {each(0, 3)}s", each(own_clusters[..3]))
     if each(true, false) { _ = vdisk("create side --on base") }
@@ -144,7 +142,7 @@ fn make_twin() {
 
 test "whatever file is lost, a list fails whole if one of its drops would" with scenarios {
   run_as_written()
-  in_lab(() => {
+  with_base(() => {
     _ = vdisk("create mid --on base")
     _ = vdisk("write mid --at {each(0, 3)}s", "m".repeat(each(512, 1536)))
     _ = vdisk("create top --on mid")
@@ -169,7 +167,7 @@ test "whatever file is lost, a list fails whole if one of its drops would" with 
 
 // Until the drop is saved, `base` still has that slot, and mustn't find other bytes there.
 test "a list doesn't add to a short file, though an earlier turn hid what it lost" with scenarios {
-  in_lab(() => {
+  with_base(() => {
     _ = vdisk("create mid --on base")
     _ = vdisk("zero mid --at 3s --length 1s")
     _ = vdisk("create top --on mid")

@@ -1,18 +1,14 @@
 // These tests run the real main on a simulated machine.
 import file_details
 import server/scenarios { CommandResult, run_command, write_file }
-import ./helpers { add_disk, expect_refusal, file_size, leaving_alone, listed, mapped, vdisk }
-
-// Runs a test's commands in a family whose disks have eight clusters of 1,024 bytes.
-fn in_lab(scene: fn()) {
-  scenarios.run(main, autostart: false, () => {
-    _ = vdisk("init --size 8K --cluster 1K")
-    scene()
-  })
+import ./helpers {
+  add_disk, expect_refusal, file_size, in_lab, leaving_alone, listed, mapped, on_machine, vdisk,
 }
 
+const eight_clusters = "--size 8K --cluster 1K"
+
 test "disks are listed under what they stand on" with scenarios {
-  in_lab(() => {
+  in_lab(eight_clusters, () => {
     for disk in ["base", "a --on base", "spare", "b --on base", "a2 --on a"] {
       _ = vdisk("create {disk}")
     }
@@ -25,7 +21,7 @@ test "disks are listed under what they stand on" with scenarios {
 }
 
 test "init needs an empty folder, and the other commands need init" with scenarios {
-  scenarios.run(main, autostart: false, files: [("home/notes", "mine")], () => {
+  on_machine(files: [("home/notes", "mine")], () => {
     expect_refusal("list", "there are no disks in that folder. Start with init")
     expect_refusal("create a", "there are no disks in that folder. Start with init")
     expect run_command("home init --size 1M").exit_code == 1
@@ -36,7 +32,7 @@ test "init needs an empty folder, and the other commands need init" with scenari
 }
 
 test "a mistake in the command line exits with 2" with scenarios {
-  scenarios.run(main, autostart: false, () => {
+  on_machine(() => {
     for options in ["", "--size 0", "--size 1000", "--size 2E", "--size 1M --cluster 65M"] {
       expect run_command("lab init {options}").exit_code == 2
     }
@@ -53,7 +49,7 @@ test "a mistake in the command line exits with 2" with scenarios {
 }
 
 test "a damaged catalog exits with 3" with scenarios {
-  in_lab(() => {
+  in_lab(eight_clusters, () => {
     write_file("lab/catalog", "not a catalog")
     expect run_command("lab list")
       == CommandResult { exit_code: 3, stderr: "vdisk: the catalog is damaged\n" }
@@ -63,7 +59,7 @@ test "a damaged catalog exits with 3" with scenarios {
 fn zeros(count: Size) -> Text { "\0".repeat(count) }
 
 test "a layer reads its own writes, and the rest from beneath" with scenarios {
-  in_lab(() => {
+  in_lab(eight_clusters, () => {
     _ = vdisk("create base")
     expect vdisk("read base") == zeros(8192)
     write_file("image", "b".repeat(4096))
@@ -79,7 +75,7 @@ test "a layer reads its own writes, and the rest from beneath" with scenarios {
 }
 
 test "nothing goes past the end of a disk" with scenarios {
-  in_lab(() => {
+  in_lab(eight_clusters, () => {
     past_end = "that goes past the end of the disk, which has 8192 bytes"
     _ = vdisk("create base")
     _ = vdisk("write base --at 8190", "ab")
@@ -93,7 +89,7 @@ test "nothing goes past the end of a disk" with scenarios {
 }
 
 test "a data file that was cut short exits with 3" with scenarios {
-  in_lab(() => {
+  in_lab(eight_clusters, () => {
     _ = vdisk("create base")
     _ = vdisk("write base", "data")
     write_file("lab/0.clusters", "da")
@@ -111,7 +107,7 @@ test "a data file that was cut short exits with 3" with scenarios {
 }
 
 test "zeroing hides the base, in whole clusters and in parts of them" with scenarios {
-  in_lab(() => {
+  in_lab(eight_clusters, () => {
     _ = vdisk("create base")
     _ = vdisk("write base", "b".repeat(8192))
     _ = vdisk("create middle --on base")
@@ -131,7 +127,7 @@ test "zeroing hides the base, in whole clusters and in parts of them" with scena
 }
 
 test "the map shows which layer supplies each range" with scenarios {
-  in_lab(() => {
+  in_lab(eight_clusters, () => {
     _ = vdisk("create base")
     _ = vdisk("write base --at 1K", "b".repeat(4096))
     _ = vdisk("write base", "first in the disk, and last in the file")
@@ -150,7 +146,7 @@ test "the map shows which layer supplies each range" with scenarios {
 }
 
 test "space is reused and given back, and other files are left alone" with scenarios {
-  in_lab(() => {
+  in_lab(eight_clusters, () => {
     _ = vdisk("create base")
     for name in ["notes", "07.clusters", "9.clusters", ".incoming-1f"] {
       write_file("lab/{name}", "x")
@@ -169,7 +165,7 @@ test "space is reused and given back, and other files are left alone" with scena
 }
 
 test "a small layer is merged down into a large parent" with scenarios {
-  in_lab(() => {
+  in_lab(eight_clusters, () => {
     add_disk("base", none, 0, 8)
     add_disk("top", "base", 2, 1)
     add_disk("child", "top", 5, 1)
@@ -182,7 +178,7 @@ test "a small layer is merged down into a large parent" with scenarios {
 }
 
 test "a small parent is merged up into a large layer" with scenarios {
-  in_lab(() => {
+  in_lab(eight_clusters, () => {
     add_disk("base", none, 0, 3)
     add_disk("top", "base", 2, 6)
     expect leaving_alone(["top"], "merge top")
@@ -192,7 +188,7 @@ test "a small parent is merged up into a large layer" with scenarios {
 }
 
 test "a shared parent is left as it is, though that copies more" with scenarios {
-  in_lab(() => {
+  in_lab(eight_clusters, () => {
     add_disk("base", none, 0, 8)
     add_disk("top", "base", 2, 1)
     add_disk("side", "base", 3, 1)
@@ -205,7 +201,7 @@ test "a shared parent is left as it is, though that copies more" with scenarios 
 }
 
 test "a chain is folded into its fullest layer, and zeroed clusters stay hidden" with scenarios {
-  in_lab(() => {
+  in_lab(eight_clusters, () => {
     add_disk("base", none, 0, 8)
     add_disk("low", "base", 0, 1)
     _ = vdisk("zero low --at 7K --length 1K")
@@ -224,8 +220,8 @@ test "a chain is folded into its fullest layer, and zeroed clusters stay hidden"
 
 test "a zero ends inside a cluster, a merge would tie, and a detach copies the rest"
     with scenarios {
-  scenarios.run(main, autostart: false, () => {
-    expect vdisk("init --size 2K --cluster 512") == "" and vdisk("create base") == ""
+  in_lab("--size 2K --cluster 512", () => {
+    expect vdisk("create base") == ""
     expect vdisk("write base --at 1020", "installed") == ""
     expect vdisk("create top --on base") == "" and vdisk("zero top --length 1022") == ""
     expect vdisk("merge top --dry-run")
@@ -236,7 +232,7 @@ test "a zero ends inside a cluster, a merge would tie, and a detach copies the r
 }
 
 test "a new base changes nothing that the disk or its layers read" with scenarios {
-  in_lab(() => {
+  in_lab(eight_clusters, () => {
     add_disk("old", none, 0, 4)
     add_disk("new", none, 2, 4)
     add_disk("top", "old", 0, 1)
@@ -252,7 +248,7 @@ test "a new base changes nothing that the disk or its layers read" with scenario
 }
 
 test "a rebase copies only the clusters whose bytes differ" with scenarios {
-  in_lab(() => {
+  in_lab(eight_clusters, () => {
     add_disk("base", none, 0, 8)
     add_disk("base2", none, 0, 8)
     _ = vdisk("write base2 --at 3000", "patched")
@@ -263,7 +259,7 @@ test "a rebase copies only the clusters whose bytes differ" with scenarios {
 }
 
 test "no disk can stand on itself" with scenarios {
-  in_lab(() => {
+  in_lab(eight_clusters, () => {
     add_disk("base", none, 0, 1)
     add_disk("top", "base", 1, 1)
     expect_refusal("rebase base --onto top", "on top, the disk base would stand on itself")
@@ -273,7 +269,7 @@ test "no disk can stand on itself" with scenarios {
 }
 
 test "only a disk that nothing stands on can be removed" with scenarios {
-  in_lab(() => {
+  in_lab(eight_clusters, () => {
     add_disk("base", none, 0, 1)
     add_disk("top", "base", 1, 1)
     expect_refusal("remove base", "the disk base has to stay as it is, since top depends on it")
@@ -284,7 +280,7 @@ test "only a disk that nothing stands on can be removed" with scenarios {
 }
 
 test "a family in the old format can be read and changed" with scenarios {
-  in_lab(() => {
+  in_lab(eight_clusters, () => {
     helpers.write_old_family()
     expect listed() == ["base - 2 0", "top base 0 1"]
     expect_refusal("create top", "there's already a disk named top")
@@ -294,7 +290,7 @@ test "a family in the old format can be read and changed" with scenarios {
 }
 
 test "changes go on when the journal is full" with scenarios {
-  in_lab(() => {
+  in_lab(eight_clusters, () => {
     _ = vdisk("create base")
     for round in 0..300 { _ = vdisk("write base --at {round * 27}", "{round % 10}") }
     image = vdisk("read base")
@@ -303,9 +299,8 @@ test "changes go on when the journal is full" with scenarios {
 }
 
 // The file of `top` has free slots in the middle, which a write fills before it has read that far.
-fn in_lab_with_free_slots(scene: fn()) {
-  scenarios.run(main, autostart: false, () => {
-    _ = vdisk("init --size 2M --cluster 64K")
+fn with_free_slots(scene: fn()) {
+  in_lab("--size 2M --cluster 64K", () => {
     add_disk("base", none, 0, 64)
     add_disk("top", "base", 0, 256)
     _ = vdisk("write top --at 256K", "u".repeat(320 << 10))
@@ -330,12 +325,12 @@ fn write_true_copy(file: Str, named: Str) -> Bool {
 
 test "a write from the disk's own data file doesn't garble it" with scenarios {
   run_as_written()
-  in_lab_with_free_slots(() => { _ = write_true_copy("lab/1.clusters", "lab/1.clusters") })
+  with_free_slots(() => { _ = write_true_copy("lab/1.clusters", "lab/1.clusters") })
 }
 
 test "none of a family's files is garbled as input, under any of its names" with scenarios {
   run_as_written()
-  in_lab_with_free_slots(() => {
+  with_free_slots(() => {
     file = each("catalog", "0.clusters", "1.clusters")
     named = each("lab/{file}", "soft", "hard")
     scenarios.main_host().run_function(() => {

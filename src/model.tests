@@ -3,9 +3,8 @@
 import random
 import server/scenarios { run_command }
 import ./catalog { Catalog }
-import ./helpers { listed, mapped, run_after_dry_run, vdisk }
+import ./helpers { in_lab, listed, mapped, run_after_dry_run, vdisk }
 import ./journal
-import ./main
 
 type Mark = absent | zeroed | data
 data Disk { parent: Text?, image: List<u8>, marks: List<Mark>, is_checkpoint: Bool = false }
@@ -302,9 +301,8 @@ fn Model.take_step(edit self, edit rng: random.Rng, step: Int) {
   expect vdisk("read {name} --at {from} --length {count}").bytes == disk.image[from..][..count]
 }
 
-fn in_model(take blank: Model, scene: fn(edit Model)) {
-  scenarios.run(main.main, autostart: false, () => {
-    _ = vdisk("init --size {blank.size} --cluster {blank.cluster}")
+fn with_model(take blank: Model, scene: fn(edit Model)) {
+  in_lab("--size {blank.size} --cluster {blank.cluster}", () => {
     var model = copy blank
     scene(edit model)
   })
@@ -321,13 +319,13 @@ fn Model.take_steps(edit self, seed: Int, count: Int) {
 // The last cluster is half of one.
 test "random commands agree with a model of whole images" with scenarios {
   seed = each(0..24)
-  in_model(Model { size: 5632, cluster: 1024 }, (edit model) => model.take_steps(seed, 60))
+  with_model(Model { size: 5632, cluster: 1024 }, (edit model) => model.take_steps(seed, 60))
 }
 
 // Random commands seldom put several disks on the layer that they drop.
 test "they agree on a drop with many disks on the layer" with scenarios {
   seed = each(0..24)
-  in_model(Model { size: 5632, cluster: 1024 }, (edit model) => {
+  with_model(Model { size: 5632, cluster: 1024 }, (edit model) => {
     var rng = random.new(seed)
     model.create("base", none)
     model.write("base", 0, model.size, 1)
@@ -346,7 +344,7 @@ test "they agree on a drop with many disks on the layer" with scenarios {
 // The families run from one chain to a bush. The names come in any order, and some are repeated.
 test "they agree on a drop of several layers" with scenarios {
   (reach, seed) = (each(1, 2, 8), each(0..24))
-  in_model(Model { size: 5632, cluster: 512 }, (edit model) => {
+  with_model(Model { size: 5632, cluster: 512 }, (edit model) => {
     var rng = random.new(seed)
     for step in 0..8 {
       name = "n{step}"
@@ -368,7 +366,7 @@ test "they agree on a drop of several layers" with scenarios {
 
 // Every night goes down into the first one's file, which may only have two slots for each cluster.
 test "they agree on a drop of nights that overwrite the whole disk twice" with scenarios {
-  in_model(Model { size: 4096, cluster: 512 }, (edit model) => {
+  with_model(Model { size: 4096, cluster: 512 }, (edit model) => {
     model.create("vm", none)
     model.write("vm", 0, model.size, 1)
     nights = List.filled_by(9, night => "n{night}")
@@ -387,14 +385,14 @@ test "they agree on a drop of nights that overwrite the whole disk twice" with s
 test "they agree on a disk of several batches" with scenarios {
   run_as_written()
   (cluster, seed) = (each(1536, 300 << 10), each(0..3))
-  in_model(Model { size: 800 << 10, cluster }, (edit model) => model.take_steps(seed, 30))
+  with_model(Model { size: 800 << 10, cluster }, (edit model) => model.take_steps(seed, 30))
 }
 
 test "they agree on a disk of several windows" with scenarios {
   run_as_written()
   set_time_limit(120s)
   opening = each(0..5)
-  in_model(Model { size: 5 << 20, cluster: 512, is_striped: true }, (edit model) => {
+  with_model(Model { size: 5 << 20, cluster: 512, is_striped: true }, (edit model) => {
     model.create("base", none)
     model.write("base", 0, model.size, 1)
     model.create("other", none)

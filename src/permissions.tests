@@ -3,11 +3,10 @@ import file_details
 import io
 import sim
 import server/scenarios { main_host }
-import ./helpers { vdisk }
-import ./main
+import ./helpers { on_machine, vdisk }
 
-fn in_lab(umask: Int, scene: fn()) {
-  scenarios.run(main.main, autostart: false, () => {
+fn with_umask(umask: Int, scene: fn()) {
+  on_machine(() => {
     main_host().edit_disk(disk => { disk.default_umask = umask })
     _ = vdisk("init --size 1M --cluster 1s")
     _ = vdisk("create vm")
@@ -28,7 +27,7 @@ fn modes() -> Map<Text, Int> {
 }
 
 test "private files stay private" with scenarios {
-  in_lab(0o022, () => {
+  with_umask(0o022, () => {
     for name in modes().keys() { chmod(name, 0o600) }
     _ = vdisk("write vm --at 100", "x")
     expect modes()
@@ -50,7 +49,7 @@ test "a new data file gets the catalog's permissions, and the others keep theirs
   run_as_written()
   (umask, mode) = (each(0, 0o022, 0o077), each(0o600, 0o640, 0o666))
   (command, length) = each(commands)
-  in_lab(umask, () => {
+  with_umask(umask, () => {
     expect modes()["catalog"] == 0o666 & ~umask
     _ = vdisk("create twin --on cp")
     chmod("catalog", mode)
@@ -74,7 +73,7 @@ test "no file is more open than the catalog at any point in a change" with scena
   run_as_written()
   (command, length) = each(commands)
   operation = each(1..=100)
-  in_lab(0, () => {
+  with_umask(0, () => {
     _ = vdisk("create twin --on cp")
     for name in modes().keys() { chmod(name, 0o640) }
     (outcome, seen) = sim.pause_at_file_operation(
@@ -93,7 +92,7 @@ test "no file is more open than the catalog at any point in a change" with scena
 // The input's file is made before the lock is taken, while the other command replaces the catalog
 // and clears up.
 test "a long piped write makes its file safely beside another change" with scenarios {
-  in_lab(0o022, () => {
+  with_umask(0o022, () => {
     scenarios.check_concurrent(
       "lab write vm",
       "lab snapshot vm new",

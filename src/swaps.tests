@@ -2,7 +2,7 @@
 import io
 import sim
 import server/scenarios { CommandResult, main_host, run_command }
-import ./main
+import ./helpers { on_machine }
 
 // All have the same disks in the same files. The letter and the length make them differ.
 fn make_family(folder: Str, letter: Str, length: Size) {
@@ -18,8 +18,8 @@ fn make_family(folder: Str, letter: Str, length: Size) {
   }
 }
 
-fn in_two_families(scene: fn()) {
-  scenarios.run(main.main, autostart: false, files: [("patch", "p".repeat(700))], () => {
+fn with_two_families(scene: fn()) {
+  on_machine(files: [("patch", "p".repeat(700))], () => {
     make_family("lab", "l", 512)
     make_family("other", "o", 1024)
     scene()
@@ -53,7 +53,7 @@ fn run_with_swap(command: Str, operation: Int) -> CommandResult? {
 }
 
 test "a merge leaves alone a family that takes its folder's name" with scenarios {
-  in_two_families(() => {
+  with_two_families(() => {
     before = contents("other")
     expect run_with_swap("merge top", 12) is not none
     expect contents("lab") == before
@@ -82,7 +82,7 @@ const commands: List<Text> = [
 test "a command keeps to one family, whenever the folders are swapped" with scenarios {
   run_as_written()
   (command, operation) = (each(commands), each(1..=50))
-  in_two_families(() => {
+  with_two_families(() => {
     (first, second) = (contents("lab"), contents("other"))
     outcome = run_with_swap(command, operation) else return
     expect operation < 50  // So no operation was left out.
@@ -99,7 +99,7 @@ test "a command keeps to one family, whenever the folders are swapped" with scen
 test "init never starts over in a family that takes its folder's name" with scenarios {
   run_as_written()
   operation = each(1..=50)
-  scenarios.run(main.main, autostart: false, files: [("lab/.keep", "")], () => {
+  on_machine(files: [("lab/.keep", "")], () => {
     make_family("other", "o", 1024)
     before = contents("other")
     outcome = run_with_swap("init --size 1M", operation) else return

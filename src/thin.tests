@@ -5,8 +5,8 @@ import server/scenarios { HostProcess, main_host, start_command }
 import ./helpers { vdisk, while_locked }
 import ./main
 
-// The machine's perl fails, so the program can't ask where the holes are.
-fn in_lab(scene: fn()) {
+// The program can't ask where the holes are. The family has one blank disk, `vm`.
+fn with_failing_perl(scene: fn()) {
   scenarios.run(main.main, autostart: false, other_programs: _ => 1, () => {
     _ = vdisk("init --size 32M")
     _ = vdisk("create vm")
@@ -42,7 +42,7 @@ fn start_write(is_piped: Bool, meanwhile: fn()) -> HostProcess {
 // It would take 128 reads to go through the image.
 test "the family isn't locked while a write goes through holes" with scenarios {
   run_as_written()
-  in_lab(() => {
+  with_failing_perl(() => {
     places: List<Size> = each([], [0], [9 << 20, (32 << 20) - 4])
     make_image(32 << 20, places)
     writer = start_write(is_piped: each(false, true), () => {})
@@ -56,7 +56,7 @@ test "the family isn't locked while a write goes through holes" with scenarios {
 
 test "an image that loses the end of its last hole isn't padded" with scenarios {
   run_as_written()
-  in_lab(() => {
+  with_failing_perl(() => {
     make_image(8 << 20, [0])
     writer = start_write(is_piped: false, () => make_image(each(4, (8 << 20) - 1), []))
     expect writer.wait_for_exit(1m) == 3 and writer.stderr().contains("changed")
