@@ -1,20 +1,8 @@
 // These tests copy a family under a shared lock on its folder, as `flock -s lab cp -a` does.
-import io
 import random
 import sim
-import server/scenarios { main_host, run_command, start_command, write_file }
-import ./helpers { files_in, in_lab, vdisk, while_locked }
-
-// The list of disks, and what each of them reads.
-fn contents(folder: Str) -> List<Text> {
-  listing = run_command("{folder} list").stdout
-  [listing] + listing.lines()[2..].map(row => run_command("{folder} read {row.cut(' ').0}").stdout)
-}
-
-fn copy_to_bak() {
-  main_host().run_function(() => io.remove_tree("bak"))
-  for name, bytes in files_in("lab") { write_file("bak/{name}", bytes) }
-}
+import server/scenarios { run_command, start_command }
+import ./helpers { contents, copy_folder, files_in, in_lab, vdisk, while_locked }
 
 test "every change waits for a backup's lock, and reads go on" with scenarios {
   run_as_written()
@@ -51,7 +39,7 @@ test "a backup has all of a running change or none of it" with scenarios {
       operation,
       1s,
       () => run_command("lab {command}", "c".repeat(1024)),
-      _ => while_locked(copy_to_bak),
+      _ => while_locked(() => copy_folder("lab", "bak")),
     )
 
     if copied is none { return }

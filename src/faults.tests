@@ -1,7 +1,7 @@
 // These tests kill commands, cut the power, fail the disk and run two commands at once.
 import sim
 import server/scenarios { check_all_or_nothing, check_concurrent, run_command, write_file }
-import ./helpers { in_lab, on_machine, vdisk }
+import ./helpers { file_size, in_lab, on_machine, vdisk }
 
 // `top` and `side` stand on `base`, and `top` has a free slot in its file.
 fn with_two_layers(scene: fn()) {
@@ -83,8 +83,7 @@ test "whatever fails, a drop changes all of the disks on the layer or none" with
     _ = vdisk("zero twin --at 1s --length 3s")
     check_whole("drop saved", [], reads + ["lab read twin"], () => {
       expect helpers.listed() == ["base - 5 0", "side base 4 0", "top base 5 0", "twin base 1 3"]
-      expect [1, 2, 3, 4].map(file => helpers.file_size("{file}.clusters"))
-        == [5 * 512, 5 * 512, none, 512]
+      expect [1, 2, 3, 4].map(file => file_size("{file}.clusters")) == [5 * 512, 5 * 512, none, 512]
     })
   })
 }
@@ -98,7 +97,7 @@ test "whatever fails, a drop of several layers drops all of them or none" with s
     _ = vdisk("write top --at 5s", "the end")
     check_whole("drop base saved", [], reads + ["lab read base", "lab read saved"], () => {
       expect helpers.listed() == ["side - 6 0", "top - 6 0"]
-      expect helpers.file_size("0.clusters") == 8 * 512
+      expect file_size("0.clusters") == 8 * 512
     })
   })
 }
@@ -135,20 +134,20 @@ test "a parent can't be written or removed while a disk is moving onto it" with 
   })
 }
 
-fn catalog_size() -> Size? { scenarios.read_file_bytes("lab/catalog")?.size }
-
 // One long name leaves no room for another entry. Only a new snapshot changes the file's size.
 fn fill_journal() {
-  size = catalog_size()
+  size = file_size("catalog")
   _ = vdisk("create {"x".repeat(7970)}")
-  expect catalog_size() == size
+  expect file_size("catalog") == size
 }
 
 test "whatever fails, a change to a full journal happens completely or not at all" with scenarios {
   with_two_layers(() => {
     fill_journal()
-    size = catalog_size()
-    check_whole("write top patch --at 100", [], reads, () => { expect catalog_size() != size })
+    size = file_size("catalog")
+    check_whole("write top patch --at 100", [], reads, () => {
+      expect file_size("catalog") != size
+    })
   })
 }
 
@@ -269,6 +268,6 @@ test "the room that a killed write took is given back by a change to another dis
     if operation == 40 { expect killed is none }  // So no operation was left out.
     _ = vdisk("create new")
     slots = if vdisk("read top").starts_with("p") { 5 } else { 3 }
-    expect scenarios.read_file_bytes("lab/2.clusters")?.size == slots * 512
+    expect file_size("2.clusters") == slots * 512
   })
 }

@@ -19,8 +19,10 @@ pub fn in_lab(shape: Str, files: [(Str, [u8])] = [], scene: fn()) {
 }
 
 // Runs a command that has to succeed, and returns what it prints.
-pub fn vdisk(arguments: Str, input: [u8] = []) -> Text {
-  outcome = run_command("lab {arguments}", input)
+pub fn vdisk(arguments: Str, input: [u8] = []) -> Text { vdisk_in("lab", arguments, input) }
+
+fn vdisk_in(folder: Str, arguments: Str, input: [u8] = []) -> Text {
+  outcome = run_command("{folder} {arguments}", input)
   expect outcome.exit_code == 0 and outcome.stderr == ""
   outcome.stdout
 }
@@ -68,29 +70,42 @@ pub fn write_old_family() {
   scenarios.write_file("lab/0.clusters", "b".repeat(2048))
 }
 
-// Every file in the folder, with its bytes and its time of change.
-fn lab_files() -> List<(Text, List<u8>, Text)> {
-  scenarios.main_host().run_function(() => io.list("lab").map(entry => {
-    (Text(entry.name), io.read("lab/{entry.name}"), "{entry.stat.modified}")
-  }))
-}
-
-// Runs a command, after a dry run that has to foretell its outcome and change no file.
-pub fn run_after_dry_run(arguments: Str) -> CommandResult {
-  before = lab_files()
-  foretold = run_command("lab {arguments} --dry-run")
-  expect lab_files() == before
-  outcome = run_command("lab {arguments}")
-  last_line = if outcome.exit_code == 0 { "dry run: nothing changed\n" } else { "" }
-  expect foretold == CommandResult { ..outcome, stdout: outcome.stdout + last_line }
-  outcome
-}
-
 // Every file in a folder, with its bytes.
 pub fn files_in(folder: Str) -> Map<Text, List<u8>> {
   scenarios.main_host().run_function(() => {
     Map.of(io.list_names("./{folder}"), name => (name, io.read("./{folder}/{name}")))
   })
+}
+
+// Makes `to` a copy that shares no file with `from`.
+pub fn copy_folder(from: Str, to: Str) {
+  remove_folder(to)
+  for name, bytes in files_in(from) { scenarios.write_file("{to}/{name}", bytes) }
+}
+
+pub fn remove_folder(folder: Str) {
+  scenarios.main_host().run_function(() => io.remove_tree("./{folder}"))
+}
+
+// The list of a family's disks, and what each of them reads.
+pub fn contents(folder: Str) -> List<Text> {
+  listing = vdisk_in(folder, "list")
+  [listing] + listing.lines()[2..].map(row => vdisk_in(folder, "read {row.cut(' ').0}"))
+}
+
+fn times_of_change() -> List<Text> {
+  scenarios.main_host().run_function(() => io.list("lab").map(entry => "{entry.stat.modified}"))
+}
+
+// Runs a command, after a dry run that has to foretell its outcome and change no file.
+pub fn run_after_dry_run(arguments: Str) -> CommandResult {
+  before = (files_in("lab"), times_of_change())
+  foretold = run_command("lab {arguments} --dry-run")
+  expect (files_in("lab"), times_of_change()) == before
+  outcome = run_command("lab {arguments}")
+  last_line = if outcome.exit_code == 0 { "dry run: nothing changed\n" } else { "" }
+  expect foretold == CommandResult { ..outcome, stdout: outcome.stdout + last_line }
+  outcome
 }
 
 // Any change to the disks in `lab`, which have six clusters of one sector. It may be one that's

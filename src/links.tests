@@ -4,7 +4,7 @@ import io
 import random
 import sim
 import server/scenarios { CommandResult, main_host, run_command }
-import ./helpers { files_in, in_lab, vdisk }
+import ./helpers { contents, copy_folder, files_in, in_lab, remove_folder, vdisk }
 
 fn with_checkpoint(scene: fn()) {
   in_lab("--size 3K --cluster 1s", () => {
@@ -45,15 +45,9 @@ test "changing a hard-linked copy doesn't spoil the original" with scenarios {
   })
 }
 
-// Makes `twin` a copy of `lab` that shares no file with it.
-fn make_twin() {
-  main_host().run_function(() => io.remove_tree("twin"))
-  for name, bytes in files_in("lab") { scenarios.write_file("twin/{name}", bytes) }
-}
-
 // The command's outcome in `twin`, and the files there that it wrote bytes into.
 fn try_in_twin(command: Str, input: Str) -> (CommandResult, List<Text>) {
-  make_twin()
+  copy_folder("lab", "twin")
   before = files_in("twin")
   outcome = run_command("twin {command}", input)
   written = files_in("twin").filter_map((name, bytes) => {
@@ -75,7 +69,7 @@ fn check_with_links(command: Str, input: Str, linked: [Text]) {
   (before, shared_files) = (files_in("lab"), files_in("bak"))
   var outcome = run_in_lab(command, input)
   expect files_in("bak") == shared_files
-  main_host().run_function(() => io.remove_tree("bak"))
+  remove_folder("bak")
 
   in_the_way = if linked.has("catalog") { ["catalog"] } else { linked.filter(f => written.has(f)) }
   if not in_the_way.is_empty() {
@@ -85,10 +79,7 @@ fn check_with_links(command: Str, input: Str, linked: [Text]) {
     outcome = run_in_lab(command, input)
   }
 
-  expect outcome == unlinked and vdisk("list") == run_command("twin list").stdout
-  for row in helpers.listed() {
-    expect vdisk("read {row.cut(' ').0}") == run_command("twin read {row.cut(' ').0}").stdout
-  }
+  expect outcome == unlinked and contents("lab") == contents("twin")
 }
 
 test "no change alters a linked file, and only one that would is refused" with scenarios {
@@ -168,7 +159,7 @@ test "a change notices a link that's made at any time before it's saved" with sc
       image = link_during_write(operation, is_killed: false) else break
       expect operation < 50  // So no operation was left out.
       if run_command("bak read vm") != image { missed.push(operation) }
-      main_host().run_function(() => io.remove_tree("bak"))
+      remove_folder("bak")
     }
 
     expect missed.size <= 1

@@ -1,6 +1,6 @@
 // These tests run commands on a family that has lost a data file, or the end of one.
 import server/scenarios { CommandResult, read_file_bytes, run_command, write_file }
-import ./helpers { in_lab, vdisk }
+import ./helpers { copy_folder, files_in, in_lab, vdisk }
 
 fn with_base(scene: fn()) {
   in_lab("--size 3K --cluster 1s", () => {
@@ -61,10 +61,6 @@ fn image(disk: Str) -> Text? {
   if outcome.exit_code == 0 { outcome.stdout } else { none }
 }
 
-fn data_files() -> List<List<u8>?> {
-  List.filled_by(3, file => read_file_bytes("lab/{file}.clusters"))
-}
-
 test "whatever file is lost, a merge, a rebase or a drop loses nothing more" with scenarios {
   run_as_written()
   with_base(() => {
@@ -76,12 +72,12 @@ test "whatever file is lost, a merge, a rebase or a drop loses nothing more" wit
     lose("lab/{each(0..3)}.clusters", each(none, some(1), some(512)))
 
     disks: List<Text> = ["base", "top", "near"]
-    (images, files, rows) = (disks.map(disk => image(disk)), data_files(), helpers.listed())
+    (images, files, rows) = (disks.map(disk => image(disk)), files_in("lab"), helpers.listed())
     command = each("merge top", "rebase top --onto near", "detach top", "drop base")
     outcome = run_command("lab {command}")
     if outcome.exit_code != 0 {
       expect outcome.exit_code == 3 and images.has(none)
-      expect data_files() == files and helpers.listed() == rows
+      expect files_in("lab") == files and helpers.listed() == rows
       return
     }
 
@@ -122,9 +118,9 @@ test "whatever file is lost, a dry run fails just when the command does" with sc
     _ = vdisk("write top --at {each(0, 3)}s", each(own_clusters[..3]))
     if each(true, false) { _ = vdisk("create side --on base") }
     lose("lab/{each(0..2)}.clusters", each(none, some(1), some(512)))
-    files = data_files()
+    files = files_in("lab")
     outcome = helpers.run_after_dry_run(each("merge top", "drop base"))
-    expect outcome.exit_code == 0 or (outcome.exit_code == 3 and data_files() == files)
+    expect outcome.exit_code == 0 or (outcome.exit_code == 3 and files_in("lab") == files)
   })
 }
 
@@ -132,12 +128,6 @@ test "whatever file is lost, a dry run fails just when the command does" with sc
 fn in_twin(command: Str) -> CommandResult {
   outcome = run_command("twin {command}")
   CommandResult { ..outcome, stderr: outcome.stderr.replace("twin/", "lab/") }
-}
-
-fn make_twin() {
-  for name in ["catalog", "0.clusters", "1.clusters", "2.clusters"] {
-    if read_file_bytes("lab/{name}") is some(bytes) { write_file("twin/{name}", bytes) }
-  }
 }
 
 test "whatever file is lost, a list fails whole if one of its drops would" with scenarios {
@@ -148,11 +138,11 @@ test "whatever file is lost, a list fails whole if one of its drops would" with 
     _ = vdisk("create top --on mid")
     _ = vdisk("write top", "t".repeat(each(0, 512, 2560)))
     lose("lab/{each(0..3)}.clusters", each(none, some(1)))
-    make_twin()
+    copy_folder("lab", "twin")
     (first, second) = each(("base", "mid"), ("mid", "base"), ("mid", "top"), ("top", "base"))
     turns = [first, second].map(layer => in_twin("drop {layer}"))
 
-    (files, rows) = (data_files(), helpers.listed())
+    (files, rows) = (files_in("lab"), helpers.listed())
     outcome = helpers.run_after_dry_run("drop {first} {second}")
     if turns.all(turn => turn.exit_code == 0) {
       expect outcome == CommandResult { stdout: turns[0].stdout + turns[1].stdout }
@@ -160,7 +150,7 @@ test "whatever file is lost, a list fails whole if one of its drops would" with 
         expect run_command("lab {command}") == in_twin(command)
       }
     } else {
-      expect outcome.exit_code == 3 and data_files() == files and helpers.listed() == rows
+      expect outcome.exit_code == 3 and files_in("lab") == files and helpers.listed() == rows
     }
   })
 }
@@ -173,10 +163,10 @@ test "a list doesn't add to a short file, though an earlier turn hid what it los
     _ = vdisk("create top --on mid")
     _ = vdisk("write top", "t")
     lose("lab/0.clusters", 512)
-    (whole, files) = (vdisk("read top"), data_files())
+    (whole, files) = (vdisk("read top"), files_in("lab"))
     expect helpers.run_after_dry_run("drop base mid")
       == CommandResult { exit_code: 3, stderr: "vdisk: the data file 0.clusters is too short\n" }
-    expect data_files() == files
+    expect files_in("lab") == files
     for layer in ["base", "mid"] { _ = vdisk("drop {layer}") }
     expect vdisk("read top") == whole
   })

@@ -2,7 +2,7 @@
 import io
 import sim
 import server/scenarios { CommandResult, main_host, run_command }
-import ./helpers { on_machine }
+import ./helpers { contents, on_machine }
 
 // All have the same disks in the same files. The letter and the length make them differ.
 fn make_family(folder: Str, letter: Str, length: Size) {
@@ -24,10 +24,6 @@ fn with_two_families(scene: fn()) {
     make_family("other", "o", 1024)
     scene()
   })
-}
-
-fn contents(folder: Str) -> List<CommandResult> {
-  ["list", "read base", "read side", "read top"].map(command => run_command("{folder} {command}"))
 }
 
 fn swap_folders() {
