@@ -1,8 +1,9 @@
 // These tests copy a family under a shared lock on its folder, as `flock -s lab cp -a` does.
 import random
-import sim
-import server/scenarios { run_command, start_command }
-import ./helpers { contents, copy_folder, files_in, in_lab, vdisk, while_locked }
+import server/scenarios { start_command }
+import ./helpers {
+  contents, copy_folder, files_in, in_lab, run_with_stop, stops, vdisk, while_locked,
+}
 
 test "every change waits for a backup's lock, and reads go on" with scenarios {
   run_as_written()
@@ -28,22 +29,18 @@ test "every change waits for a backup's lock, and reads go on" with scenarios {
 test "a backup has all of a running change or none of it" with scenarios {
   run_as_written()
   command = each("write vm --at 100", "snapshot vm new", "drop cp")
-  operation = each(1..=70)
+  stop = each(stops(70))
   in_lab("--size 3K --cluster 1s", () => {
     _ = vdisk("create vm")
     _ = vdisk("write vm", "a".repeat(2048))
     _ = vdisk("snapshot vm cp")
     _ = vdisk("write vm", "b".repeat(1024))
     before = contents("lab")
-    (outcome, copied) = sim.pause_at_file_operation(
-      operation,
-      1s,
-      () => run_command("lab {command}", "c".repeat(1024)),
-      _ => while_locked(() => copy_folder("lab", "bak")),
-    )
+    (outcome, copied) = run_with_stop(stop, command, "c".repeat(1024), timeout: 1s, _ => {
+      while_locked(() => copy_folder("lab", "bak"))
+    })
 
     if copied is none { return }
-    expect operation < 70  // So no operation was left out.
     expect outcome.exit_code == 0 and [before, contents("lab")].has(contents("bak"))
   })
 }

@@ -1,7 +1,7 @@
 // These tests kill commands, cut the power, fail the disk and run two commands at once.
 import sim
 import server/scenarios { check_all_or_nothing, check_concurrent, run_command, write_file }
-import ./helpers { file_size, in_lab, on_machine, vdisk }
+import ./helpers { file_size, in_lab, on_machine, run_with_stop, stops, vdisk }
 
 // `top` and `side` stand on `base`, and `top` has a free slot in its file.
 fn with_two_layers(scene: fn()) {
@@ -231,16 +231,9 @@ test "a file that shrinks or grows during a write is never padded or torn" with 
     edited = "p".repeat(each(1199, 1201))
     before = vdisk("read top")
     var failed = 0
-    for operation in 1..=40 {
+    for stop in stops(40) {
       write_file("patch", "p".repeat(1200))
-      (outcome, edit_made) = sim.pause_at_file_operation(
-        operation,
-        1m,
-        () => run_command("lab write top patch"),
-        _ => write_file("patch", edited),
-      )
-
-      if operation == 40 { expect edit_made is none }  // So no operation was left out.
+      (outcome, _) = run_with_stop(stop, "write top patch", _ => write_file("patch", edited))
       after = vdisk("read top")
       if outcome.exit_code == 0 {
         expect [1200, edited.size].any(size => after == "p".repeat(size) + before[size..])
@@ -257,15 +250,7 @@ test "a file that shrinks or grows during a write is never padded or torn" with 
 
 test "the room that a killed write took is given back by a change to another disk" with scenarios {
   with_two_layers(() => {
-    operation = each(1..=40)
-    (_, killed) = sim.pause_at_file_operation(
-      operation,
-      1m,
-      () => run_command("lab write top patch"),
-      writer => sim.kill(writer),
-    )
-
-    if operation == 40 { expect killed is none }  // So no operation was left out.
+    _ = run_with_stop(each(stops(40)), "write top patch", writer => sim.kill(writer))
     _ = vdisk("create new")
     slots = if vdisk("read top").starts_with("p") { 5 } else { 3 }
     expect file_size("2.clusters") == slots * 512

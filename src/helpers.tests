@@ -2,6 +2,7 @@
 import codec
 import io
 import random
+import sim
 import server/scenarios { CommandResult, run_command }
 import ./main
 
@@ -136,4 +137,32 @@ pub fn random_change(edit rng: random.Rng, step: Int) -> (Text, Text) {
 pub fn while_locked(work: fn()) {
   _lock = scenarios.main_host().run_function(() => io.Folder.open_to_read("lab").lock(shared: true))
   work()
+}
+
+// The file operation that a command is stopped before. The first is 1.
+pub data Stop { operation: Int, is_last: Bool = false }
+
+// A stop at each file operation of a command that has fewer than `count`.
+pub fn stops(count: Size) -> List<Stop> {
+  List.filled_by(count, index => Stop { operation: index + 1, is_last: index + 1 == count })
+}
+
+// Runs a command, and holds it at the stop while `meanwhile` runs, or at most until the timeout.
+// That's passed the command's process. Its result is none if the command ended before the stop.
+pub fn run_with_stop<T>(
+  stop: Stop,
+  arguments: Str,
+  input: [u8] = [],
+  timeout: Duration = 1m,
+  meanwhile: concurrent fn(Int) -> T,
+) -> (CommandResult, T?) {
+  (outcome, found) = sim.pause_at_file_operation(
+    stop.operation,
+    timeout,
+    () => run_command("lab {arguments}", input),
+    meanwhile,
+  )
+
+  if stop.is_last { expect found is none }  // So no operation was left out.
+  (outcome, found)
 }

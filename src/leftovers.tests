@@ -2,7 +2,7 @@
 import io
 import sim
 import server/scenarios { read_file, write_file }
-import ./helpers { files_in, in_lab, vdisk }
+import ./helpers { files_in, in_lab, run_with_stop, stops, vdisk }
 import ./journal
 
 fn with_written_vm(scene: fn()) {
@@ -62,20 +62,13 @@ const commands: List<(Text, Size)> = [
 
 test "wherever a command is killed, the next change leaves only what's needed" with scenarios {
   run_as_written()
-  ((command, length), operation) = (each(commands), each(1..=100))
+  ((command, length), stop) = (each(commands), each(stops(100)))
   with_written_vm(() => {
     _ = vdisk("snapshot vm cp")
     _ = vdisk("create side --on cp")
     _ = vdisk("write vm --at 1s", "more")
-    (_, killed) = sim.pause_at_file_operation(
-      operation,
-      1m,
-      () => scenarios.run_command("lab {command}", "x".repeat(length)),
-      running => sim.kill(running),
-    )
-
+    (_, killed) = run_with_stop(stop, command, "x".repeat(length), running => sim.kill(running))
     if killed is none { return }
-    expect operation < 100  // So no operation was left out.
     _ = vdisk("create next")
     expect Map.of_pairs(files_in("lab").map((name, bytes) => (Text(name), Int(bytes.size))))
       == needed_files()

@@ -4,7 +4,9 @@ import io
 import random
 import sim
 import server/scenarios { CommandResult, main_host, run_command }
-import ./helpers { contents, copy_folder, files_in, in_lab, remove_folder, vdisk }
+import ./helpers {
+  Stop, contents, copy_folder, files_in, in_lab, remove_folder, run_with_stop, stops, vdisk,
+}
 
 fn with_checkpoint(scene: fn()) {
   in_lab("--size 3K --cluster 1s", () => {
@@ -125,25 +127,19 @@ test "a linked file that a killed command left is replaced, and not written to" 
 
 // Links every file before one of a write's operations, and returns what `bak` reads just then. It's
 // none if the write had ended.
-fn link_during_write(operation: Int, is_killed: Bool) -> CommandResult? {
-  sim.pause_at_file_operation(
-    operation,
-    1m,
-    () => run_command("lab write vm", "write {operation}"),
-    writer => {
-      if is_killed { sim.kill(writer) }
-      link_into_bak(files_in("lab").keys())
-      run_command("bak read vm")
-    },
-  ).1
+fn link_during_write(stop: Stop, is_killed: Bool) -> CommandResult? {
+  run_with_stop(stop, "write vm", "write {stop.operation}", writer => {
+    if is_killed { sim.kill(writer) }
+    link_into_bak(files_in("lab").keys())
+    run_command("bak read vm")
+  }).1
 }
 
 test "what a killed change left isn't repaired in linked files" with scenarios {
   run_as_written()
-  operation = each(1..=50)
+  stop = each(stops(50))
   with_checkpoint(() => {
-    _ = link_during_write(operation, is_killed: true) else return
-    expect operation < 50  // So no operation was left out.
+    _ = link_during_write(stop, is_killed: true) else return
     before = files_in("lab")
     expect run_command("lab write vm", "BBBB") == refusal("catalog")
     expect files_in("lab") == before
@@ -155,10 +151,9 @@ test "a change notices a link that's made at any time before it's saved" with sc
   run_as_written()
   with_checkpoint(() => {
     var missed = List<Int>()
-    for operation in 1..=50 {
-      image = link_during_write(operation, is_killed: false) else break
-      expect operation < 50  // So no operation was left out.
-      if run_command("bak read vm") != image { missed.push(operation) }
+    for stop in stops(50) {
+      image = link_during_write(stop, is_killed: false) else break
+      if run_command("bak read vm") != image { missed.push(stop.operation) }
       remove_folder("bak")
     }
 

@@ -1,9 +1,8 @@
 // These tests check who may open the files that a command makes.
 import file_details
 import io
-import sim
 import server/scenarios { main_host }
-import ./helpers { on_machine, vdisk }
+import ./helpers { on_machine, run_with_stop, stops, vdisk }
 
 fn with_umask(umask: Int, scene: fn()) {
   on_machine(() => {
@@ -72,19 +71,12 @@ test "a new data file gets the catalog's permissions, and the others keep theirs
 test "no file is more open than the catalog at any point in a change" with scenarios {
   run_as_written()
   (command, length) = each(commands)
-  operation = each(1..=100)
+  stop = each(stops(100))
   with_umask(0, () => {
     _ = vdisk("create twin --on cp")
     for name in modes().keys() { chmod(name, 0o640) }
-    (outcome, seen) = sim.pause_at_file_operation(
-      operation,
-      1m,
-      () => scenarios.run_command("lab {command}", "x".repeat(length)),
-      _ => modes(),
-    )
-
+    (outcome, seen) = run_with_stop(stop, command, "x".repeat(length), _ => modes())
     found = seen else return
-    expect operation < 100  // So no operation was left out.
     expect outcome.exit_code == 0 and found.all((_, mode) => mode & ~0o640 == 0)
   })
 }

@@ -1,8 +1,7 @@
 // These tests put another family in the place of `lab` while a command is running there.
 import io
-import sim
 import server/scenarios { CommandResult, main_host, run_command }
-import ./helpers { contents, on_machine }
+import ./helpers { Stop, contents, on_machine, run_with_stop, stops }
 
 // All have the same disks in the same files. The letter and the length make them differ.
 fn make_family(folder: Str, letter: Str, length: Size) {
@@ -37,21 +36,15 @@ fn swap_folders() {
 const piped = "from a pipe"
 
 // Swaps the folders before one of the command's file operations. Returns none if it had ended.
-fn run_with_swap(command: Str, operation: Int) -> CommandResult? {
-  (outcome, swapped) = sim.pause_at_file_operation(
-    operation,
-    1m,
-    () => run_command("lab {command}", piped),
-    _ => swap_folders(),
-  )
-
+fn run_with_swap(command: Str, stop: Stop) -> CommandResult? {
+  (outcome, swapped) = run_with_stop(stop, command, piped, _ => swap_folders())
   swapped.map(_ => outcome)
 }
 
 test "a merge leaves alone a family that takes its folder's name" with scenarios {
   with_two_families(() => {
     before = contents("other")
-    expect run_with_swap("merge top", 12) is not none
+    expect run_with_swap("merge top", Stop { operation: 12 }) is not none
     expect contents("lab") == before
   })
 }
@@ -77,11 +70,10 @@ const commands: List<Text> = [
 // The command acts on the family that was there before the swap, or on the one that's there after.
 test "a command keeps to one family, whenever the folders are swapped" with scenarios {
   run_as_written()
-  (command, operation) = (each(commands), each(1..=50))
+  (command, stop) = (each(commands), each(stops(50)))
   with_two_families(() => {
     (first, second) = (contents("lab"), contents("other"))
-    outcome = run_with_swap(command, operation) else return
-    expect operation < 50  // So no operation was left out.
+    outcome = run_with_swap(command, stop) else return
 
     make_family("twin1", "l", 512)
     make_family("twin2", "o", 1024)
@@ -94,12 +86,11 @@ test "a command keeps to one family, whenever the folders are swapped" with scen
 
 test "init never starts over in a family that takes its folder's name" with scenarios {
   run_as_written()
-  operation = each(1..=50)
+  stop = each(stops(50))
   on_machine(files: [("lab/.keep", "")], () => {
     make_family("other", "o", 1024)
     before = contents("other")
-    outcome = run_with_swap("init --size 1M", operation) else return
-    expect operation < 50  // So no operation was left out.
+    outcome = run_with_swap("init --size 1M", stop) else return
     expect contents("lab") == before
     expect outcome.exit_code == if run_command("other list").exit_code == 0 { 0 } else { 1 }
   })
