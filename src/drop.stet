@@ -8,6 +8,7 @@ import io
 import ./catalog { Catalog, Name, renumbered }
 import ./drop_plan { saved_by }
 import ./extents { FileId }
+import ./fold
 import ./merge
 import ./rehearsal { Dropped, Rehearsal, are_keepers }
 
@@ -21,7 +22,7 @@ spec fn is_dropped(before: Catalog, after: Catalog, gone: [Size]) -> Bool {
         any folded: List<Size> {
           is_fold(before, gone, folded)
             and folded[0] == disk
-            and merge.has_merged_disk(before, after, folded, gone)
+            and fold.has_merged_disk(before, after, folded, gone)
         }
       } else {
         gone.has(disk) or after.has_at(renumbered(disk, gone), before.record(disk).renumbered(gone))
@@ -116,7 +117,7 @@ spec fn are_gathered(
   tables.size <= folds.size and every done in 0..tables.size {
     folds[done].first() is some(disk)
       and keepers.get(disk) is some(keeper)
-      and merge.is_gathered(family, folds[done], keeper, tables[done])
+      and fold.is_gathered(family, folds[done], keeper, tables[done])
   }
 }
 
@@ -138,7 +139,7 @@ pub fn drop(folder: io.Folder, edit family: Catalog, names: [Name]) -> List<Drop
   for folded in folds {
     invariant if family.is_consistent() { are_gathered(family, folds, keepers, tables) }
 
-    (own, _) = merge.gather(folder, family, folded, keepers[folded[0]])
+    (own, _) = fold.gather(folder, family, folded, keepers[folded[0]])
     tables.push(own)
   }
 

@@ -161,11 +161,8 @@ fn run(options: Options) {
     :merge(name, asked) => change_or_preview(
       folder,
       asked.dry_run,
-      (edit family) => reports.merge_summary(
-        name,
-        merge.merge(folder, edit family, name, asked.through),
-      ),
-      family => reports.merge_summary(name, merge.preview(folder, family, name, asked.through)),
+      (edit family) => reports.merge_summary(merge.merge(folder, edit family, name, asked.through)),
+      family => reports.merge_summary(merge.preview(folder, family, name, asked.through)),
     )
     :rebase(name, target) => move_onto(folder, name, target.onto)
     :detach(name) => move_onto(folder, name, none)

@@ -3,22 +3,13 @@ import file_details
 import io
 import ./catalog { Catalog, Name, renumbered }
 import ./data_files { DataFiles }
-import ./draft { Draft }
 import ./extents { FileId }
+import ./fold { Outcome }
 import ./merge_plan { Plan, copies, is_safe }
-import ./packed { Packed }
 import ./refusal { Refusal }
 import ./store
-import ./transfer
 
-// The counts are in clusters.
-pub data Merged {
-  down_into: Text?,  // none if the merge went upward
-  copied: Int,
-  upward_cost: Int,
-  removed: List<Text>,
-  kept: List<Kept>,
-}
+pub data Merged { outcome: Outcome, removed: List<Text>, kept: List<Kept> }
 
 // A layer that was folded in, and stays.
 pub data Kept { name: Text, is_checkpoint: Bool }
@@ -27,39 +18,13 @@ pub data Kept { name: Text, is_checkpoint: Bool }
 spec fn is_folded(before: Catalog, after: Catalog, folded: [Size], gone: [Size]) -> Bool {
   before.is_descent(folded)
     and after.layers.size == renumbered(before.layers.size, gone)
-    and has_merged_disk(before, after, folded, gone)
+    and fold.has_merged_disk(before, after, folded, gone)
     and every layer in 0..before.layers.size {
       // Every other disk keeps its name, its table and its file, and stands on the same disk.
       if layer != folded[0] and not gone.has(layer) {
         after.has_at(renumbered(layer, gone), before.record(layer).renumbered(gone))
           and if before.layers[layer].parent is some(parent) { not gone.has(parent) }
       }
-    }
-}
-
-// Whether the disk has its own name, stands where the lowest layer stood, and has just the clusters
-// that showed through the folded layers. Its file can't be that of a layer that stays.
-pub spec fn has_merged_disk(before: Catalog, after: Catalog, folded: [Size], gone: [Size]) -> Bool {
-  require before.is_descent(folded)
-
-  (disk, lowest) = (renumbered(folded[0], gone), folded[folded.size - 1])
-  0 <= disk < after.layers.size
-    and not gone.has(folded[0])
-    and (if before.layers[lowest].parent is some(parent) { not gone.has(parent) })
-    and after.record(disk).name == before.record(folded[0]).name
-    and after.record(disk).is_checkpoint == before.record(folded[0]).is_checkpoint
-    and after.record(disk).parent == before.record(lowest).renumbered(gone).parent
-    and (every layer in 0..before.layers.size {
-      before.layers[layer].file != after.layers[disk].file or layer == folded[0] or gone.has(layer)
-    })
-    and every cluster: Int {
-      transfer.is_brought(
-        after.content(disk, cluster),
-        none,
-        after.layers[disk].file,
-        before.supplier(folded, cluster),
-        false,
-      )
     }
 }
 
@@ -98,13 +63,13 @@ pub fn merge(folder: io.Folder, edit family: Catalog, name: Name, through: Name?
 
   plan = plan_for(family, name, through)
   check_unlinked(folder, family, plan.folded, plan.folded[plan.keeper])
-  (own, copied) = gather(folder, family, plan.folded, plan.folded[plan.keeper])
+  (own, copied) = fold.gather(folder, family, plan.folded, plan.folded[plan.keeper])
   merged = describe(family, plan, copied)
   prove if family.is_consistent() {
     copies_least(family, plan.folded, family.layers[plan.folded[plan.keeper]].file)
   }
 
-  fold(edit family, plan, own)
+  apply_plan(edit family, plan, own)
   merged
 }
 
@@ -127,10 +92,15 @@ inline fn plan_for(family: Catalog, name: Name, through: Name?) -> Plan {
 }
 
 fn describe(family: Catalog, plan: Plan, copied: Int) -> Merged {
-  Merged {
+  outcome = Outcome {
+    disk: family.name(plan.folded[0]),
     down_into: if plan.keeper > 0 { family.name(plan.folded[plan.keeper]) } else { none },
     copied,
     upward_cost: plan.supplied[1..].sum(),
+  }
+
+  Merged {
+    outcome,
     removed: plan.folded[1..plan.unshared].map(layer => Text(family.name(layer))),
     kept: plan.folded[plan.unshared..].map(layer => {
       Kept { name: family.name(layer), is_checkpoint: family.layers[layer].is_checkpoint }
@@ -182,62 +152,8 @@ pub fn check_files(
   }
 }
 
-// Whether the table has just the clusters that show through these layers, for the keeper's file.
-pub spec fn is_gathered(family: Catalog, folded: [Size], keeper: Size, own: [u8]) -> Bool {
-  keeper < family.layers.size
-    and packed.is_consistent(own, family.clusters)
-    and every cluster: Int {
-      transfer.is_brought(
-        packed.content_at(own, family.clusters, cluster),
-        none,
-        family.layers[keeper].file,
-        family.supplier(folded, cluster),
-        false,
-      )
-    }
-}
-
-// Copies what shows into the keeper's file. Returns the new table, and how many clusters it copied.
-pub fn gather(folder: io.Folder, family: Catalog, folded: [Size], keeper: Size) -> (List<u8>, Int) {
-  claim if succeeds and family.is_consistent() { is_gathered(family, folded, keeper, result.0) }
-
-  file = family.layers[keeper].file
-  var files = DataFiles(folder, family.geometry)
-  var changes = Draft(folder, family.geometry.cluster_size, family.own(keeper))
-  spec base = changes.base()
-  proof if family.is_consistent() { catalog.known_by_file(family, folded, keeper) }
-  windows = family.windows(folded, 0, family.clusters)
-  for done, (start, end) in windows {
-    invariant changes.base() == base
-    invariant if family.is_consistent() {
-      changes.is_consistent() and every cluster: Int {
-        transfer.is_brought(
-          changes.content(cluster),
-          none,
-          file,
-          if cluster < catalog.boundary(windows, 0, done) {
-            family.supplier(folded, cluster)
-          } else {
-            none
-          },
-          false,
-        )
-      }
-    }
-
-    transfer.bring(edit changes, edit files, file, family.view(folded, start, end), none)
-  }
-
-  copied = changes.taken
-  own = (take changes).finish()
-
-  // The clusters that stay in place weren't read, and the other layers are about to be removed.
-  files.check_slots(file, Packed { bytes: own, file, clusters: family.clusters }.totals().slots)
-  (own, copied)
-}
-
 // Gives the disk its new table, and takes out the layers that only it needed.
-fn fold(edit family: Catalog, plan: Plan, own: [u8]) {
+fn apply_plan(edit family: Catalog, plan: Plan, own: [u8]) {
   proved require family.is_descent(plan.folded) and plan.keeper < plan.unshared <= plan.folded.size
   proved require not plan.folded[1..plan.unshared].has(plan.folded[0])
   proved require if family.layers[plan.folded[plan.folded.size - 1]].parent is some(parent) {
@@ -251,7 +167,7 @@ fn fold(edit family: Catalog, plan: Plan, own: [u8]) {
   }
 
   spec is_ready = (old family).is_consistent()
-    and is_gathered(old family, plan.folded, plan.folded[plan.keeper], own)
+    and fold.is_gathered(old family, plan.folded, plan.folded[plan.keeper], own)
   claim if is_ready { family.is_consistent() }
   claim if is_ready {
     is_folded(old family, family, plan.folded, plan.folded[1..plan.unshared])

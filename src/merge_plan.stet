@@ -1,8 +1,4 @@
-// Decides which way a merge goes, without touching any data.
-//
-// A merge folds a disk and some layers beneath it into one layer. That takes over the file of one
-// of them, the keeper, and the clusters that show from the others are copied into it. The merge
-// goes upward if the keeper is the disk itself, and otherwise downward.
+// Decides which way a merge goes, by choosing its keeper, without touching any data.
 import ./catalog { Catalog }
 import ./extents { Cluster, FileId, Source, Table, cluster_limit, source_at }
 

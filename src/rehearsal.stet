@@ -4,14 +4,12 @@ import io
 import ./catalog { Catalog }
 import ./drop_plan { Plan, are_heirs_of, saved_by }
 import ./extents { FileId, Table }
+import ./fold { Outcome }
 import ./merge
 import ./packed
 
-// How one disk took over a layer's clusters. The counts are in clusters.
-pub data Takeover { disk: Text, is_downward: Bool, copied: Int, upward_cost: Int }
-
-// One layer's turn.
-pub data Dropped { layer: Text, takeovers: List<Takeover> }
+// One layer's turn, with an outcome for each disk that stood on it.
+pub data Dropped { layer: Text, outcomes: List<Outcome> }
 
 // `keepers` has, for each disk, the layer whose file it ends up with.
 pub data Rehearsal { turns: List<Dropped>, keepers: List<Size> }
@@ -112,17 +110,17 @@ fn choose(trial: Catalog, layer: Size, edit keepers: List<Size>) -> Plan {
 }
 
 fn describe(trial: Catalog, plan: Plan) -> Dropped {
-  takeovers = List.filled_by(plan.heirs.size, order => {
+  outcomes = List.filled_by(plan.heirs.size, order => {
     (heir, is_downward) = (plan.heirs[order], plan.goes_down(order))
-    Takeover {
+    Outcome {
       disk: trial.name(heir.disk),
-      is_downward,
+      down_into: if is_downward { trial.name(plan.layer) } else { none },
       copied: if is_downward { heir.downward_cost } else { heir.upward_cost },
       upward_cost: heir.upward_cost,
     }
   })
 
-  Dropped { layer: trial.name(plan.layer), takeovers }
+  Dropped { layer: trial.name(plan.layer), outcomes }
 }
 
 // Whether the disk now stands where the layer stood, and has the clusters that showed from it.

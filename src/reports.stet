@@ -2,6 +2,7 @@
 import unicode
 import ./catalog { Catalog, Name }
 import ./extents { FileId }
+import ./fold { Outcome }
 import ./geometry { Span }
 import ./merge { Merged }
 import ./rebase { Rebased }
@@ -112,9 +113,10 @@ fn each_range<E>(family: Catalog, chain: [Size], span: Span, visit: fn(Range) fa
   if range.start < range.end { visit(range) }
 }
 
-pub fn merge_summary(name: Name, merged: Merged) -> Text {
-  var summary = merge_line(name, merged.down_into, merged.copied, merged.upward_cost)
-  if merged.down_into is not none { summary.add("the result is named {name}\n") }
+pub fn merge_summary(merged: Merged) -> Text {
+  outcome = merged.outcome
+  var summary = outcome_line(outcome)
+  if outcome.down_into is not none { summary.add("the result is named {outcome.disk}\n") }
 
   shared = merged.kept.filter(layer => not layer.is_checkpoint)
   checkpoints = merged.kept.filter(layer => layer.is_checkpoint)
@@ -127,9 +129,8 @@ pub fn merge_summary(name: Name, merged: Merged) -> Text {
 pub fn drop_summary(turns: [Dropped]) -> Text {
   var summary = ""
   for turn in turns {
-    for takeover in turn.takeovers.sorted_by(each => each.disk[..]) {
-      down_into: Str? = if takeover.is_downward { turn.layer } else { none }
-      summary.add(merge_line(takeover.disk, down_into, takeover.copied, takeover.upward_cost))
+    for outcome in turn.outcomes.sorted_by(each => each.disk[..]) {
+      summary.add(outcome_line(outcome))
     }
 
     summary.add(name_line("removed", [turn.layer]))
@@ -138,9 +139,10 @@ pub fn drop_summary(turns: [Dropped]) -> Text {
   summary
 }
 
-fn merge_line(disk: Str, down_into: Str?, copied: Int, upward_cost: Int) -> Text {
-  keeper = down_into else return "merged up into {disk}, and copied {clusters(copied)}\n"
-  "merged {disk} down into {keeper}, and copied {clusters(copied)} instead of {upward_cost}\n"
+fn outcome_line(outcome: Outcome) -> Text {
+  (disk, copied) = (outcome.disk, clusters(outcome.copied))
+  keeper = outcome.down_into else return "merged up into {disk}, and copied {copied}\n"
+  "merged {disk} down into {keeper}, and copied {copied} instead of {outcome.upward_cost}\n"
 }
 
 fn name_line(label: Str, names: [Text]) -> Text {
