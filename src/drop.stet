@@ -9,7 +9,7 @@ import ./catalog { Catalog, Name, renumbered }
 import ./drop_plan { saved_by }
 import ./extents { FileId }
 import ./fold
-import ./merge
+import ./preflight
 import ./rehearsal { Dropped, Rehearsal, are_keepers }
 
 // Whether `after` is `before` without the layers in `gone`. Each disk that stood on one is as a
@@ -134,7 +134,7 @@ pub fn drop(folder: io.Folder, edit family: Catalog, names: [Name]) -> List<Drop
 
   gone = family.find_all(names)
   folds = find_folds(family, gone)
-  Rehearsal { turns, keepers } = foresee(folder, family, gone, folds)
+  Rehearsal { turns, keepers } = preflight.rehearse_drop(folder, family, gone, folds)
   var tables = List<List<u8>>()
   for folded in folds {
     invariant if family.is_consistent() { are_gathered(family, folds, keepers, tables) }
@@ -156,23 +156,7 @@ pub fn preview(folder: io.Folder, family: Catalog, names: [Name]) -> List<Droppe
   claim never uses files except [io.Folder.open, io.File.size, file_details.metadata_in]
 
   gone = family.find_all(names)
-  foresee(folder, family, gone, find_folds(family, gone)).turns
-}
-
-// Lost data and hard links are found here, and not after hundreds of copies have been made.
-fn foresee(folder: io.Folder, family: Catalog, gone: [Size], folds: [List<Size>]) -> Rehearsal {
-  proved require family.are_apart(gone)
-
-  rehearsed = rehearsal.rehearse(folder, family, gone)
-  for folded in folds {
-    keeper = rehearsed.keepers[folded[0]]
-    merge.check_unlinked(folder, family, folded, keeper)
-
-    // A longer fold took several turns, and none of them checked it as a whole.
-    if folded.size > 2 { merge.check_files(folder, family, folded, keeper) }
-  }
-
-  rehearsed
+  preflight.rehearse_drop(folder, family, gone, find_folds(family, gone)).turns
 }
 
 fn find_folds(family: Catalog, gone: [Size]) -> List<List<Size>> {

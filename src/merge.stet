@@ -2,12 +2,11 @@
 import file_details
 import io
 import ./catalog { Catalog, Name, renumbered }
-import ./data_files { DataFiles }
 import ./extents { FileId }
 import ./fold { Outcome }
 import ./merge_plan { Plan, copies, is_safe }
+import ./preflight
 import ./refusal { Refusal }
-import ./store
 
 pub data Merged { outcome: Outcome, removed: List<Text>, kept: List<Kept> }
 
@@ -62,7 +61,7 @@ pub fn merge(folder: io.Folder, edit family: Catalog, name: Name, through: Name?
   }
 
   plan = plan_for(family, name, through)
-  check_unlinked(folder, family, plan.folded, plan.folded[plan.keeper])
+  preflight.check_merge(folder, family, plan)
   (own, copied) = fold.gather(folder, family, plan.folded, plan.folded[plan.keeper])
   merged = describe(family, plan, copied)
   prove if family.is_consistent() {
@@ -78,8 +77,7 @@ pub fn preview(folder: io.Folder, family: Catalog, name: Name, through: Name?) -
   claim never uses files except [io.Folder.open, io.File.size, file_details.metadata_in]
 
   plan = plan_for(family, name, through)
-  check_unlinked(folder, family, plan.folded, plan.folded[plan.keeper])
-  check_files(folder, family, plan.folded, plan.folded[plan.keeper])
+  preflight.check_merge_dry_run(folder, family, plan)
   describe(family, plan, plan.supplied.sum() - plan.supplied[plan.keeper])
 }
 
@@ -105,50 +103,6 @@ fn describe(family: Catalog, plan: Plan, copied: Int) -> Merged {
     kept: plan.folded[plan.unshared..].map(layer => {
       Kept { name: family.name(layer), is_checkpoint: family.layers[layer].is_checkpoint }
     }),
-  }
-}
-
-// How many slots each file has to have, for the clusters that show through these layers.
-fn slots_needed(family: Catalog, folded: [Size]) -> Map<FileId, Int> {
-  var needed = Map<FileId, Int>()
-  for (start, end) in family.windows(folded, 0, family.clusters) {
-    for extent in family.view(folded, start, end).extents {
-      :stored(shift) = extent.source.content else continue
-      edit slots = needed.get_or_insert(extent.source.file, 0)
-      slots = max(slots, extent.end + shift)
-    }
-  }
-
-  needed
-}
-
-// Fails if `gather` would be refused for adding to a file that has a second hard link.
-pub fn check_unlinked(folder: io.Folder, family: Catalog, folded: [Size], keeper: Size) {
-  own = family.own(keeper)
-  name = store.data_name(own.file)
-  if store.is_linked(folder, name)
-      and own.totals().slots > 0
-      and slots_needed(family, folded).any((file, _) => file != own.file) {
-    fail Refusal.has_hard_link(name)
-  }
-}
-
-// Fails if `gather` would find a file missing or too short, other than those in `except`.
-pub fn check_files(
-  folder: io.Folder,
-  family: Catalog,
-  folded: [Size],
-  keeper: Size,
-  except: Set<FileId> = Set(),
-) {
-  var needed = slots_needed(family, folded)
-
-  // A draft only adds to a file that's whole, even where its clusters are hidden.
-  own = family.own(keeper)
-  if needed.any((file, _) => file != own.file) { needed[own.file] = own.totals().slots }
-  files = DataFiles(folder, family.geometry)
-  for file, slots in needed {
-    if not except.has(file) { files.check_slots(file, slots) }
   }
 }
 

@@ -1,11 +1,9 @@
 // Drops layers one by one in a copy of the catalog, to find which way each merge goes and what it
-// counts. No cluster is read or copied.
-import io
+// counts. It touches no file.
 import ./catalog { Catalog }
 import ./drop_plan { Plan, are_heirs_of, saved_by }
-import ./extents { FileId, Table }
+import ./extents { Table }
 import ./fold { Outcome }
-import ./merge
 import ./packed
 
 // One layer's turn, with an outcome for each disk that stood on it.
@@ -47,8 +45,13 @@ pub spec fn are_best(family: Catalog, layer: Size, had: [Int], keepers: [Size]) 
   }
 }
 
-// Drops the layers in `gone`, in that order. Fails if one of those drops would find data lost.
-pub fn rehearse(folder: io.Folder, family: Catalog, gone: [Size]) -> Rehearsal {
+// Drops the layers in `gone`, in that order. `check_turn` is passed each turn's plan, and the trial
+// catalog as it is before that turn.
+pub fn rehearse<E>(
+  family: Catalog,
+  gone: [Size],
+  check_turn: fn(Catalog, Plan) fails E,
+) -> Rehearsal {
   proved require family.are_apart(gone)
   spec own = range_list(0, family.layers.size)
   claim if succeeds {
@@ -61,9 +64,6 @@ pub fn rehearse(folder: io.Folder, family: Catalog, gone: [Size]) -> Rehearsal {
 
   var trial = copy family, turns = List<Dropped>()
   var keepers = List<Size>.filled_by(family.layers.size, disk => disk)
-
-  // The data of these has been checked, and their trial tables no longer say where it is.
-  var merged = Set<FileId>()
   for turn, layer in gone {
     // So the claims of `choose` and `merge_tables` apply at every turn, and not just the first.
     invariant if family.is_intact() { trial.is_intact() }
@@ -75,17 +75,11 @@ pub fn rehearse(folder: io.Folder, family: Catalog, gone: [Size]) -> Rehearsal {
 
     if trial.layers[layer].parent == layer { panic("the parents were checked as they were loaded") }
     plan = choose(trial, layer, edit keepers)
-    for order, heir in plan.heirs {
-      merge.check_files(folder, trial, [heir.disk, layer], plan.keeper(order), except: merged)
-    }
-
+    check_turn(trial, plan)
     turns.push(describe(trial, plan))
 
     // Only a later turn would look at the new tables.
-    if turn + 1 < gone.size {
-      merge_tables(edit trial, plan)
-      for heir in plan.heirs { merged.add(trial.layers[heir.disk].file) }
-    }
+    if turn + 1 < gone.size { merge_tables(edit trial, plan) }
   }
 
   Rehearsal { turns, keepers }
