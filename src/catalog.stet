@@ -327,7 +327,7 @@ pub fn Catalog.remove(edit self, name: Name) {
 
   disk = @find(name)
   @check_no_dependents(disk)
-  @drop([disk])
+  @take_out([disk])
 }
 
 pub spec fn Catalog.is_consistent_without(self, gone: [Size]) -> Bool {
@@ -361,7 +361,7 @@ pub spec fn Catalog.has_at(self, position: Int, record: Record) -> Bool {
 }
 
 // Takes out layers that no others stand on. Those after them get new positions.
-pub fn Catalog.drop(edit self, gone: [Size]) {
+pub fn Catalog.take_out(edit self, gone: [Size]) {
   proved require every position, layer in @layers {
     if layer.parent is some(parent) and gone.has(parent) { gone.has(position) }
   }
@@ -403,7 +403,7 @@ pub fn Catalog.drop(edit self, gone: [Size]) {
     }
 
     beneath = layer.parent else continue
-    position = moved_to[beneath] else panic("a layer was dropped from under another")
+    position = moved_to[beneath] else panic("a layer was taken from under another")
     layer.parent = position
   }
 
@@ -602,14 +602,14 @@ inline fn are_distinct(count: Size, key: fn(Size) -> u64, is_same: fn(Size, Size
   true
 }
 
-// A snapshot has this mark, a CRC-32C of the rest and the size of its body. The body has the
-// geometry, the number of layers and a record for each.
+// A *dump* is the whole catalog as it's saved. It has this mark, a CRC-32C of the rest and the size
+// of its body. The body has the geometry, the number of layers and a record for each.
 pub const mark = "vdisk 2\n"
 const checksum_at = 8
 const size_at = 12
 const body_at = 20
 
-pub fn Catalog.snapshot(self) -> List<u8> {
+pub fn Catalog.dump(self) -> List<u8> {
   var saved = copy mark.bytes
   saved.grow_to(body_at, 0)
   for field in [Int(@geometry.disk_size), @geometry.cluster_size, @layers.size] {
@@ -661,31 +661,31 @@ inline fn read_piece(saved: [u8], edit at: Int) -> Piece {
   Piece { start: at - size, end: at }
 }
 
-// Returns where the snapshot that these bytes begin with ends.
-pub fn snapshot_end(saved: [u8]) -> Size {
+// Returns where the dump that these bytes begin with ends.
+pub fn dump_end(saved: [u8]) -> Size {
   size = saved.le64(size_at) else fail Damage.bad_catalog
   if size > u64(saved.size - body_at) { fail Damage.bad_catalog }
   body_at + Int(size)
 }
 
-// Reads the snapshot, and then the changes that are in these parts of the bytes.
+// Reads the dump, and then the changes that are in these parts of the bytes.
 pub fn decode(take saved: List<u8>, changes: [Piece] = []) -> Catalog {
   claim if succeeds { result.is_sound() }
 
-  snapshot = saved[..snapshot_end(saved)]
-  if not saved.starts_with(mark) or saved.le32(checksum_at) != crc.crc32c(0, snapshot[size_at..]) {
+  dump = saved[..dump_end(saved)]
+  if not saved.starts_with(mark) or saved.le32(checksum_at) != crc.crc32c(0, dump[size_at..]) {
     fail Damage.bad_catalog
   }
 
   var at = body_at
-  disk_size = DiskSize.of(number(snapshot, edit at)) else fail Damage.bad_catalog
-  cluster_size = ClusterSize.of(number(snapshot, edit at)) else fail Damage.bad_catalog
-  count = number(snapshot, edit at)
-  if count > snapshot.size { fail Damage.bad_catalog }
+  disk_size = DiskSize.of(number(dump, edit at)) else fail Damage.bad_catalog
+  cluster_size = ClusterSize.of(number(dump, edit at)) else fail Damage.bad_catalog
+  count = number(dump, edit at)
+  if count > dump.size { fail Damage.bad_catalog }
   var layers = List<Layer>()
   layers.reserve(count + changes.size + 1)
-  for _ in 0..count { layers.push(read_record(snapshot, edit at)) }
-  if at != snapshot.size { fail Damage.bad_catalog }
+  for _ in 0..count { layers.push(read_record(dump, edit at)) }
+  if at != dump.size { fail Damage.bad_catalog }
 
   for change in changes {
     at = change.start

@@ -45,7 +45,7 @@ test "compacting frees the tables that were replaced, and changes no layer" {
   size = family.compacted().bytes.size
   for _ in 0..10 { family.update(1, 1, 0, stored(1, 3, shift: -1)) }
   expect family.compacted().bytes.size == size and family.bytes.size > size
-  expect family.compacted().snapshot() == family.snapshot()
+  expect family.compacted().dump() == family.dump()
 }
 
 test "a name is one printable word" {
@@ -60,9 +60,9 @@ test "the quick check of a saved name agrees with the full one" {
   }
 }
 
-test "a snapshot reads back, unless it's cut short or a bit is flipped" {
-  saved = sample().snapshot()
-  expect decode(saved).snapshot() == saved
+test "a dump reads back, unless it's cut short or a bit is flipped" {
+  saved = sample().dump()
+  expect decode(saved).dump() == saved
   expect decode(saved).layers.map(layer => layer.is_checkpoint) == [false, true, false, false]
   for at in 0..saved.size {
     expect decode(copy saved[..at]) fails :bad_catalog
@@ -87,7 +87,7 @@ test "a catalog that makes no sense is refused, even with the right checksum" {
     :bad_name => family.layers[3].name = family.keep("a b")
   }
 
-  expect decode(family.snapshot()) fails :bad_catalog
+  expect decode(family.dump()) fails :bad_catalog
 }
 
 // The plain version compares every two layers, and walks down from each.
@@ -143,7 +143,7 @@ test "a view through 50,000 layers is quick" {
     family.add("layer{file}", file, parent, stored(file, file + 1, shift: -file))
   }
 
-  saved = family.snapshot()
+  saved = family.dump()
   files = tasks.isolated(limits: tasks.Limits { cpu: :total(5s) }, () => {
     loaded = decode(saved)
     loaded.view(loaded.chain(depth - 1), 0, depth).extents.map(e => e.source.file)

@@ -76,7 +76,7 @@ test "a checkpoint can be built on, rebased and detached, and stays one" with sc
   })
 }
 
-// The version before checkpoints saved this, with `base` in the snapshot and `top` in the journal.
+// The version before checkpoints saved this, with `base` in the dump and `top` in the journal.
 test "a family from before checkpoints opens, and has none" with scenarios {
   in_lab(sixteen_clusters, () => {
     hex = "766469736b20320a482b2e0a0f0000000000000080408008010000046261736502000aa5a5a5a5a5"

@@ -230,5 +230,5 @@ fn hand_over(
     family.update(disk, file, family.layers[lowest].parent, tables[done])
   }
 
-  family.drop(gone)
+  family.take_out(gone)
 }

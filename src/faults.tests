@@ -134,7 +134,7 @@ test "a parent can't be written or removed while a disk is moving onto it" with 
   })
 }
 
-// One long name leaves no room for another entry. Only a new snapshot changes the file's size.
+// One long name leaves no room for another entry. Only a new dump changes the file's size.
 fn fill_journal() {
   size = file_size("catalog")
   _ = vdisk("create {"x".repeat(7970)}")

@@ -1,5 +1,6 @@
-// The end of the catalog's file, after its snapshot. A change to one layer is saved as an entry
-// here, which takes one small write in place. When there's no more room, a new snapshot is saved.
+// The end of the catalog's file, after the dump of the whole catalog. A change to one layer is
+// saved as an entry here, which takes one small write in place. When there's no more room, a new
+// dump is saved.
 //
 // An entry has a status byte, its body's size, a CRC-32C and the body. The body has the folder's
 // time of change, and then the layer. Entries start at multiples of 8, so a power cut can't part a
@@ -26,13 +27,13 @@ pub data Journal { next: Size, end: Size, status: Status, stamp: u64? }
 
 // The whole file, with an empty journal.
 pub fn encode(family: Catalog) -> List<u8> {
-  var saved = family.snapshot()
+  var saved = family.dump()
   saved.grow_to(saved.size.round_up(alignment) + room, Status.unused.byte)
   saved
 }
 
 pub fn decode(take saved: List<u8>) -> (Catalog, Journal) {
-  start = catalog.snapshot_end(saved).round_up(alignment)
+  start = catalog.dump_end(saved).round_up(alignment)
   if saved.size != start + room { fail Damage.bad_catalog }
 
   var journal = Journal { next: start, end: saved.size, status: :unused, stamp: none }

@@ -20,7 +20,7 @@ test "entries are replayed, until there's no room for more" {
   }
 
   (family, journal) = decode(saved)
-  expect plain.layers.size > 200 and family.snapshot() == plain.snapshot()
+  expect plain.layers.size > 200 and family.dump() == plain.dump()
   expect journal.status is :unused and journal.stamp == 77
 }
 

@@ -131,5 +131,5 @@ fn apply_plan(edit family: Catalog, plan: Plan, own: [u8]) {
 
   (keeper, lowest) = (plan.folded[plan.keeper], plan.folded[plan.folded.size - 1])
   family.update(plan.folded[0], family.layers[keeper].file, family.layers[lowest].parent, own)
-  family.drop(plan.folded[1..plan.unshared])
+  family.take_out(plan.folded[1..plan.unshared])
 }

@@ -83,7 +83,7 @@ fn Catalog.look_up(self, name: Name, cluster: Int) -> Source? {
 test "an upgraded catalog has the same disks, and finds the same clusters" {
   var rng = random.new(each(0..10))
   plain = scattered(edit rng)
-  fast = catalog.decode(plain.upgraded().snapshot())
+  fast = catalog.decode(plain.upgraded().dump())
   expect fast.tree_order().map(layer => Text(fast.name(layer)))
     == plain.tree_order().map(n => Text(n))
   for name, _ in plain.layers {

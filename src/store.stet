@@ -165,7 +165,7 @@ fn Opened.set_status(self, status: Status) {
   if @journal is some(found) { @file.write_at(found.next, [status.byte]) }
 }
 
-// Every command that changes a family goes through here. Saving an entry or a snapshot is the one
+// Every command that changes a family goes through here. Saving an entry or a dump is the one
 // step that makes its change take effect.
 pub fn change<T: Owned, E>(folder: io.Folder, work: fn(edit Catalog) -> T fails E) -> T {
   // A change is only ever built on a catalog that's durable.
@@ -197,10 +197,10 @@ pub fn change<T: Owned, E>(folder: io.Folder, work: fn(edit Catalog) -> T fails 
   outcome
 }
 
-// A run that was killed may have put an entry or a snapshot in place without syncing it. If the
+// A run that was killed may have put an entry or a dump in place without syncing it. If the
 // slots that it freed were reused, a power cut could bring back a catalog that points to them.
 fn open_durable(folder: io.Folder) -> (Opened, Catalog) {
-  // Only a confirmed entry can vouch for the snapshot beneath it.
+  // Only a confirmed entry can vouch for the dump beneath it.
   claim if succeeds and result.0.journal?.stamp is none { io.Folder.sync(path: "") returned _ }
   claim if succeeds { result.0.journal?.status is not some(:written) }
 
