@@ -175,65 +175,13 @@ pub fn Catalog.find_all(self, names: [Name]) -> List<Size> {
   found
 }
 
-// Adds a layer that has no clusters yet, so it reads the same as its parent.
-pub fn Catalog.create(edit self, name: Name, parent: Name?) {
-  spec added = old @layers.size
-  claim succeeds
-    == (not (old self).has_disk(name)
-      and if parent is some(beneath) { (old self).has_disk(beneath) })
-  claim if fails { identical(self, old self) }
-  claim if (old self).is_consistent() { @is_consistent() }
-  claim if succeeds {
-    @layers.size == added + 1
-      and @record(added).name == name.bytes
-      and not @record(added).is_checkpoint
-      and (every layer in 0..added { @record(layer) == (old self).record(layer) })
-      and (every cluster: Int { @content(added, cluster) is none })
-      and if parent is some(beneath) {
-        (old self).find(beneath) returns found and @layers[added].parent == found
-      } else {
-        @layers[added].parent is none
-      }
-  }
+pub fn Catalog.check_name_free(self, name: Str) {
+  claim succeeds == not @has_disk(name)
 
   if @position(name) is not none { fail Refusal.name_taken(name) }
-  beneath: Size? = if parent is some(parent_name) { @find(parent_name) } else { none }
-  @add(name, @unused_file(), beneath, packed.pack(Table.new(), @clusters))
 }
 
-// Moves the disk's table and file to a new checkpoint, and leaves the disk an empty layer on that.
-pub fn Catalog.add_checkpoint(edit self, disk_name: Name, name: Name) {
-  spec before = old self
-  spec added = old @layers.size
-  claim succeeds == (before.find_changeable(disk_name) returns _ and not before.has_disk(name))
-  claim if fails { identical(self, before) }
-  claim if before.is_consistent() { @is_consistent() }
-  claim if succeeds {
-    before.find(disk_name) returns disk
-      and @layers.size == added + 1
-      and @record(added) == Record { ..before.record(disk), name: name.bytes, is_checkpoint: true }
-      and @record(disk).name == disk_name.bytes
-      and @record(disk).parent == added
-      and not @record(disk).is_checkpoint
-      and (every cluster: Int { @content(disk, cluster) is none })
-      and every other in 0..added { other == disk or @record(other) == before.record(other) }
-  }
-
-  // The disk finds each of its clusters in the same slot of the same file as it did.
-  claim if succeeds {
-    before.find(disk_name) returns disk and every cluster: Int {
-      @supplier([disk, added], cluster) == before.supplier([disk], cluster)
-    }
-  }
-
-  disk = @find_changeable(disk_name)
-  if @position(name) is not none { fail Refusal.name_taken(name) }
-  (layer, new_file) = (@layers[disk], @unused_file())
-  @add(name, layer.file, layer.parent, copy @piece(layer.own), is_checkpoint: true)
-  @update(disk, new_file, @layers.size - 1, packed.pack(Table.new(), @clusters))
-}
-
-fn Catalog.unused_file(self) -> FileId {
+pub fn Catalog.unused_file(self) -> FileId {
   claim every layer in @layers { layer.file != result }
 
   var is_taken = List.filled(@layers.size + 1, false)
@@ -308,26 +256,12 @@ pub fn Catalog.find_changeable(self, name: Str) -> Size {
 }
 
 // Only a disk that nothing stands on may be written or removed, as that would spoil its layers.
-fn Catalog.check_no_dependents(self, disk: Size) {
+pub fn Catalog.check_no_dependents(self, disk: Size) {
   claim succeeds == not @has_dependents(disk)
 
   for child, layer in @layers {
     if layer.parent == disk { fail Refusal.has_dependent(@name(disk), @name(child)) }
   }
-}
-
-pub fn Catalog.remove(edit self, name: Name) {
-  claim if fails { identical(self, old self) }
-  claim if (old self).is_consistent() { @is_consistent() }
-  claim if succeeds {
-    (old self).find(name) returns disk
-      and not (old self).has_dependents(disk)
-      and @is_rest_of(old self, [disk])
-  }
-
-  disk = @find(name)
-  @check_no_dependents(disk)
-  @take_out([disk])
 }
 
 pub spec fn Catalog.is_consistent_without(self, gone: [Size]) -> Bool {

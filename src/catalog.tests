@@ -1,13 +1,14 @@
 import random
 import tasks
+import ./create { create }
 import ./extents { Extent, Source }
 
 fn sample() -> Catalog {
   var family = Catalog(Geometry { disk_size: 4096, cluster_size: 1024 })
-  family.create("base", none)
-  family.create("left", "base")
-  family.create("right", "base")
-  family.create("tip", "left")
+  create(edit family, "base", none)
+  create(edit family, "left", "base")
+  create(edit family, "right", "base")
+  create(edit family, "tip", "left")
   family.update(1, 1, 0, stored(1, 3, shift: -1))
   family.layers[1].is_checkpoint = true
   family
@@ -35,8 +36,8 @@ test "each disk is listed before those that stand on it" {
 
 test "a new disk needs a free name, and a parent that exists" {
   var family = sample()
-  expect family.create("tip", none) fails :name_taken("tip")
-  expect family.create("new", "new") fails :no_such_disk("new")
+  expect create(edit family, "tip", none) fails :name_taken("tip")
+  expect create(edit family, "new", "new") fails :no_such_disk("new")
   expect family == sample()
 }
 

@@ -1,3 +1,4 @@
+import ./create { create }
 import ./geometry { Geometry }
 
 fn blank() -> Catalog { Catalog(Geometry { disk_size: 4096, cluster_size: 1024 }) }
@@ -6,7 +7,7 @@ fn blank() -> Catalog { Catalog(Geometry { disk_size: 4096, cluster_size: 1024 }
 fn add_disk(edit saved: List<u8>, name: catalog.Name, status: Status) -> Size? {
   (loaded, journal) = decode(saved)
   var family = copy loaded
-  family.create(name, none)
+  create(edit family, name, none)
   entry = try journal.entry(family, family.layers.size - 1, 77)
   saved[journal.next..][..entry.size].copy_from(entry)
   saved[journal.next] = status.byte
@@ -16,7 +17,7 @@ fn add_disk(edit saved: List<u8>, name: catalog.Name, status: Status) -> Size? {
 test "entries are replayed, until there's no room for more" {
   var saved = encode(blank()), plain = blank()
   while add_disk(edit saved, "d{plain.layers.size}", :confirmed) is not none {
-    plain.create("d{plain.layers.size}", none)
+    create(edit plain, "d{plain.layers.size}", none)
   }
 
   (family, journal) = decode(saved)

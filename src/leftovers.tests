@@ -2,6 +2,7 @@
 import io
 import sim
 import server/scenarios { read_file, write_file }
+import ./create { create }
 import ./helpers { files_in, in_lab, run_with_stop, stops, vdisk }
 import ./journal
 
@@ -81,7 +82,7 @@ fn create_as_earlier_version() {
   var saved = files_in("lab")["catalog"]
   (loaded, found) = journal.decode(saved)
   var family = take loaded
-  family.create("earlier", none)
+  create(edit family, "earlier", none)
   time = scenarios.main_host().run_function(() => io.stat("lab")?.modified) else panic("it's there")
   stamp = u64.wrap(time.seconds) *% 1_000_000_000 +% u64(time.subsecond_nanos)
   var entry = found.entry(family, family.layers.size - 1, stamp) else panic("there's room")

@@ -3,6 +3,7 @@ import cli
 import io
 import ./amount { Amount }
 import ./catalog { Catalog, Name }
+import ./create
 import ./damage { Damage }
 import ./disk
 import ./draft
@@ -13,8 +14,10 @@ import ./input
 import ./merge
 import ./rebase
 import ./refusal { Refusal }
+import ./remove
 import ./reports
 import ./revert
+import ./snapshot
 import ./store
 
 // A command can only write its data through a Draft, and has to leave the rest to the store.
@@ -131,7 +134,8 @@ fn run(options: Options) {
   folder = store.open(path)
   match options.command {
     :init(_) => panic("that was done above")
-    :create(name, create) => store.change(folder, (edit family) => family.create(name, create.on))
+    :create(name, asked) =>
+      store.change(folder, (edit family) => create.create(edit family, name, asked.on))
     :list => print(reports.listing(store.load(folder)))
     :write(name, file, position) => {
       start = position.at.bytes
@@ -151,7 +155,7 @@ fn run(options: Options) {
       io.with_stdout(add => reports.map(family, name, span, add))
     }
     :snapshot(name, checkpoint) =>
-      store.change(folder, (edit family) => { family.add_checkpoint(name, checkpoint) })
+      store.change(folder, (edit family) => snapshot.snapshot(edit family, name, checkpoint))
     :revert(name, asked) => change_or_preview(
       folder,
       asked.dry_run,
@@ -166,7 +170,7 @@ fn run(options: Options) {
     )
     :rebase(name, target) => move_onto(folder, name, target.onto)
     :detach(name) => move_onto(folder, name, none)
-    :remove(name) => store.change(folder, (edit family) => family.remove(name))
+    :remove(name) => store.change(folder, (edit family) => remove.remove(edit family, name))
     :drop(names, asked) => change_or_preview(
       folder,
       asked.dry_run,

@@ -1,4 +1,5 @@
 import ./catalog { Name }
+import ./create { create }
 import ./extents { Content, Extent, Source, Table }
 import ./geometry { Geometry }
 import ./packed
@@ -13,7 +14,7 @@ fn chain(top: (Int, Int), middle: (Int, Int), base: (Int, Int), top_has: Content
 }
 
 fn add(edit family: Catalog, name: Name, parent: Name?, range: (Int, Int), content: Content) {
-  family.create(name, parent)
+  create(edit family, name, parent)
   disk = family.find(name)
   layer = family.layers[disk]
   var own = Table.new()
@@ -40,11 +41,11 @@ test "hidden and zeroed clusters don't count, and a tie goes upward" {
 
 test "a merge doesn't go down into a shared layer, or past one" {
   var family = chain((0, 1), (1, 3), (3, 90), :stored(0))
-  family.create("on_top", "top")
+  create(edit family, "on_top", "top")
   expect keeper_of(family) == "base"
-  family.create("on_base", "base")
+  create(edit family, "on_base", "base")
   expect keeper_of(family) == "middle"
-  family.create("on_middle", "middle")
+  create(edit family, "on_middle", "middle")
   expect keeper_of(family) == "top"
 }
 
