@@ -2,9 +2,12 @@
 //
 // Every command loads the catalog, so that has to be quick. The names and the packed tables stay in
 // the bytes that were read, and a layer is known by its position.
+part catalog_chains, catalog_format
+
 import crc
 import leb128
 import ./damage { Damage }
+import ./distinct { are_distinct }
 import ./extents { Cluster, Content, FileId, Source, Table, cluster_limit, nearest, source_at }
 import ./geometry { ClusterSize, DiskSize, Geometry }
 import ./packed { Packed, number }
@@ -90,28 +93,6 @@ pub spec fn Catalog.differs_only_in(self, before: Catalog, layer: Int) -> Bool {
 pub spec fn Catalog.content(self, layer: Int, cluster: Int) -> Content? {
   if layer < 0 or layer >= @layers.size { return none }
   packed.content_at(@record(layer).own, @clusters, cluster)
-}
-
-// The source of a cluster in the first of these layers that has it.
-pub spec fn Catalog.supplier(self, chain: [Size], cluster: Int) -> Source? {
-  claim result is none or 0 <= cluster < @clusters
-
-  top = chain.first() else return none
-  content = @content(top, cluster) else return @supplier(chain[1..], cluster)
-  Source { file: @layers[top].file, content }
-}
-
-// A source that names a layer's file came from that layer.
-pub proof fn known_by_file(family: Catalog, chain: [Size], layer: Size) {
-  require family.is_consistent(), layer < family.layers.size
-  claim every cluster: Int {
-    if family.supplier(chain, cluster) is some(source)
-        and source.file == family.layers[layer].file {
-      family.content(layer, cluster) == source.content
-    }
-  }
-
-  if chain.size > 0 { known_by_file(family, chain[1..], layer) }
 }
 
 pub spec fn Catalog.has_disk(self, name: Str) -> Bool {
@@ -345,119 +326,6 @@ pub fn Catalog.take_out(edit self, gone: [Size]) {
   @changed = :more
 }
 
-// Returns the disk and all that it stands on, from the top down.
-pub fn Catalog.chain(self, disk: Size) -> List<Size> {
-  require disk < @layers.size
-  claim @is_descent(result) and result[0] == disk
-  claim @layers[result[result.size - 1]].parent is none
-  claim every lower in 0..result.size {
-    every upper in 0..lower { result[upper] != result[lower] }
-  }
-
-  var chain: List<Size> = [disk]
-  while @layers[chain[chain.size - 1]].parent is some(parent) {
-    if parent >= @layers.size { panic("the parents were checked as they were loaded") }
-    chain.push(parent)
-  }
-
-  prove every lower in 0..chain.size {
-    every upper in 0..lower { chain[upper] != chain[lower] }
-  } by {
-    no_layer_repeats(self, chain, upper, lower)
-  }
-
-  chain
-}
-
-// Whether each of the layers stands directly on the next.
-pub spec fn Catalog.is_descent(self, chain: [Size]) -> Bool {
-  chain.size > 0
-    and (every layer in chain { layer < @layers.size })
-    and every i in 1..chain.size { @layers[chain[i - 1]].parent == chain[i] }
-}
-
-// A chain that ends at a base has no layer twice.
-proof fn no_layer_repeats(family: Catalog, chain: [Size], upper: Int, lower: Int) {
-  require family.is_descent(chain), family.layers[chain[chain.size - 1]].parent is none
-  require 0 <= upper < lower < chain.size
-  decreases chain.size - lower
-  claim chain[upper] != chain[lower]
-
-  if lower + 1 < chain.size { no_layer_repeats(family, chain, upper + 1, lower + 1) }
-}
-
-// Returns where the clusters from `start` to `end` come from, in these layers, top first. It takes
-// one search in each layer, and after that a read's cost doesn't depend on the depth.
-pub fn Catalog.view(self, chain: [Size], start: Cluster, end: Cluster) -> Table {
-  claim if @is_intact() {
-    succeeds and every cluster in 0..cluster_limit {
-      source_at(result.extents, cluster)
-        == if start <= cluster < end { @supplier(chain, cluster) } else { none }
-    }
-  }
-
-  var windows = List<Table>()
-  for depth, layer in chain {
-    invariant if @is_intact() {
-      every cluster: Int {
-        if start <= cluster < end {
-          (nearest(windows, cluster) else @supplier(chain[depth..], cluster))
-            == @supplier(chain, cluster)
-        } else {
-          nearest(windows, cluster) is none
-        }
-      }
-    }
-
-    window = @own(layer).window(start, end)
-    proof extents.put_beneath(windows, window)
-    if not window.extents.is_empty() { windows.push(window) }
-  }
-
-  extents.flatten(windows)
-}
-
-// Splits the clusters from `start` to `end` into ranges, in each of which these layers have a view
-// of modest size. Each range costs a search in every layer, so a deep chain gets longer ones.
-pub fn Catalog.windows(
-  self,
-  layers: [Size],
-  start: Cluster,
-  end: Cluster,
-) -> List<(Cluster, Cluster)> {
-  require end <= @clusters
-  claim if @is_intact() { succeeds }
-  claim if succeeds and start <= end { are_parts_of(result, start, end) }
-
-  count = max(packed.window_extents, 4 * layers.size)
-  var windows = List<(Cluster, Cluster)>(), at = start
-  while at < end {
-    invariant if start <= end { at <= end and are_parts_of(windows, start, at) }
-
-    var until = end
-    if end - at > count {
-      for layer in layers { until = min(until, @own(layer).reach(at, count)) }
-    }
-
-    windows.push((at, until))
-    at = until
-  }
-
-  windows
-}
-
-// Whether the ranges run from `start` to `end`, with no gap and no overlap.
-pub spec fn are_parts_of(ranges: [(Cluster, Cluster)], start: Int, end: Int) -> Bool {
-  boundary(ranges, start, ranges.size) == end and every i in 0..ranges.size {
-    ranges[i].0 == boundary(ranges, start, i) and start <= ranges[i].0 < ranges[i].1 <= end
-  }
-}
-
-// Where the first `count` ranges end.
-pub spec fn boundary(ranges: [(Cluster, Cluster)], start: Int, count: Int) -> Int {
-  if 0 < count <= ranges.size { ranges[count - 1].1 } else { start }
-}
-
 // Returns the layers so that each is followed by all that stand on it.
 pub fn Catalog.tree_order(self) -> List<Size> {
   var children = List.filled(@layers.size, List<Size>()), waiting = List<Size>()
@@ -476,160 +344,4 @@ pub fn Catalog.tree_order(self) -> List<Size> {
   }
 
   order
-}
-
-// Whether every chain ends at a base, and each layer has a name and a file of its own.
-pub fn Catalog.is_sound(self) -> Bool {
-  @has_no_loops()
-    and @layers.all(layer => is_saved_name(@piece(layer.name)))
-    and are_distinct(@layers.size, layer => u64(@layers[layer].file), (_, _) => true)
-    and are_distinct(
-      @layers.size,
-      layer => hash(@piece(@layers[layer].name)),
-      (a, b) => @piece(@layers[a].name) == @piece(@layers[b].name),
-    )
-}
-
-fn Catalog.has_no_loops(self) -> Bool {
-  // A walk down from each layer stops at the first that any walk has reached.
-  var reached_from = List.filled(@layers.size, -1)
-  for start in 0..@layers.size {
-    var layer = start
-    while reached_from[layer] < 0 {
-      reached_from[layer] = start
-      layer = @layers[layer].parent else break
-      if layer >= @layers.size or reached_from[layer] == start { return false }
-    }
-  }
-
-  true
-}
-
-inline fn is_saved_name(name: [u8]) -> Bool {
-  is_plain = name.size > 0 and name[0] != '-' and name.all(byte => byte is '!'..='~')
-  is_plain or (name.utf8() is some(text) and is_name(text))
-}
-
-// This is FNV-1a.
-inline fn hash(name: [u8]) -> u64 {
-  var state = u64(0xcbf2_9ce4_8422_2325)
-  for byte in name { state = (state ^ u64(byte)) *% 0x100_0000_01b3 }
-  state
-}
-
-// Whether no two items have the same key and are also the same. It's a hash table of positions.
-inline fn are_distinct(count: Size, key: fn(Size) -> u64, is_same: fn(Size, Size) -> Bool) -> Bool {
-  var bits = 1
-  while (1 << bits) < 2 * count { bits += 1 }
-  var places = List.filled(1 << bits, -1)
-  for item in 0..count {
-    item_key = key(item)
-    var place = Int((item_key *% 0x9e37_79b9_7f4a_7c15) >> (64 - bits))
-    while places[place] >= 0 {
-      if key(places[place]) == item_key and is_same(places[place], item) { return false }
-      place = (place + 1) & (places.size - 1)
-    }
-
-    places[place] = item
-  }
-
-  true
-}
-
-// A *dump* is the whole catalog as it's saved. It has this mark, a CRC-32C of the rest and the size
-// of its body. The body has the geometry, the number of layers and a record for each.
-pub const mark = "vdisk 2\n"
-const checksum_at = 8
-const size_at = 12
-const body_at = 20
-
-pub fn Catalog.dump(self) -> List<u8> {
-  var saved = copy mark.bytes
-  saved.grow_to(body_at, 0)
-  for field in [Int(@geometry.disk_size), @geometry.cluster_size, @layers.size] {
-    leb128.put(edit saved, u64(field))
-  }
-
-  for layer in 0..@layers.size { @put_record(edit saved, layer) }
-  saved.store_le64(size_at, u64(saved.size - body_at))
-  saved.store_le32(checksum_at, crc.crc32c(0, saved[size_at..]))
-  saved
-}
-
-// A change is a layer's position and its new record.
-pub fn Catalog.put_change(self, edit saved: List<u8>, position: Size) {
-  leb128.put(edit saved, u64(position))
-  @put_record(edit saved, position)
-}
-
-// A checkpoint's record has this byte before the size of its name, which is never zero. So records
-// from before there were checkpoints read as they did, and those versions can't take a checkpoint
-// for a disk that may be written.
-const checkpoint_flag: u8 = 0
-
-fn Catalog.put_record(self, edit saved: List<u8>, position: Size) {
-  layer = @layers[position]
-  leb128.put(edit saved, u64(layer.file))
-  leb128.put(edit saved, u64(layer.parent.map(parent => parent + 1) else 0))
-  if layer.is_checkpoint { saved.push(checkpoint_flag) }
-  for piece in [layer.name, layer.own] {
-    leb128.put(edit saved, u64(piece.end - piece.start))
-    saved.extend(@piece(piece))
-  }
-}
-
-inline fn read_record(saved: [u8], edit at: Int) -> Layer {
-  file = number(saved, edit at)
-  link = Size.of(number(saved, edit at)) else fail Damage.bad_catalog
-  is_checkpoint = saved.get(at) == checkpoint_flag
-  if is_checkpoint { at += 1 }
-  name = read_piece(saved, edit at)
-  own = read_piece(saved, edit at)
-  Layer { file, parent: if link > 0 { link - 1 } else { none }, name, own, is_checkpoint }
-}
-
-inline fn read_piece(saved: [u8], edit at: Int) -> Piece {
-  size = number(saved, edit at)
-  if size > saved.size - at { fail Damage.bad_catalog }
-  at += size
-  Piece { start: at - size, end: at }
-}
-
-// Returns where the dump that these bytes begin with ends.
-pub fn dump_end(saved: [u8]) -> Size {
-  size = saved.le64(size_at) else fail Damage.bad_catalog
-  if size > u64(saved.size - body_at) { fail Damage.bad_catalog }
-  body_at + Int(size)
-}
-
-// Reads the dump, and then the changes that are in these parts of the bytes.
-pub fn decode(take saved: List<u8>, changes: [Piece] = []) -> Catalog {
-  claim if succeeds { result.is_sound() }
-
-  dump = saved[..dump_end(saved)]
-  if not saved.starts_with(mark) or saved.le32(checksum_at) != crc.crc32c(0, dump[size_at..]) {
-    fail Damage.bad_catalog
-  }
-
-  var at = body_at
-  disk_size = DiskSize.of(number(dump, edit at)) else fail Damage.bad_catalog
-  cluster_size = ClusterSize.of(number(dump, edit at)) else fail Damage.bad_catalog
-  count = number(dump, edit at)
-  if count > dump.size { fail Damage.bad_catalog }
-  var layers = List<Layer>()
-  layers.reserve(count + changes.size + 1)
-  for _ in 0..count { layers.push(read_record(dump, edit at)) }
-  if at != dump.size { fail Damage.bad_catalog }
-
-  for change in changes {
-    at = change.start
-    position = number(saved[..change.end], edit at)
-    layer = read_record(saved[..change.end], edit at)
-    if position > layers.size or at != change.end { fail Damage.bad_catalog }
-    if position == layers.size { layers.push(layer) } else { layers[position] = layer }
-  }
-
-  family = Catalog { ..Catalog(Geometry { disk_size, cluster_size }), layers, bytes: saved }
-  if not family.is_sound() { fail Damage.bad_catalog }
-  family
 }
