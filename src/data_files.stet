@@ -1,8 +1,8 @@
 // Reads a disk's bytes from the data files of its layers.
 import io
 import ./extents { FileId, Table }
+import ./family_files
 import ./geometry { Geometry }
-import ./store
 
 // A chain can have more layers than a process may have open files.
 const max_open_files = 128
@@ -37,16 +37,16 @@ pub fn DataFiles.read(edit self, view: Table, offset: Int, edit into: [u8]) {
 // Fails as a read of those slots would if the file is missing or too short, but reads nothing.
 pub fn DataFiles.check_slots(self, file: FileId, count: Int) {
   if count == 0 { return }
-  if @folder.open(store.data_name(file)).size() < count * @geometry.cluster_size {
-    fail store.short_file(file)
+  if @folder.open(family_files.data_name(file)).size() < count * @geometry.cluster_size {
+    fail family_files.short_file(file)
   }
 }
 
 fn DataFiles.read_stored(edit self, file: FileId, at: Int, edit into: [u8]) {
   if not @open.has(file) {
     if @open.size == max_open_files { @open.clear() }
-    @open[file] = @folder.open(store.data_name(file))
+    @open[file] = @folder.open(family_files.data_name(file))
   }
 
-  if @open[file].read_at(at, edit into) < into.size { fail store.short_file(file) }
+  if @open[file].read_at(at, edit into) < into.size { fail family_files.short_file(file) }
 }

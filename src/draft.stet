@@ -1,10 +1,10 @@
 // New clusters for one layer. They go in free slots of its file, where no disk sees them yet.
 import io
 import ./extents { Cluster, Content, Extent, FileId, Source, slot_of }
+import ./family_files
 import ./geometry { ClusterSize, sector_size }
 import ./packed { Packed, Packer, content_at }
 import ./slots { FreeSlots, Slots, is_used }
-import ./store
 
 // Clusters have to be added in order. The file is opened, or made, when one is first stored.
 // `taken` counts the clusters that were added by their bytes.
@@ -214,10 +214,10 @@ fn Draft.flush(edit self) {
 
 // Writing past the end of a file that was cut short would turn its lost clusters into zeros.
 fn Draft.open(self) -> io.File {
-  if @free.used.is_empty() { return store.create_data_file(@folder, @file) }
-  output = store.open_in_place(@folder, store.data_name(@file))
+  if @free.used.is_empty() { return family_files.create_data_file(@folder, @file) }
+  output = family_files.open_in_place(@folder, family_files.data_name(@file))
   slot_count = output.size() / @cluster_size
-  if @free.used.any(used => used.end > slot_count) { fail store.short_file(@file) }
+  if @free.used.any(used => used.end > slot_count) { fail family_files.short_file(@file) }
   output
 }
 
@@ -235,7 +235,7 @@ pub fn Draft.finish(take self) -> List<u8> {
 
   @flush()
   if @output is some(output) {
-    store.sync_data(output)
+    family_files.sync_data(output)
 
     // The file's name is durable already if the layer had data.
     if @free.used.is_empty() { @folder.sync() }

@@ -3,6 +3,7 @@ import io
 import ./catalog { Catalog, Name }
 import ./draft
 import ./extents { FileId }
+import ./family_files
 import ./geometry { Offset, Span }
 import ./holes
 import ./refusal { Refusal }
@@ -56,7 +57,7 @@ fn spooled(take source: io.Reader, folder: io.Folder, name: Name, start: Offset)
     held.extend(chunk)
   }
 
-  spool = store.scratch_file(folder)
+  spool = family_files.scratch_file(folder)
   spool.write_at(0, held)
   var size = held.size, skipped = List<Span>()
   while source.next() is some(chunk) {
@@ -92,7 +93,7 @@ pub fn Input.holes(self) -> [Span] {
 pub fn Input.check_apart(self, folder: io.Folder, layer: FileId) {
   :file(file, _, _) = self else return
   source = file.stat()
-  for name in [store.data_name(layer), store.catalog_name] {
+  for name in [family_files.data_name(layer), family_files.catalog_name] {
     if folder.stat(name) is some(changed) and changed.is_same_file(source) {
       fail Refusal.changes_input(name)
     }

@@ -8,6 +8,7 @@ import ./damage { Damage }
 import ./disk
 import ./draft
 import ./drop
+import ./family_files
 import ./geometry { ClusterSize, DiskSize, Geometry }
 import ./holes
 import ./input
@@ -35,10 +36,10 @@ claim never uses files except [
 ]
 
 // No code can change a file in place without looking for a second hard link.
-claim never uses io.Folder.open_to_write except [store.open_in_place]
+claim never uses io.Folder.open_to_write except [family_files.open_in_place]
 
 // A file is only ever made with the catalog's permissions.
-claim before io.Folder.create_new(_, _, like, _, _) { like == store.catalog_name }
+claim before io.Folder.create_new(_, _, like, _, _) { like == family_files.catalog_name }
 claim before io.Folder.open_to_write(_, _, may_create, _, _) { not may_create }
 
 // The limits would allow perl any script. Only this function may run it, and a test says with what.

@@ -5,10 +5,10 @@ import io
 import ./catalog { Catalog }
 import ./data_files { DataFiles }
 import ./extents { FileId }
+import ./family_files
 import ./merge_plan
 import ./refusal { Refusal }
 import ./rehearsal { Rehearsal }
-import ./store
 
 // A merge has just one fold, so it can leave lost data to be found as that's copied.
 pub fn check_merge(folder: io.Folder, family: Catalog, plan: merge_plan.Plan) {
@@ -62,8 +62,8 @@ pub fn rehearse_drop(
 }
 
 fn check_keeper_unlinked(folder: io.Folder, family: Catalog, folded: [Size], keeper: Size) {
-  name = store.data_name(family.layers[keeper].file)
-  if store.is_linked(folder, name) and needs_of(family, folded, keeper).adds_in_place {
+  name = family_files.data_name(family.layers[keeper].file)
+  if family_files.is_linked(folder, name) and needs_of(family, folded, keeper).adds_in_place {
     fail Refusal.has_hard_link(name)
   }
 }

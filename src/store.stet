@@ -3,73 +3,20 @@
 //
 // A command opens the folder once, and reaches every file through that. If it went by the folder's
 // path, a rename could take it into another family, whose lock it doesn't hold.
-import codec
-import file_details
-import file_trees
 import io
-import system { Disk }
 import ./catalog { Catalog }
 import ./damage { Damage }
 import ./extents { FileId }
+import ./family_files {
+  catalog_name, check_unlinked, data_name, is_linked, open_in_place, sync_data,
+}
 import ./geometry { Geometry }
 import ./journal { Journal, Status }
 import ./old_catalog
 import ./refusal { Refusal }
 
-pub const catalog_name = "catalog"
-
-pub fn short_file(file: FileId) -> Damage { :short_file(data_name(file)) }
-
-pub fn data_name(file: FileId) -> Text { "{file}.clusters" }
-
-fn data_file(name: Str) -> FileId? {
-  file = try FileId.of(try name.cut('.').0.to_int())
-  if name == data_name(file) { file } else { none }
-}
-
 pub fn open(path: Path) -> io.Folder {
   io.Folder.open_to_edit(path) catch io.Error { reason: :missing, .. } { fail Refusal.no_family }
-}
-
-// A file with a second name may be part of another family, as after `cp -al`. That has a lock of
-// its own, and its catalog may point to slots that are free in this one.
-pub fn is_linked(folder: io.Folder, name: Str) -> Bool {
-  file_details.metadata_in(folder, name) is some(found) and found.kind is :file and found.links > 1
-}
-
-fn check_unlinked(folder: io.Folder, name: Str) {
-  if is_linked(folder, name) { fail Refusal.has_hard_link(name) }
-}
-
-// This is the only way to write to a file that's there already, or to shorten one.
-pub fn open_in_place(folder: io.Folder, name: Str) -> io.File {
-  claim before io.Folder.open_to_write(_, opened, _, _, _) { is_linked(_, opened) returned false }
-
-  check_unlinked(folder, name)
-  folder.open_to_write(name, create: false, durable: false)
-}
-
-// The file gets the catalog's mode, group and ACL, whatever the umask, and is private until then.
-fn create_file(folder: io.Folder, name: Str) -> io.File {
-  folder.create_new(name, replacing: catalog_name, mode: 0o600)
-}
-
-// Makes the file of a layer that stores nothing yet. One that a killed command left isn't used
-// again, since it may have a second name or other permissions.
-pub fn create_data_file(folder: io.Folder, file: FileId) -> io.File {
-  folder.remove(data_name(file), durable: false)
-  create_file(folder, data_name(file))
-}
-
-const scratch_prefix = ".incoming-"
-
-// Returns a file that has no name, so it's gone once it's closed. It's in the family's folder since
-// it may be as large as a disk.
-pub fn scratch_file(folder: io.Folder) -> io.File {
-  name = "{scratch_prefix}{codec.hex(Random.bytes(16))}"
-  file = create_file(folder, name)
-  folder.remove(name, durable: false)
-  file
 }
 
 pub fn init(path: Path, geometry: Geometry) {
@@ -79,16 +26,6 @@ pub fn init(path: Path, geometry: Geometry) {
   // An init that was killed can leave a hidden file.
   if folder.list_names().any(name => not name.starts_with(".")) { fail Refusal.folder_in_use }
   save(folder, Catalog(geometry))
-}
-
-// Leaves out the file's times, which would take the disk another write.
-pub fn sync_data(file: io.File) {
-  claim if succeeds { Disk.sync returned :done }
-
-  match Disk.sync(file.handle, false) {
-    :done => {}
-    :failed(reason) => fail file.error(reason)
-  }
 }
 
 fn open_catalog(folder: io.Folder, to_write: Bool) -> io.File {
@@ -263,24 +200,19 @@ fn reclaim_after_failure(folder: io.Folder) {
 fn warn_of_unused_space(cause: LogLine) { Log.line("vdisk: unused space wasn't freed: {cause}") }
 
 // Reclaims the room of every layer, and removes the files of none. That also clears up after runs
-// that failed or were killed. `saved` has to be the durable catalog.
+// that failed or were killed. `saved` has to be the durable catalog, and the folder locked, so that
+// no save is under way.
 fn reclaim(folder: io.Folder, saved: Catalog) {
   var owners = Map<FileId, Size>()
   for position, layer in saved.layers { owners[layer.file] = position }
   for name in folder.list_names() {
-    file = data_file(name)
+    file = family_files.data_file(name)
     if file is some(number) and owners.get(number) is some(layer) {
       reclaim_layer(folder, saved, layer)
-    } else if file is not none or name.starts_with(scratch_prefix) or is_unfinished_catalog(name) {
+    } else if file is not none or family_files.is_temporary(name) {
       folder.remove(name, durable: false)
     }
   }
-}
-
-// A save writes `.catalog.HEX.saving~`, and then renames it. None is under way, given the lock.
-fn is_unfinished_catalog(name: Str) -> Bool {
-  rest = name.strip_prefix(".{catalog_name}.") else return false
-  rest.count(".") == 1 and file_trees.is_unfinished(name)
 }
 
 // Cuts a data file after the last slot in use, unless it's linked, or removes it if there's none.
