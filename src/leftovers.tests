@@ -76,8 +76,8 @@ test "wherever a command is killed, the next change leaves only what's needed" w
   })
 }
 
-// Adds a disk as the version before this one did, which stamped the folder as having nothing to
-// clear though an unfinished catalog was there.
+// Adds a disk as the versions did that never cleared an unfinished catalog. Their stamp was the
+// folder's time alone, and said that there was nothing to clear though one was there.
 fn create_as_earlier_version() {
   var saved = files_in("lab")["catalog"]
   (loaded, found) = journal.decode(saved)

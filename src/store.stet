@@ -5,11 +5,9 @@
 // path, a rename could take it into another family, whose lock it doesn't hold.
 import io
 import ./catalog { Catalog }
+import ./cleanup
 import ./damage { Damage }
-import ./extents { FileId }
-import ./family_files {
-  catalog_name, check_unlinked, data_name, is_linked, open_in_place, sync_data,
-}
+import ./family_files { catalog_name, check_unlinked, open_in_place, sync_data }
 import ./geometry { Geometry }
 import ./journal { Journal, Status }
 import ./old_catalog
@@ -117,16 +115,14 @@ pub fn change<T: Owned, E>(folder: io.Folder, work: fn(edit Catalog) -> T fails 
   (opened, loaded) = open_durable(folder)
   var family = take loaded
 
-  // There's nothing to look for if the last change finished, and no file has come since.
-  is_tidy =
-    opened.journal is some(found) and found.status is :unused and found.stamp == stamp(folder)
+  was_tidy = cleanup.is_tidy(folder, opened.journal)
   opened.set_status(:begun)
   outcome = work(edit family) catch e {
     reclaim_after_failure(folder)
     fail e
   }
 
-  commit(folder, opened, family, is_tidy) catch e {
+  commit(folder, opened, family, was_tidy) catch e {
     reclaim_after_failure(folder)
     fail e
   }
@@ -154,19 +150,10 @@ fn open_durable(folder: io.Folder) -> (Opened, Catalog) {
   }
 }
 
-// Goes up when `reclaim` learns to clear more, so that no stamp from before then matches.
-const stamp_version: u64 = 1
-
-// This changes whenever a file in the folder is made or removed.
-fn stamp(folder: io.Folder) -> u64 {
-  time = (folder.stat() else fail Refusal.no_family).modified
-  u64.wrap(time.seconds) *% 1_000_000_000 +% u64(time.subsecond_nanos) +% stamp_version
-}
-
-fn commit(folder: io.Folder, opened: Opened, family: Catalog, is_tidy: Bool) {
+fn commit(folder: io.Folder, opened: Opened, family: Catalog, was_tidy: Bool) {
   if opened.journal is some(found)
       and family.changed is :one(layer)
-      and found.entry(family, layer, stamp(folder)) is some(entry) {
+      and found.entry(family, layer, cleanup.stamp(folder)) is some(entry) {
     check_sound(family)
 
     // A link may have been made while the data was being written.
@@ -174,14 +161,19 @@ fn commit(folder: io.Folder, opened: Opened, family: Catalog, is_tidy: Bool) {
     opened.file.write_at(found.next, entry)
     sync_data(opened.file)
     {
-      if is_tidy { reclaim_layer(folder, family, layer) } else { reclaim(folder, family) }
+      if was_tidy {
+        cleanup.reclaim_layer(folder, family, layer)
+      } else {
+        cleanup.reclaim(folder, family)
+      }
+
       opened.set_status(:confirmed)
     } catch e {
-      warn_of_unused_space("{e}")
+      cleanup.warn_of_unused_space("{e}")
     }
   } else {
     save(folder, family)
-    reclaim(folder, family) catch e { warn_of_unused_space("{e}") }
+    cleanup.reclaim(folder, family) catch e { cleanup.warn_of_unused_space("{e}") }
   }
 }
 
@@ -189,52 +181,9 @@ fn commit(folder: io.Folder, opened: Opened, family: Catalog, is_tidy: Bool) {
 fn reclaim_after_failure(folder: io.Folder) {
   {
     (opened, family) = open_durable(folder)
-    reclaim(folder, family)
+    cleanup.reclaim(folder, family)
     opened.set_status(:unused)
   } catch e {
-    warn_of_unused_space("{e}")
-  }
-}
-
-// No disk is harmed by this, and the next change tries again.
-fn warn_of_unused_space(cause: LogLine) { Log.line("vdisk: unused space wasn't freed: {cause}") }
-
-// Reclaims the room of every layer, and removes the files of none. That also clears up after runs
-// that failed or were killed. `saved` has to be the durable catalog, and the folder locked, so that
-// no save is under way.
-fn reclaim(folder: io.Folder, saved: Catalog) {
-  var owners = Map<FileId, Size>()
-  for position, layer in saved.layers { owners[layer.file] = position }
-  for name in folder.list_names() {
-    file = family_files.data_file(name)
-    if file is some(number) and owners.get(number) is some(layer) {
-      reclaim_layer(folder, saved, layer)
-    } else if file is not none or family_files.is_temporary(name) {
-      folder.remove(name, durable: false)
-    }
-  }
-}
-
-// Cuts a data file after the last slot in use, unless it's linked, or removes it if there's none.
-fn reclaim_layer(folder: io.Folder, saved: Catalog, layer: Size) {
-  claim before io.File.resize(_, kept) { not saved.is_intact() or fits_in(saved, layer, kept) }
-  claim before io.Folder.remove(_, _, _) { not saved.is_intact() or fits_in(saved, layer, 0) }
-
-  name = data_name(saved.layers[layer].file)
-  found = folder.stat(name) else return
-  size = saved.own(layer).totals().slots * saved.geometry.cluster_size
-  if size == 0 {
-    folder.remove(name, durable: false)
-  } else if found.size > size and not is_linked(folder, name) {
-    open_in_place(folder, name).resize(size)
-  }
-}
-
-// Whether all of the layer's data is in the first `size` bytes of its file.
-spec fn fits_in(family: Catalog, layer: Size, size: Int) -> Bool {
-  every cluster: Int {
-    if extents.slot_of(family.content(layer, cluster), cluster) is some(slot) {
-      (slot + 1) * family.geometry.cluster_size <= size
-    }
+    cleanup.warn_of_unused_space("{e}")
   }
 }
