@@ -1,13 +1,13 @@
 // What a write is given, in a form that can be read at any offset.
 import io
 import ./catalog { Catalog, Name }
+import ./catalog_file
 import ./draft
 import ./extents { FileId }
 import ./family_files
 import ./geometry { Offset, Span }
 import ./holes
 import ./refusal { Refusal }
-import ./store
 
 const max_held = 256 << 10
 
@@ -41,7 +41,7 @@ fn plain_file(path: Path?) -> io.File? {
 
 // The write checks again under the lock. This is so that a mistake is reported before a long wait.
 fn load_early(folder: io.Folder, name: Name) -> Catalog {
-  family = store.load(folder)
+  family = catalog_file.load(folder)
   _ = family.find_changeable(name)
   family
 }

@@ -47,6 +47,14 @@ test "changing a hard-linked copy doesn't spoil the original" with scenarios {
   })
 }
 
+test "a linked catalog is refused before it's read, in a dry run too" with scenarios {
+  with_checkpoint(() => {
+    scenarios.write_file("lab/catalog", "not a catalog")
+    link_into_bak(["catalog"])
+    expect helpers.run_after_dry_run("drop cp") == refusal("catalog")
+  })
+}
+
 // The command's outcome in `twin`, and the files there that it wrote bytes into.
 fn try_in_twin(command: Str, input: Str) -> (CommandResult, List<Text>) {
   copy_folder("lab", "twin")

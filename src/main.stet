@@ -3,6 +3,7 @@ import cli
 import io
 import ./amount { Amount }
 import ./catalog { Catalog, Name }
+import ./catalog_file
 import ./create
 import ./damage { Damage }
 import ./disk
@@ -24,14 +25,13 @@ import ./store
 // A command can only write its data through a Draft, and has to leave the rest to the store.
 claim never uses files except [
   files.read,
+  catalog_file.load,
   draft.Draft.flush,
   draft.Draft.finish,
   input.open,
   store.init,
   store.open,
-  store.load,
   store.inspect,
-  store.preview,
   store.change,
 ]
 
@@ -137,7 +137,7 @@ fn run(options: Options) {
     :init(_) => panic("that was done above")
     :create(name, asked) =>
       store.change(folder, (edit family) => create.create(edit family, name, asked.on))
-    :list => print(reports.listing(store.load(folder)))
+    :list => print(reports.listing(catalog_file.load(folder)))
     :write(name, file, position) => {
       start = position.at.bytes
       source = input.open(file?.path(), folder, name, start)
@@ -151,7 +151,7 @@ fn run(options: Options) {
       disk.zero(folder, edit family, name, family.geometry.span(range.at.bytes, range.length.bytes))
     })
     :map(name, part) => {
-      family = store.load(folder)
+      family = catalog_file.load(folder)
       span = family.geometry.span(part.at.bytes, part.length?.bytes)
       io.with_stdout(add => reports.map(family, name, span, add))
     }
@@ -191,7 +191,7 @@ fn change_or_preview<E>(
   claim if is_dry_run { store.change never called }
 
   if is_dry_run {
-    print(store.preview(folder, preview) + "dry run: nothing changed\n")
+    print(store.inspect(folder, is_dry_run: true, preview) + "dry run: nothing changed\n")
   } else {
     print(store.change(folder, change))
   }
