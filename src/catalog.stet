@@ -231,9 +231,16 @@ pub fn Catalog.find_changeable(self, name: Str) -> Size {
     == (@find(name) returns disk and not @layers[disk].is_checkpoint and not @has_dependents(disk))
 
   disk = @find(name)
-  if @layers[disk].is_checkpoint { fail Refusal.is_checkpoint(name) }
-  @check_no_dependents(disk)
+  @check_changeable(disk)
   disk
+}
+
+pub fn Catalog.check_changeable(self, disk: Size) {
+  require disk < @layers.size
+  claim succeeds == (not @layers[disk].is_checkpoint and not @has_dependents(disk))
+
+  if @layers[disk].is_checkpoint { fail Refusal.is_checkpoint(@name(disk)) }
+  @check_no_dependents(disk)
 }
 
 // Only a disk that nothing stands on may be written or removed, as that would spoil its layers.

@@ -2,9 +2,10 @@
 import io
 import ./extents { Cluster, Content, Extent, FileId, Source, slot_of }
 import ./family_files
-import ./geometry { ClusterSize, sector_size }
+import ./geometry { ClusterSize }
 import ./packed { Packed, Packer, content_at }
 import ./slots { FreeSlots, Slots, is_used }
+import ./zeros { is_zeros }
 
 // Clusters have to be added in order. The file is opened, or made, when one is first stored.
 // `taken` counts the clusters that were added by their bytes.
@@ -256,19 +257,4 @@ pub fn Draft.finish_over(take self, own: Packed) -> List<u8> {
 
   added = (take self).finish()
   packed.overlay(Packed { bytes: added, file: own.file, clusters: own.clusters }, own)
-}
-
-// Real data nearly always shows itself in the first sector, and the inner loop is vectorized.
-pub simd fn is_zeros(data: [u8]) -> Bool {
-  claim result == every byte in data { byte == 0 }
-
-  for start in 0..data.size by sector_size {
-    sector = data[start..min(start + sector_size, data.size)]
-    var bits = u8(0)
-    for byte in sector { bits |= byte }
-
-    if bits != 0 { return false }
-  }
-
-  true
 }

@@ -30,6 +30,12 @@ pub fn Geometry.batch_size(self) -> Int { max(batch_size / @cluster_size, 1) * @
 // The bytes from `start` up to, but not including, `end`.
 pub data Span { start: Offset, end: Offset } where start <= end
 
+pub fn Geometry.check_fits(self, start: Offset, length: Offset) {
+  claim fails == (start + length > @disk_size)
+
+  if start + length > @disk_size { fail Refusal.past_end(@disk_size) }
+}
+
 // With no length, the span runs to the end of the disk.
 pub fn Geometry.span(self, start: Offset, length: Offset?) -> Span {
   claim fails == (start + (length else 0) > @disk_size)
@@ -38,6 +44,6 @@ pub fn Geometry.span(self, start: Offset, length: Offset?) -> Span {
     result.end - result.start == (length else @disk_size - start)
   }
 
-  if start + (length else 0) > @disk_size { fail Refusal.past_end(@disk_size) }
+  @check_fits(start, length else 0)
   Span { start, end: if length is some(count) { start + count } else { @disk_size } }
 }

@@ -3,8 +3,8 @@
 import exec { Exec }
 import file_details
 import io
-import ./draft
 import ./geometry { Offset, Span, sector_size }
+import ./zeros { is_zeros }
 
 // A shorter hole is quicker to read than to skip.
 const min_hole_size = 64 << 10
@@ -12,8 +12,9 @@ const min_hole_size = 64 << 10
 // It's only worth looking for holes if they seem to add up to this many bytes.
 const min_saving = 4 << 20
 
-// Adds a hole after the others, and joins it to the last if it follows on.
-pub fn note(edit holes: List<Span>, start: Offset, end: Offset) {
+// Adds a hole after the others, and joins it to the last if it follows on. Otherwise the last can't
+// grow any more, so it's discarded if it's short. Only the final hole is ever kept when it's short.
+pub fn add_and_prune(edit holes: List<Span>, start: Offset, end: Offset) {
   if holes.last() is some(last) and last.end == start {
     holes[holes.size - 1] = Span { start: last.start, end }
     return
@@ -87,7 +88,7 @@ fn parse(printed: [u8], size: Size) -> List<Span>? {
     (first, second) = line.cut(' ')
     (start, end) = (try first.to_int(), try (try second).to_int())
     if not (at <= start <= end <= size) { return none }
-    note(edit holes, start, end)
+    add_and_prune(edit holes, start, end)
     at = end
   }
 
@@ -97,7 +98,7 @@ fn parse(printed: [u8], size: Size) -> List<Span>? {
 fn look_through(file: io.File, size: Size) -> List<Span> {
   var holes = List<Span>(), block = List.filled(min_hole_size, u8(0))
   for start in 0..=size - min_hole_size by min_hole_size {
-    if is_blank(file, start, edit block) { note(edit holes, start, start + min_hole_size) }
+    if is_blank(file, start, edit block) { add_and_prune(edit holes, start, start + min_hole_size) }
   }
 
   holes
@@ -108,7 +109,7 @@ fn look_through(file: io.File, size: Size) -> List<Span> {
 fn is_blank(file: io.File, at: Size, edit block: [u8]) -> Bool {
   for count in [sector_size, block.size] {
     if file.read_at(at, edit block[..count]) < count { fail file.error(:changed) }
-    if not draft.is_zeros(block[..count]) { return false }
+    if not is_zeros(block[..count]) { return false }
   }
 
   true

@@ -1,13 +1,13 @@
 // What a write is given, in a form that can be read at any offset.
 import io
-import ./catalog { Catalog, Name }
+import ./catalog { Name }
 import ./catalog_file
-import ./draft
 import ./extents { FileId }
 import ./family_files
-import ./geometry { Offset, Span }
+import ./geometry { Geometry, Offset, Span }
 import ./holes
 import ./refusal { Refusal }
+import ./zeros { is_zeros }
 
 const max_held = 256 << 10
 
@@ -18,20 +18,12 @@ pub type Input = held(List<u8>) | file(io.File, size: Size, holes: List<Span>)
 pub fn open(path: Path?, folder: io.Folder, name: Name, start: Offset) -> Input {
   file = plain_file(path) else return spooled(io.reader_or_stdin(path), folder, name, start)
   size = file.size()
-  if size > max_held {
-    if not holes.are_likely(file, size) { return :file(file, size, []) }
-    _ = load_early(folder, name).geometry.span(start, size)
-    found = holes.find(file, size)
-    return :file(file, size, found)
+  if size <= max_held and not ends_at(file, size) {
+    return spooled((take file).into_reader(), folder, name, start)
   }
 
-  // A file in /proc has more bytes than its size says.
-  var last_and_next = [u8(0); 2]
-  if file.read_at(max(size - 1, 0), edit last_and_next) == min(size, 1) {
-    return :file(file, size, [])
-  }
-
-  spooled((take file).into_reader(), folder, name, start)
+  found = find_holes(file, size, folder, name, start)
+  :file(file, size, found)
 }
 
 fn plain_file(path: Path?) -> io.File? {
@@ -39,21 +31,40 @@ fn plain_file(path: Path?) -> io.File? {
   if io.stat(named)?.kind is some(:file) { io.open(named) } else { none }
 }
 
-// The write checks again under the lock. This is so that a mistake is reported before a long wait.
-fn load_early(folder: io.Folder, name: Name) -> Catalog {
+// A file in /proc has more bytes than its size says.
+fn ends_at(file: io.File, size: Size) -> Bool {
+  var last_and_next = [u8(0); 2]
+  file.read_at(max(size - 1, 0), edit last_and_next) == min(size, 1)
+}
+
+// The search can take minutes, so a write that's sure to be refused doesn't start it.
+fn find_holes(
+  file: io.File,
+  size: Size,
+  folder: io.Folder,
+  name: Name,
+  start: Offset,
+) -> List<Span> {
+  if not holes.are_likely(file, size) { return [] }
+  geometry_if_writable(folder, name).check_fits(start, size)
+  holes.find(file, size)
+}
+
+// Refuses a disk that can't be written, before a long wait. The write checks again under the lock.
+fn geometry_if_writable(folder: io.Folder, name: Name) -> Geometry {
   family = catalog_file.load(folder)
-  _ = family.find_changeable(name)
-  family
+  family.check_changeable(family.find(name))
+  family.geometry
 }
 
 // Keeps what comes through a pipe, so that a write never waits for it while it has the lock. In
 // `vdisk lab read a | vdisk lab write b`, each command would otherwise wait for the other.
 fn spooled(take source: io.Reader, folder: io.Folder, name: Name, start: Offset) -> Input {
-  family = load_early(folder, name)
+  shape = geometry_if_writable(folder, name)
   var held = List<u8>()
   while held.size <= max_held {
     chunk = source.next() else return :held(held)
-    _ = family.geometry.span(start, held.size + chunk.size)
+    shape.check_fits(start, held.size + chunk.size)
     held.extend(chunk)
   }
 
@@ -61,9 +72,9 @@ fn spooled(take source: io.Reader, folder: io.Folder, name: Name, start: Offset)
   spool.write_at(0, held)
   var size = held.size, skipped = List<Span>()
   while source.next() is some(chunk) {
-    _ = family.geometry.span(start, size + chunk.size)
-    if draft.is_zeros(chunk) {
-      holes.note(edit skipped, size, size + chunk.size)
+    shape.check_fits(start, size + chunk.size)
+    if is_zeros(chunk) {
+      holes.add_and_prune(edit skipped, size, size + chunk.size)
     } else {
       spool.write_at(size, chunk)
     }

@@ -2,7 +2,7 @@
 import io
 import sim
 import server/scenarios { HostProcess, main_host, start_command }
-import ./helpers { vdisk, while_locked }
+import ./helpers { Stop, run_with_stop, vdisk, while_locked }
 import ./main
 
 // The program can't ask where the holes are. The family has one blank disk, `vm`.
@@ -61,5 +61,21 @@ test "an image that loses the end of its last hole isn't padded" with scenarios 
     writer = start_write(is_piped: false, () => make_image(each(4, (8 << 20) - 1), []))
     expect writer.wait_for_exit(1m) == 3 and writer.stderr().contains("changed")
     expect helpers.listed() == ["vm - 0 0"]
+  })
+}
+
+test "a write that's sure to be refused doesn't wait to go through holes" with scenarios {
+  run_as_written()
+  with_failing_perl(() => {
+    _ = vdisk("snapshot vm clean")
+    make_image(32 << 20, [])
+    (arguments, reason) = each(
+      ("write other image", "there's no disk named other"),
+      ("write clean image", "the disk clean has to stay as it is, since it's a checkpoint"),
+      ("write vm image --at 1", "that goes past the end of the disk, which has 33554432 bytes"),
+    )
+
+    (outcome, stopped) = run_with_stop(Stop { operation: 64 }, arguments, _ => 0)
+    expect stopped is none and outcome.exit_code == 1 and outcome.stderr == "vdisk: {reason}\n"
   })
 }

@@ -2,6 +2,7 @@
 import ./data_files { DataFiles }
 import ./draft { Base, Draft }
 import ./extents { Content, Extent, FileId, Source, Table, source_at }
+import ./zeros { is_zeros }
 
 // Whether a layer with this file has taken on a cluster from `source`. One that was zeroed, or in
 // the file already, is as it was. One that's copied may turn out to be all zeros.
@@ -100,7 +101,7 @@ pub fn bring(
         (cluster, bytes) => if has_data_beneath {
           bytes == compared[(cluster - start) * size..][..size]
         } else {
-          beneath is not none and draft.is_zeros(bytes)
+          beneath is not none and is_zeros(bytes)
         },
       )
     }
