@@ -180,7 +180,7 @@ fn Draft.take_cluster(edit self, cluster: Cluster, from: Size) {
     return
   }
 
-  slot = @free.allocate(1).start
+  slot = @free.allocate()
   if slot != @next_slot { @flush() }
   if @used < from { move_down(edit @buffer[@used..from + size], size) }
   @used += size

@@ -42,30 +42,22 @@ pub fn FreeSlots.new(take used: List<Slots>) -> FreeSlots {
   FreeSlots { used, next: 0, passed: 0 }
 }
 
-// Returns from 1 to `wanted` slots in a row.
-pub fn FreeSlots.allocate(edit self, wanted: Size) -> Slots {
-  require wanted > 0
-  claim 1 <= result.end - result.start <= wanted
-
-  // None of them is in use, or is ever handed out again.
-  claim every slots in @used { result.end <= slots.start or slots.end <= result.start }
-  claim @used == old @used and old @next <= result.start and result.end == @next
+// Returns the lowest slot that's free.
+pub fn FreeSlots.allocate(edit self) -> Int {
+  // It isn't in use, and is never handed out again.
+  claim every slots in @used { result < slots.start or slots.end <= result }
+  claim @used == old @used and old @next <= result and result + 1 == @next
 
   while @passed < @used.size and @used[@passed].start <= @next {
     @next = max(@next, @used[@passed].end)
     @passed += 1
   }
 
-  start = @next
-  @next += wanted
-  if @passed < @used.size { @next = min(@next, @used[@passed].start) }
-  Slots { start, end: @next }
+  @next += 1
+  @next - 1
 }
 
 test "the gaps are filled in order, and then the file grows" {
   var free = FreeSlots([Slots { start: 6, end: 7 }, Slots { start: 2, end: 3 }])
-  expect free.allocate(5) == Slots { start: 0, end: 2 }
-  expect free.allocate(1) == Slots { start: 3, end: 4 }
-  expect free.allocate(5) == Slots { start: 4, end: 6 }
-  expect free.allocate(5) == Slots { start: 7, end: 12 }
+  for slot in [0, 1, 3, 4, 5, 7, 8, 9, 10, 11] { expect free.allocate() == slot }
 }
