@@ -1,6 +1,5 @@
 // Adds a layer that has no clusters yet, so it reads the same as its parent.
 import ./catalog { Catalog, Name }
-import ./extents { Table }
 import ./packed
 
 pub fn create(edit family: Catalog, name: Name, parent: Name?) {
@@ -25,5 +24,5 @@ pub fn create(edit family: Catalog, name: Name, parent: Name?) {
 
   family.check_name_free(name)
   beneath: Size? = if parent is some(parent_name) { family.find(parent_name) } else { none }
-  family.add(name, family.unused_file(), beneath, packed.pack(Table.new(), family.clusters))
+  family.add(name, family.unused_file(), beneath, packed.empty(family.clusters))
 }

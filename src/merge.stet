@@ -99,8 +99,8 @@ fn describe(family: Catalog, plan: Plan, copied: Int) -> Merged {
 
   Merged {
     outcome,
-    removed: plan.folded[1..plan.unshared].map(layer => Text(family.name(layer))),
-    kept: plan.folded[plan.unshared..].map(layer => {
+    removed: plan.folded[1..plan.safe].map(layer => Text(family.name(layer))),
+    kept: plan.folded[plan.safe..].map(layer => {
       Kept { name: family.name(layer), is_checkpoint: family.layers[layer].is_checkpoint }
     }),
   }
@@ -108,15 +108,15 @@ fn describe(family: Catalog, plan: Plan, copied: Int) -> Merged {
 
 // Gives the disk its new table, and takes out the layers that only it needed.
 fn apply_plan(edit family: Catalog, plan: Plan, own: [u8]) {
-  proved require family.is_descent(plan.folded) and plan.keeper < plan.unshared <= plan.folded.size
-  proved require not plan.folded[1..plan.unshared].has(plan.folded[0])
+  proved require family.is_descent(plan.folded) and plan.keeper < plan.safe <= plan.folded.size
+  proved require not plan.folded[1..plan.safe].has(plan.folded[0])
   proved require if family.layers[plan.folded[plan.folded.size - 1]].parent is some(parent) {
-    not plan.folded[1..plan.unshared].has(parent)
+    not plan.folded[1..plan.safe].has(parent)
   }
 
   proved require every child, layer in family.layers {
-    if layer.parent is some(parent) and plan.folded[1..plan.unshared].has(parent) {
-      child == plan.folded[0] or plan.folded[1..plan.unshared].has(child)
+    if layer.parent is some(parent) and plan.folded[1..plan.safe].has(parent) {
+      child == plan.folded[0] or plan.folded[1..plan.safe].has(child)
     }
   }
 
@@ -124,12 +124,12 @@ fn apply_plan(edit family: Catalog, plan: Plan, own: [u8]) {
     and fold.is_gathered(old family, plan.folded, plan.folded[plan.keeper], own)
   claim if is_ready { family.is_consistent() }
   claim if is_ready {
-    is_folded(old family, family, plan.folded, plan.folded[1..plan.unshared])
-      and family.layers[renumbered(plan.folded[0], plan.folded[1..plan.unshared])].file
+    is_folded(old family, family, plan.folded, plan.folded[1..plan.safe])
+      and family.layers[renumbered(plan.folded[0], plan.folded[1..plan.safe])].file
         == (old family).layers[plan.folded[plan.keeper]].file
   }
 
   (keeper, lowest) = (plan.folded[plan.keeper], plan.folded[plan.folded.size - 1])
   family.update(plan.folded[0], family.layers[keeper].file, family.layers[lowest].parent, own)
-  family.take_out(plan.folded[1..plan.unshared])
+  family.take_out(plan.folded[1..plan.safe])
 }

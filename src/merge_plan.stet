@@ -4,7 +4,7 @@ import ./extents { Cluster, FileId, Source, Table, cluster_limit, source_at }
 
 pub data Plan {
   folded: List<Size>,   // from the top down
-  unshared: Size,       // how many of those, from the top, come before a shared one or a checkpoint
+  safe: Size,           // how many of those, from the top, come before a shared one or a checkpoint
   keeper: Size,         // a position in `folded`
   supplied: List<Int>,  // how many stored clusters show from each of the folded layers
 }
@@ -12,18 +12,18 @@ pub data Plan {
 pub fn plan(family: Catalog, take folded: List<Size>) -> Plan {
   proved require family.is_descent(folded)
   claim if succeeds { result.folded == old folded }
-  claim if succeeds { result.keeper < result.unshared <= result.folded.size }
+  claim if succeeds { result.keeper < result.safe <= result.folded.size }
 
   // The layers that may be written to or removed are just those that are safe.
   claim if succeeds {
     every depth in 0..result.folded.size {
-      (depth < result.unshared) == is_safe(family, result.folded, depth)
+      (depth < result.safe) == is_safe(family, result.folded, depth)
     }
   }
 
   // No safe keeper would copy less.
   claim if family.is_intact() {
-    succeeds and every depth in 0..result.unshared {
+    succeeds and every depth in 0..result.safe {
       copies(family, result.folded, family.layers[result.folded[result.keeper]].file)
         <= copies(family, result.folded, family.layers[result.folded[depth]].file)
     }
@@ -31,7 +31,7 @@ pub fn plan(family: Catalog, take folded: List<Size>) -> Plan {
 
   // No safe keeper supplies more, and in a tie the higher layer is kept.
   claim if succeeds {
-    result.supplied.size == result.folded.size and every depth in 0..result.unshared {
+    result.supplied.size == result.folded.size and every depth in 0..result.safe {
       result.supplied[depth] <= result.supplied[result.keeper]
         and (depth >= result.keeper or result.supplied[depth] < result.supplied[result.keeper])
     }
@@ -40,9 +40,9 @@ pub fn plan(family: Catalog, take folded: List<Size>) -> Plan {
   // No disk that's left stands on a layer that's written to or removed, apart from the merged disk.
   claim if succeeds {
     every child in 0..family.layers.size {
-      every depth in 1..result.unshared {
+      every depth in 1..result.safe {
         if family.layers[child].parent == result.folded[depth] {
-          result.folded[..result.unshared].has(child)
+          result.folded[..result.safe].has(child)
         }
       }
     }
@@ -50,14 +50,14 @@ pub fn plan(family: Catalog, take folded: List<Size>) -> Plan {
 
   // No checkpoint beneath the disk is written to or removed.
   claim if succeeds {
-    every layer in result.folded[1..result.unshared] { not family.layers[layer].is_checkpoint }
+    every layer in result.folded[1..result.safe] { not family.layers[layer].is_checkpoint }
   }
 
   supplied = count_supplied(family, folded)
-  unshared = count_unshared(family, folded)
-  keeper = fullest(supplied[..unshared])
+  safe = count_safe(family, folded)
+  keeper = fullest(supplied[..safe])
   proof fuller_copies_less(family, folded, family.layers[folded[keeper]].file)
-  Plan { folded, unshared, keeper, supplied }
+  Plan { folded, safe, keeper, supplied }
 }
 
 // Whether the chain has no branch and no checkpoint beneath its top, down to this depth.
@@ -155,7 +155,7 @@ pub proof fn fuller_copies_less(family: Catalog, folded: [Size], kept: FileId) {
   }
 }
 
-fn count_unshared(family: Catalog, folded: [Size]) -> Size {
+fn count_safe(family: Catalog, folded: [Size]) -> Size {
   proved require family.is_descent(folded)
   claim 1 <= result <= folded.size
   claim every depth in 0..folded.size { (depth < result) == is_safe(family, folded, depth) }

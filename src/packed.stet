@@ -484,6 +484,14 @@ pub fn pack(plain: Table, clusters: Cluster) -> List<u8> {
   (take packer).finish()
 }
 
+// The table of a layer that has no clusters.
+pub fn empty(clusters: Cluster) -> List<u8> {
+  claim is_intact(result, clusters)
+  claim every cluster: Int { content_at(result, clusters, cluster) is none }
+
+  pack(Table.new(), clusters)
+}
+
 fn Packer.push_all(edit self, plain: Table) {
   claim @clusters() == (old self).clusters()
   claim every cluster: Int {

@@ -2,7 +2,6 @@
 // counts. It touches no file.
 import ./catalog { Catalog }
 import ./drop_plan { Plan, are_heirs_of, saved_by }
-import ./extents { Table }
 import ./fold { Outcome }
 import ./packed
 
@@ -165,7 +164,7 @@ fn merge_tables(edit trial: Catalog, plan: Plan) {
     trial.update(heir.disk, trial.layers[heir.disk].file, layer.parent, both)
   }
 
-  trial.update(plan.layer, layer.file, none, packed.pack(Table.new(), trial.clusters))
+  trial.update(plan.layer, layer.file, none, packed.empty(trial.clusters))
 
   // Otherwise a long list would keep a whole table for each of its turns.
   trial = trial.compacted()

@@ -1,6 +1,5 @@
 // Discards a disk's own clusters. The store gives their room back once the catalog is saved.
 import ./catalog { Catalog, Name }
-import ./extents { Table }
 import ./packed
 import ./refusal { Refusal }
 
@@ -41,7 +40,7 @@ pub fn revert(edit family: Catalog, name: Name, to: Name?) -> Reverted {
 
   if parent == disk { fail Refusal.would_loop(name, name) }
   totals = family.own(disk).totals()
-  family.update(disk, layer.file, parent, packed.pack(Table.new(), family.clusters))
+  family.update(disk, layer.file, parent, packed.empty(family.clusters))
   Reverted { to: family.name(parent), discarded: totals.stored + totals.zeroed }
 }
 

@@ -1,6 +1,5 @@
 // Moves the disk's table and file to a new checkpoint, and leaves the disk an empty layer on that.
 import ./catalog { Catalog, Name, Record }
-import ./extents { Table }
 import ./packed
 
 pub fn snapshot(edit family: Catalog, disk_name: Name, name: Name) {
@@ -34,5 +33,5 @@ pub fn snapshot(edit family: Catalog, disk_name: Name, name: Name) {
   family.check_name_free(name)
   (layer, new_file) = (family.layers[disk], family.unused_file())
   family.add(name, layer.file, layer.parent, copy family.own(disk).bytes, is_checkpoint: true)
-  family.update(disk, new_file, family.layers.size - 1, packed.pack(Table.new(), family.clusters))
+  family.update(disk, new_file, family.layers.size - 1, packed.empty(family.clusters))
 }
