@@ -10,7 +10,7 @@ import ./disk
 import ./draft
 import ./drop
 import ./family_files
-import ./geometry { ClusterSize, DiskSize, Geometry }
+import ./geometry { ClusterSize, DiskSize, Geometry, Offset }
 import ./holes
 import ./input
 import ./merge
@@ -130,55 +130,90 @@ fn Shape.geometry(self) -> Geometry {
 
 fn run(options: Options) {
   path = options.folder.path()
-  if options.command is :init(shape) { return store.init(path, shape.geometry()) }
-
-  folder = store.open(path)
   match options.command {
-    :init(_) => panic("that was done above")
-    :create(name, asked) =>
-      store.change(folder, (edit family) => create.create(edit family, name, asked.on))
-    :list => print(reports.listing(catalog_file.load(folder)))
-    :write(name, file, position) => {
-      start = position.at.bytes
-      source = input.open(file?.path(), folder, name, start)
-      store.change(folder, (edit family) => disk.write(folder, edit family, name, start, source))
-    }
-    :read(name, part) => store.inspect(folder, family => {
-      span = family.geometry.span(part.at.bytes, part.length?.bytes)
-      io.with_stdout(add => disk.read(folder, family, name, span, add))
-    })
-    :zero(name, range) => store.change(folder, (edit family) => {
-      disk.zero(folder, edit family, name, family.geometry.span(range.at.bytes, range.length.bytes))
-    })
-    :map(name, part) => {
-      family = catalog_file.load(folder)
-      span = family.geometry.span(part.at.bytes, part.length?.bytes)
-      io.with_stdout(add => reports.map(family, name, span, add))
-    }
-    :snapshot(name, checkpoint) =>
-      store.change(folder, (edit family) => snapshot.snapshot(edit family, name, checkpoint))
-    :revert(name, asked) => change_or_preview(
-      folder,
-      asked.dry_run,
-      (edit family) => reports.revert_summary(name, revert.revert(edit family, name, asked.to)),
-      family => reports.revert_summary(name, revert.preview(family, name, asked.to)),
-    )
-    :merge(name, asked) => change_or_preview(
-      folder,
-      asked.dry_run,
-      (edit family) => reports.merge_summary(merge.merge(folder, edit family, name, asked.through)),
-      family => reports.merge_summary(merge.preview(folder, family, name, asked.through)),
-    )
-    :rebase(name, target) => move_onto(folder, name, target.onto)
-    :detach(name) => move_onto(folder, name, none)
-    :remove(name) => store.change(folder, (edit family) => remove.remove(edit family, name))
-    :drop(names, asked) => change_or_preview(
-      folder,
-      asked.dry_run,
-      (edit family) => reports.drop_summary(drop.drop(folder, edit family, names)),
-      family => reports.drop_summary(drop.preview(folder, family, names)),
-    )
+    :init(shape) => store.init(path, shape.geometry())
+    :create(name, asked) => run_create(store.open(path), name, asked.on)
+    :list => print(reports.listing(catalog_file.load(store.open(path))))
+    :write(name, file, position) => run_write(store.open(path), name, file, position.at.bytes)
+    :read(name, part) => run_read(store.open(path), name, part)
+    :zero(name, range) => run_zero(store.open(path), name, range)
+    :map(name, part) => run_map(store.open(path), name, part)
+    :snapshot(name, checkpoint) => run_snapshot(store.open(path), name, checkpoint)
+    :revert(name, asked) => run_revert(store.open(path), name, asked)
+    :merge(name, asked) => run_merge(store.open(path), name, asked)
+    :rebase(name, asked) => run_rebase(store.open(path), name, asked.onto)
+    :detach(name) => run_rebase(store.open(path), name, none)
+    :remove(name) => run_remove(store.open(path), name)
+    :drop(names, asked) => run_drop(store.open(path), names, asked)
   }
+}
+
+fn run_create(folder: io.Folder, name: Name, parent: Name?) {
+  store.change(folder, (edit family) => create.create(edit family, name, parent))
+}
+
+fn run_write(folder: io.Folder, name: Name, file: cli.File?, start: Offset) {
+  source = input.open(file?.path(), folder, name, start)
+  store.change(folder, (edit family) => disk.write(folder, edit family, name, start, source))
+}
+
+fn run_read(folder: io.Folder, name: Name, part: Part) {
+  store.inspect(folder, family => {
+    span = family.geometry.span(part.at.bytes, part.length?.bytes)
+    io.with_stdout(add => disk.read(folder, family, name, span, add))
+  })
+}
+
+fn run_zero(folder: io.Folder, name: Name, range: Range) {
+  store.change(folder, (edit family) => {
+    disk.zero(folder, edit family, name, family.geometry.span(range.at.bytes, range.length.bytes))
+  })
+}
+
+fn run_map(folder: io.Folder, name: Name, part: Part) {
+  family = catalog_file.load(folder)
+  span = family.geometry.span(part.at.bytes, part.length?.bytes)
+  io.with_stdout(add => reports.map(family, name, span, add))
+}
+
+fn run_snapshot(folder: io.Folder, name: Name, checkpoint: Name) {
+  store.change(folder, (edit family) => snapshot.snapshot(edit family, name, checkpoint))
+}
+
+fn run_revert(folder: io.Folder, name: Name, asked: Revert) {
+  change_or_preview(
+    folder,
+    asked.dry_run,
+    (edit family) => reports.revert_summary(name, revert.revert(edit family, name, asked.to)),
+    family => reports.revert_summary(name, revert.preview(family, name, asked.to)),
+  )
+}
+
+fn run_merge(folder: io.Folder, name: Name, asked: Merge) {
+  change_or_preview(
+    folder,
+    asked.dry_run,
+    (edit family) => reports.merge_summary(merge.merge(folder, edit family, name, asked.through)),
+    family => reports.merge_summary(merge.preview(folder, family, name, asked.through)),
+  )
+}
+
+fn run_rebase(folder: io.Folder, name: Name, parent: Name?) {
+  rebased = store.change(folder, (edit family) => rebase.rebase(folder, edit family, name, parent))
+  print(reports.rebase_summary(name, parent, rebased))
+}
+
+fn run_remove(folder: io.Folder, name: Name) {
+  store.change(folder, (edit family) => remove.remove(edit family, name))
+}
+
+fn run_drop(folder: io.Folder, names: [Name], asked: Drop) {
+  change_or_preview(
+    folder,
+    asked.dry_run,
+    (edit family) => reports.drop_summary(drop.drop(folder, edit family, names)),
+    family => reports.drop_summary(drop.preview(folder, family, names)),
+  )
 }
 
 // Both functions return the change's summary.
@@ -195,11 +230,6 @@ fn change_or_preview<E>(
   } else {
     print(store.change(folder, change))
   }
-}
-
-fn move_onto(folder: io.Folder, name: Name, parent: Name?) {
-  rebased = store.change(folder, (edit family) => rebase.rebase(folder, edit family, name, parent))
-  print(reports.rebase_summary(name, parent, rebased))
 }
 
 fn print(text: Str) { io.with_stdout(add => add(text)) }
